@@ -1,0 +1,17 @@
+# Notes
+
+## Open questions
+- How far behind is "can't keep up"? The spec doesn't say. A car is flagged if it's ever more than
+  3 km/h below the trace (a study can set another figure), if it stalls on a hill, or if it covers
+  less than 99% of the trace's distance.
+- Is "climbing" gross or net? Net climbing is nothing on a round trip, so the report gives all the
+  energy spent going up, and shows beside it what the descents gave back.
+
+## Rules that must always hold
+1. A car that can't keep up with a route is flagged, and is never ranked on that route.
+2. Every car that keeps up is ranked, and never below one that costs more a year.
+3. A car is only ever in a gear that it has.
+4. Two shifts are never closer together than the car's minimum time.
+5. No fuel figure comes from outside the engine's table.
+6. The energy adds up: what goes to air, tires, climbing and brakes is what the engine, the
+   descents and the car's momentum supplied.
