@@ -1,0 +1,152 @@
+// An engine's measured fuel use. The table's edges are also the engine's limits: it turns no slower
+// or faster, and pulls or drags no harder, than was measured.
+import csv
+import ./linear { blend, fraction_of }
+import ./rows { BadInput }
+
+pub type Rpm = F64 where 1.0 <= it <= 100_000.0, "must be 1 to 100000"
+type Torque = F64 where -100_000.0 <= it <= 100_000.0, "must be -100000 to 100000"
+type Rate = F64 where 0.0 <= it <= 1000.0, "must be 0 to 1000"
+
+// Torque is in newton-meters, and is negative when the wheels turn the engine.
+data Point is csv.Csv { rpm: Rpm, torque_nm: Torque, fuel_g_per_s: Rate }
+
+// The points that were measured at one engine speed.
+type Sweep { rpm: Rpm, points: List<Point> }
+  where points.size >= 2,
+    every i in 1..points.size { points[i - 1].torque_nm < points[i].torque_nm }
+
+pub type FuelTable { sweeps: List<Sweep> }
+  where sweeps.size >= 2, every i in 1..sweeps.size { sweeps[i - 1].rpm < sweeps[i].rpm }
+
+pub data TorqueRange { least: linear.Value, most: linear.Value }
+
+// A state of the engine. Only `FuelTable.read` makes one, so every fuel figure comes from a table.
+pub type Reading {
+  pub readonly rpm: F64,
+  pub readonly torque: F64,
+  pub readonly grams_per_second: F64,
+}
+
+pub fn parse(text: Str) -> FuelTable {
+  var points = List<Point>()
+  rows.each_row<Point>(text, point => {
+    if points.last() is some(last) and (point.rpm, point.torque_nm) <= (last.rpm, last.torque_nm) {
+      fail BadInput { message: "rows must be in order of rpm and then of torque, with no repeats" }
+    }
+
+    points.push(point)
+  })
+
+  var sweeps = List<Sweep>()
+  for run in points.chunks_by(point => point.rpm) {
+    rpm = run[0].rpm
+    if not (run[0].torque_nm <= 0.0 < run[run.size - 1].torque_nm) {
+      fail BadInput { message: "at {rpm} rpm, the torques must run from 0 or less to more than 0" }
+    }
+
+    sweeps.push(Sweep { rpm, points: copy run })
+  }
+
+  if sweeps.size < 2 {
+    fail BadInput { message: "a fuel table needs at least two engine speeds" }
+  }
+
+  FuelTable { sweeps }
+}
+
+pub fn FuelTable.lowest_rpm(self) -> Rpm { @sweeps[0].rpm }
+pub fn FuelTable.highest_rpm(self) -> Rpm { @sweeps[@sweeps.size - 1].rpm }
+
+// Returns none at a speed that's outside the table.
+pub fn FuelTable.torque_range(self, rpm: F64) -> TorqueRange? {
+  at = try @find_band(rpm)
+  range_between(@sweeps[at], @sweeps[at + 1], rpm)
+}
+
+// Returns none at a speed or a torque that's outside the table.
+pub fn FuelTable.read(self, rpm: F64, torque: F64) -> Reading? {
+  claim if result is some(reading) {
+    reading.rpm == rpm and reading.torque == torque and @backs(reading)
+  }
+
+  // Nothing inside the table is refused.
+  claim if @torque_range(rpm) is some(range) and range.least <= torque <= range.most {
+    result is not none
+  }
+
+  at = try @find_band(rpm)
+  slow = @sweeps[at]
+  fast = @sweeps[at + 1]
+  range = range_between(slow, fast, rpm)
+  if not (range.least <= torque <= range.most) { return none }
+
+  // Each sweep is read at the same share of its own range, and not at the same torque, which may be
+  // beyond the weaker of the two.
+  load = fraction_of(torque, range.least, range.most)
+  rate = blend(slow.rate_at(load), fast.rate_at(load), fraction_of(rpm, slow.rpm, fast.rpm))
+  Reading { rpm, torque, grams_per_second: rate }
+}
+
+// The reading lies between two neighboring sweeps: in its speed, in its torque and in its fuel.
+pub spec fn FuelTable.backs(self, reading: Reading) -> Bool {
+  any at in 0..@sweeps.size - 1 { lies_between(@sweeps[at], @sweeps[at + 1], reading) }
+}
+
+spec fn lies_between(slow: Sweep, fast: Sweep, reading: Reading) -> Bool {
+  if not (slow.rpm <= reading.rpm <= fast.rpm and slow.rpm < fast.rpm) { return false }
+  share = fraction_of(reading.rpm, slow.rpm, fast.rpm)
+  least = blend(slow.points[0].torque_nm, fast.points[0].torque_nm, share)
+  most = blend(
+    slow.points[slow.points.size - 1].torque_nm,
+    fast.points[fast.points.size - 1].torque_nm,
+    share,
+  )
+
+  rate = reading.grams_per_second
+  least <= reading.torque <= most
+    and (slow.has_rate_up_to(rate) or fast.has_rate_up_to(rate))
+    and (slow.has_rate_from(rate) or fast.has_rate_from(rate))
+}
+
+spec fn Sweep.has_rate_up_to(self, rate: F64) -> Bool {
+  any point in @points { point.fuel_g_per_s <= rate }
+}
+
+spec fn Sweep.has_rate_from(self, rate: F64) -> Bool {
+  any point in @points { point.fuel_g_per_s >= rate }
+}
+
+// Returns the index of a sweep that has `rpm` between it and the next.
+fn FuelTable.find_band(self, rpm: F64) -> Size? {
+  claim (result is not none) == (@lowest_rpm() <= rpm <= @highest_rpm())
+  claim if result is some(at) {
+    at + 1 < @sweeps.size and @sweeps[at].rpm <= rpm <= @sweeps[at + 1].rpm
+  }
+
+  if not (@lowest_rpm() <= rpm <= @highest_rpm()) { return none }
+  (@sweeps.size - 2).partition_point(at => @sweeps[at + 1].rpm <= rpm)
+}
+
+fn range_between(slow: Sweep, fast: Sweep, rpm: Rpm) -> TorqueRange {
+  share = fraction_of(rpm, slow.rpm, fast.rpm)
+  TorqueRange {
+    least: blend(slow.least_torque(), fast.least_torque(), share),
+    most: blend(slow.most_torque(), fast.most_torque(), share),
+  }
+}
+
+fn Sweep.least_torque(self) -> Torque { @points[0].torque_nm }
+fn Sweep.most_torque(self) -> Torque { @points[@points.size - 1].torque_nm }
+
+// `load` runs from 0 at the sweep's least torque to 1 at its most.
+fn Sweep.rate_at(self, load: linear.Fraction) -> Rate {
+  claim @has_rate_up_to(result) and @has_rate_from(result)
+
+  torque = blend(@least_torque(), @most_torque(), load)
+  at = (@points.size - 2).partition_point(i => @points[i + 1].torque_nm <= torque)
+  below = @points[at]
+  above = @points[at + 1]
+  share = fraction_of(torque, below.torque_nm, above.torque_nm)
+  blend(below.fuel_g_per_s, above.fuel_g_per_s, share)
+}

@@ -1,0 +1,73 @@
+const header = "rpm,torque_nm,fuel_g_per_s\n"
+
+// The fuel here is a plane, (rpm + 10 * torque) / 1000, which interpolation has to reproduce.
+const plane = header
+  + "1000,0,1\n1000,100,2\n"
+  + "2000,-40,1.6\n2000,50,2.5\n2000,200,4\n"
+  + "4000,-60,3.4\n4000,120,5.2\n"
+
+fn rate(table: FuelTable, rpm: F64, torque: F64) -> F64? {
+  table.read(rpm, torque)?.grams_per_second
+}
+
+test "a measured point reads as it was measured" {
+  table = parse(plane)
+  expect rate(table, 1000.0, 0.0) == 1.0
+  expect rate(table, 2000.0, 50.0) == 2.5
+  expect rate(table, 4000.0, 120.0) == 5.2
+}
+
+test "a bend in a sweep is followed" {
+  table = parse(header + "1000,0,1\n1000,50,1\n1000,100,5\n3000,0,3\n3000,100,7\n")
+  expect rate(table, 1000.0, 75.0) == 3.0
+  expect rate(table, 2000.0, 50.0) == 3.0
+}
+
+test "the limits run straight from one speed to the next" {
+  table = parse(plane)
+  expect table.torque_range(1500.0) == TorqueRange { least: -20.0, most: 150.0 }
+  expect table.torque_range(3000.0) == TorqueRange { least: -50.0, most: 160.0 }
+  expect table.torque_range(each(999.9, 4000.1, F64.nan())) is none
+}
+
+test "there's no figure beyond any edge" {
+  (rpm, torque) = each(
+    (999.9, 50.0),
+    (4000.1, 50.0),
+    (1500.0, 150.1),
+    (1500.0, -20.1),
+    (1500.0, F64.nan()),
+    (F64.infinity(), 0.0),
+  )
+
+  expect parse(plane).read(rpm, torque) is none
+}
+
+test "a plane is reproduced everywhere inside the table" (
+  across: linear.Fraction,
+  up: linear.Fraction,
+) {
+  table = parse(plane)
+  rpm = blend(1000.0, 4000.0, across)
+  range = table.torque_range(rpm) else panic("the speed is in the table")
+  torque = blend(range.least, range.most, up)
+  expect rate(table, rpm, torque) is some(found)
+    and found.is_near((rpm + 10.0 * torque) / 1000.0, 1e-9)
+}
+
+test "a faulty table is refused, with the reason" {
+  out_of_order = "rows must be in order of rpm and then of torque, with no repeats, on line 3"
+  (text, message) = each(
+    ("", "a fuel table needs at least two engine speeds"),
+    ("1000,0,1\n1000,9,2\n", "a fuel table needs at least two engine speeds"),
+    ("1000,0,1\n1000,0,2\n", out_of_order),
+    ("2000,0,1\n1000,9,2\n", out_of_order),
+    ("1000,5,1\n1000,9,2\n", "at 1000 rpm, the torques must run from 0 or less to more than 0"),
+    ("1000,0,1\n", "at 1000 rpm, the torques must run from 0 or less to more than 0"),
+    ("1000,0,-1\n", "fuel_g_per_s: must be 0 to 1000, on line 2"),
+    ("1000,0,NaN\n", "fuel_g_per_s: must be 0 to 1000, on line 2"),
+    ("1000,0\n", "a row has a different number of cells than the header, on line 2"),
+  )
+
+  expect parse(header + text) fails BadInput { message: found } and found == message
+}
