@@ -15,3 +15,7 @@
 5. No fuel figure comes from outside the engine's table.
 6. The energy adds up: what goes to air, tires, climbing and brakes is what the engine, the
    descents and the car's momentum supplied.
+
+## Other rules
+- A trace's times are whole seconds, and it lasts at most a year. Rows that are further apart are
+  joined by straight lines, so a gap between two rows at 0 km/h counts as idling.

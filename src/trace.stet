@@ -1,0 +1,75 @@
+// A route's speed and slope, second by second.
+import csv
+import ./linear { blend }
+import ./rows { BadInput }
+
+pub const kmh_per_m_per_s = 3.6
+
+// A route is driven some number of times a year, so one trip can't take longer than that.
+const longest_seconds = 366 * 24 * 60 * 60
+
+type Time = Int where it >= 0, "must be 0 or more"
+type Kmh = F64 where 0.0 <= it <= 1000.0, "must be 0 to 1000"
+type Percent = F64 where -100.0 <= it <= 100.0, "must be -100 to 100"
+data Sample is csv.Csv { time_s: Time, speed_kmh: Kmh, grade_percent: Percent }
+
+// `speed` is the one to reach by the second's end, in m/s. `grade` is the rise over the run.
+pub data Second { speed: F64, grade: F64 }
+
+// `start_time` is the file's first time, so that a message can name a place in the file.
+pub data Trace { start_time: Int, start_speed: F64, seconds: List<Second> }
+
+// Rows that are more than a second apart are joined by straight lines.
+pub fn parse(text: Str) -> Trace {
+  var samples = List<Sample>()
+  rows.each_row<Sample>(text, sample => {
+    if samples.last() is some(last) {
+      if sample.time_s <= last.time_s {
+        fail BadInput { message: "time_s: must be later than in the row before" }
+      }
+
+      if sample.time_s - samples[0].time_s > longest_seconds {
+        fail BadInput { message: "time_s: must be within a year of the first row" }
+      }
+    }
+
+    samples.push(sample)
+  })
+
+  if samples.size < 2 { fail BadInput { message: "a trace needs at least two rows" } }
+
+  var seconds = List<Second>()
+  for at in 1..samples.size { add_seconds(edit seconds, samples[at - 1], samples[at]) }
+  first = samples[0]
+  Trace { start_time: first.time_s, start_speed: first.speed_kmh / kmh_per_m_per_s, seconds }
+}
+
+fn add_seconds(edit seconds: List<Second>, from: Sample, to: Sample) {
+  gap = to.time_s - from.time_s
+  for elapsed in 1..=gap {
+    end = F64(elapsed) / F64(gap)
+    middle = (F64(elapsed) - 0.5) / F64(gap)
+    seconds.push(Second {
+      speed: blend(from.speed_kmh, to.speed_kmh, end) / kmh_per_m_per_s,
+      grade: blend(from.grade_percent, to.grade_percent, middle) / 100.0,
+    })
+  }
+}
+
+// The time in the trace's file at which `seconds[index]` ends.
+pub fn Trace.time_after(self, index: Size) -> Int { @start_time + index + 1 }
+
+pub fn Trace.meters(self) -> F64 {
+  meters_covered(@start_speed, @seconds, second => second.speed)
+}
+
+// The distance that a run of seconds covers, if speed changes steadily within each.
+pub fn meters_covered<T>(start_speed: F64, seconds: [T], end_speed: pure fn(T) -> F64) -> F64 {
+  var meters = 0.0, speed = start_speed
+  for second in seconds {
+    meters += (speed + end_speed(second)) / 2.0
+    speed = end_speed(second)
+  }
+
+  meters
+}
