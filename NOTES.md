@@ -19,3 +19,8 @@
 ## Other rules
 - A trace's times are whole seconds, and it lasts at most a year. Rows that are further apart are
   joined by straight lines, so a gap between two rows at 0 km/h counts as idling.
+- A car whose `idle_rpm` is outside its fuel table is refused, since idling would have no figure.
+- The clutch slips in first gear, and in any gear that would turn the engine below idle. The engine
+  then revs only as high as the torque needs.
+- While the car slows in gear, the engine drags as hard as its table goes. So fuel is cut off only
+  if the table has negative torques that say so.

@@ -88,6 +88,15 @@ pub fn FuelTable.read(self, rpm: F64, torque: F64) -> Reading? {
   Reading { rpm, torque, grams_per_second: rate }
 }
 
+// Like `read`, but raises the speed as far as it takes to make the torque.
+pub fn FuelTable.read_revving_up(self, rpm: F64, torque: F64) -> Reading? {
+  claim if result is some(reading) { @backs(reading) }
+
+  if @read(rpm, torque) is some(reading) { return reading }
+  enough = try @sweeps.first_where(sweep => sweep.rpm > rpm and sweep.most_torque() >= torque)
+  @read(linear.find_edge(enough.rpm, rpm, faster => @read(faster, torque) is not none), torque)
+}
+
 // The reading lies between two neighboring sweeps: in its speed, in its torque and in its fuel.
 pub spec fn FuelTable.backs(self, reading: Reading) -> Bool {
   any at in 0..@sweeps.size - 1 { lies_between(@sweeps[at], @sweeps[at + 1], reading) }

@@ -55,6 +55,14 @@ test "a plane is reproduced everywhere inside the table" (
     and found.is_near((rpm + 10.0 * torque) / 1000.0, 1e-9)
 }
 
+test "the engine revs up only as far as the torque needs" {
+  table = parse(plane)
+  expect table.read_revving_up(1200.0, 80.0)?.rpm == 1200.0
+  expect table.read_revving_up(1000.0, 150.0) is some(found) and 1500.0 <= found.rpm < 1500.001
+  expect table.read_revving_up(1000.0, 201.0) is none
+  expect table.read_revving_up(3000.0, 190.0) is none
+}
+
 test "a faulty table is refused, with the reason" {
   out_of_order = "rows must be in order of rpm and then of torque, with no repeats, on line 3"
   (text, message) = each(

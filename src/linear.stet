@@ -26,3 +26,18 @@ pub fn fraction_of(value: Value, low: Value, high: Value) -> Fraction {
 expect blend(10.0, 20.0, 0.25) == 12.5 and blend(20.0, 10.0, 0.25) == 17.5
 expect blend(0.7, 0.1, 1.0) == 0.1 and blend(0.1, 0.1, 0.3) == 0.1
 expect fraction_of(12.5, 10.0, 20.0) == 0.25
+
+// Moves from `inside`, where `holds` is true, toward `outside`, and returns a place where it's
+// still true, within a billionth of that distance from one where it isn't.
+pub fn find_edge(inside: F64, outside: F64, holds: fn(F64) -> Bool) -> F64 {
+  var good = inside, bad = outside
+  for _ in 0..30 {
+    middle = (good + bad) / 2.0
+    if holds(middle) { good = middle } else { bad = middle }
+  }
+
+  good
+}
+
+expect 0.299_999_999 < find_edge(0.0, 1.0, x => x <= 0.3) <= 0.3
+expect 0.3 <= find_edge(1.0, 0.0, x => x >= 0.3) < 0.300_000_001

@@ -1,0 +1,117 @@
+// A car's physics: the forces against it, and what its engine has to do to overcome them.
+import json { Json }
+import math { tau }
+import ./fuel_table { FuelTable, Reading }
+import ./rows { BadInput }
+
+const gravity = 9.81     // m/s²
+const air_density = 1.2  // kg/m³, at sea level and 20 °C
+
+// These ranges are far wider than any road vehicle needs. They keep every result finite.
+type Mass = F64 where 1.0 <= it <= 1e6, "must be 1 to 1000000"
+type Factor = F64 where 0.0 <= it <= 100.0, "must be 0 to 100"
+type Share = F64 where 0.0 <= it <= 1.0, "must be 0 to 1"
+type Efficiency = F64 where 0.01 <= it <= 1.0, "must be 0.01 to 1"
+type Radius = F64 where 0.01 <= it <= 10.0, "must be 0.01 to 10"
+type Ratio = F64 where 0.01 <= it <= 1000.0, "must be 0.01 to 1000"
+type ShiftSeconds = Int where 0 <= it <= 60
+type Ratios = List<Ratio> where is_gearbox(it), "must list the ratios from the largest down"
+pub type Name = Text where not it.is_blank(), "can't be blank"
+
+fn is_gearbox(ratios: [Ratio]) -> Bool {
+  ratios.size >= 1 and every i in 1..ratios.size { ratios[i - 1] > ratios[i] }
+}
+
+// A car as a study describes it. `fuel` names one of the study's fuels, and `fuel_table` a file.
+pub data Specs is Json {
+  name: Name,
+  mass_kg: Mass,
+  drag_coefficient: Factor,
+  frontal_area_m2: Factor,
+  rolling_resistance: Share,
+  wheel_radius_m: Radius,
+  gear_ratios: Ratios,
+  final_drive: Ratio,
+  drivetrain_efficiency: Efficiency,
+  min_shift_seconds: ShiftSeconds,
+  idle_rpm: fuel_table.Rpm,
+  fuel: Text,
+  fuel_table: Text,
+}
+
+pub type Car { pub readonly specs: Specs, pub readonly table: FuelTable, idle: Reading }
+  claim @table.backs(@idle)
+
+// One second of driving, from one speed to another in m/s.
+pub data Motion { from: F64, to: F64, grade: F64 }
+
+// What holds the car back, in newtons. `slope` is negative downhill, and `inertia` while slowing.
+pub data Forces { air: F64, tires: F64, slope: F64, inertia: F64 }
+
+// Over one second, this is also the distance in meters.
+pub fn Motion.mean_speed(self) -> F64 { (@from + @to) / 2.0 }
+
+pub fn Forces.total(self) -> F64 { @air + @tires + @slope + @inertia }
+
+pub fn Car.new(take specs: Specs, take table: FuelTable) -> Car {
+  idle = table.read(specs.idle_rpm, 0.0) else {
+    covered = "{table.lowest_rpm()} to {table.highest_rpm()} rpm"
+    fail BadInput { message: "it covers {covered}, but the car idles at {specs.idle_rpm}" }
+  }
+
+  Car { specs, table, idle }
+}
+
+pub fn Car.gear_count(self) -> Size { @specs.gear_ratios.size }
+
+pub fn Car.forces(self, payload_kg: F64, motion: Motion) -> Forces {
+  mass = @specs.mass_kg + payload_kg
+  speed = motion.mean_speed()
+  weight_on_road = mass * gravity / (1.0 + motion.grade * motion.grade).sqrt()
+  Forces {
+    air: 0.5 * air_density * @specs.drag_coefficient * @specs.frontal_area_m2 * speed * speed,
+    tires: @specs.rolling_resistance * weight_on_road,
+    slope: motion.grade * weight_on_road,
+    inertia: mass * (motion.to - motion.from),
+  }
+}
+
+// The engine's speed with the clutch closed. Gears are counted from 0.
+pub fn Car.geared_rpm(self, gear: Size, speed: F64) -> F64 {
+  speed / @meters_per_radian(gear) * 60.0 / tau
+}
+
+pub fn Car.overrevs(self, gear: Size, speed: F64) -> Bool {
+  @geared_rpm(gear, speed) > @table.highest_rpm()
+}
+
+// What the engine does to make this motion in this gear, or none if it can't.
+pub fn Car.engine_for(self, payload_kg: F64, gear: Size, motion: Motion) -> Reading? {
+  claim if result is some(reading) { @table.backs(reading) }
+
+  if motion.mean_speed() == 0.0 { return @idle }
+
+  force = @forces(payload_kg, motion).total()
+  lossless_torque = force * @meters_per_radian(gear)
+  rpm = @geared_rpm(gear, motion.mean_speed())
+  is_too_slow = rpm < @idle.rpm
+  is_too_fast = @overrevs(gear, max(motion.from, motion.to))
+  if force <= 0.0 {
+    if is_too_slow or is_too_fast { return @idle }  // The clutch is open.
+
+    // The engine drags as hard as its table goes, and the brakes do the rest.
+    range = @table.torque_range(rpm) else panic("the speed is between idle and the table's top")
+    return @table.read(rpm, max(lossless_torque * @specs.drivetrain_efficiency, range.least))
+  }
+
+  if is_too_fast { return none }
+  torque = lossless_torque / @specs.drivetrain_efficiency
+  may_slip_clutch = gear == 0 or is_too_slow
+  if may_slip_clutch { return @table.read_revving_up(max(rpm, @idle.rpm), torque) }
+  @table.read(rpm, torque)
+}
+
+// How far the car moves for each radian that the engine turns.
+fn Car.meters_per_radian(self, gear: Size) -> F64 {
+  @specs.wheel_radius_m / (@specs.gear_ratios[gear] * @specs.final_drive)
+}

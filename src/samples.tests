@@ -1,0 +1,32 @@
+// Cars that several modules' tests share.
+import ./car { Car, Specs }
+import ./fuel_table
+
+// The fuel is 0.2 g/s at idle. It's cut off when the wheels turn the engine against -20 Nm.
+pub const engine = "rpm,torque_nm,fuel_g_per_s\n"
+  + "800,-20,0\n800,0,0.2\n800,100,0.8\n"
+  + "2000,-20,0\n2000,0,0.4\n2000,200,3.2\n"
+  + "4000,-20,0\n4000,0,0.9\n4000,200,6.5\n"
+  + "6000,-20,0\n6000,0,1.6\n6000,160,8.4\n"
+
+pub const specs = Specs {
+  name: "Sample",
+  mass_kg: 1000.0,
+  drag_coefficient: 0.25,
+  frontal_area_m2: 2.0,
+  rolling_resistance: 0.01,
+  wheel_radius_m: 0.3,
+  gear_ratios: [3.0, 2.0, 1.5, 1.0, 0.75],
+  final_drive: 4.0,
+  drivetrain_efficiency: 0.9,
+  min_shift_seconds: 3,
+  idle_rpm: 800.0,
+  fuel: "petrol",
+  fuel_table: "engine.csv",
+}
+
+pub fn car_with(changed: Specs) -> Car {
+  Car(changed, fuel_table.parse(engine)) catch e { panic("the sample is valid: {e.message}") }
+}
+
+pub fn sample_car() -> Car { car_with(specs) }
