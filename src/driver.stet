@@ -1,0 +1,107 @@
+// What a driver does in one second: which gear they'd like, and how fast they get in it.
+import ./car { Car, Motion }
+import ./fuel_table { Reading }
+import ./linear
+import ./trace { Second }
+
+// Below this multiple of idle, an engine that pulls lugs, and the driver would rather change down.
+const lugging_factor = 1.5
+
+// The driver leaves a gear that suits only for one that burns less than this share of its fuel.
+const shift_threshold = 0.97
+
+pub data Driver { car: read Car, payload_kg: F64 }
+
+// One second as it was driven. `speed` is the one at its end, in m/s. Gears are counted from 0.
+pub data Step { gear: Size, speed: F64, engine: Reading }
+
+// Follows the trace for a second, or comes as near as the engine allows. Returns none for a stall:
+// the car can't get through the second even by slowing to a stop.
+pub fn Driver.follow(self, gear: Size, speed: F64, second: Second) -> Step? {
+  claim if result is some(step) { step.gear == gear and @car.table.backs(step.engine) }
+
+  if @step_to(gear, speed, second) is some(step) { return step }
+  reachable = linear.find_edge(0.0, second.speed, slower => {
+    @step_to(gear, speed, Second { ..second, speed: slower }) is not none
+  })
+
+  @step_to(gear, speed, Second { ..second, speed: reachable })
+}
+
+fn Driver.step_to(self, gear: Size, speed: F64, second: Second) -> Step? {
+  motion = Motion { from: speed, to: second.speed, grade: second.grade }
+  Step { gear, speed: second.speed, engine: try @car.engine_for(@payload_kg, gear, motion) }
+}
+
+// Picks the gear for `ahead[0]`. `current` is none at the start of a trip.
+pub fn Driver.choose_gear(self, current: Size?, speed: F64, ahead: [Second]) -> Size {
+  require not ahead.is_empty()
+
+  claim result < @car.gear_count() or current == result
+
+  is_standing = speed == 0.0 and ahead[0].speed == 0.0
+  if is_standing { return 0 }
+
+  // A new gear can't be left until the minimum time is up, so it's judged over all of that time.
+  committed = ahead.first_items(max(@car.specs.min_shift_seconds, 1))
+  if @thriftiest_gear(current, speed, committed) is some(gear) { return gear }
+  if current is some(gear) and @fuel_if_suited(gear, speed, ahead[..1]) is not none { return gear }
+  @strongest_gear(current, speed, committed)
+}
+
+// Of the gears that suit all of these seconds, the one that burns least.
+fn Driver.thriftiest_gear(self, current: Size?, speed: F64, seconds: [Second]) -> Size? {
+  claim if result is some(gear) { gear < @car.gear_count() }
+
+  var best: Size? = none, least = F64.infinity()
+  for gear in reverse 0..@car.gear_count() {
+    grams = @fuel_if_suited(gear, speed, seconds) else continue
+    score = if current == gear { grams * shift_threshold } else { grams }
+    if score < least or (score == least and current == gear) { (best, least) = (gear, score) }
+  }
+
+  best
+}
+
+// The grams that a gear burns over these seconds, if it follows them without lugging or
+// overrevving.
+fn Driver.fuel_if_suited(self, gear: Size, start_speed: F64, seconds: [Second]) -> F64? {
+  var speed = start_speed, grams = 0.0
+  for second in seconds {
+    engine = (try @step_to(gear, speed, second)).engine
+    rpm = @car.geared_rpm(gear, (speed + second.speed) / 2.0)
+    lugs = gear > 0 and engine.torque > 0.0 and rpm < lugging_factor * @car.specs.idle_rpm
+    if lugs or @car.overrevs(gear, max(speed, second.speed)) { return none }
+    grams += engine.grams_per_second
+    speed = second.speed
+  }
+
+  grams
+}
+
+// For when no gear suits: the one that falls least behind, and then the one that burns least.
+fn Driver.strongest_gear(self, current: Size?, speed: F64, seconds: [Second]) -> Size {
+  claim result < @car.gear_count()
+
+  var best = @car.gear_count() - 1, least = (F64.infinity(), F64.infinity())
+  for gear in 0..@car.gear_count() {
+    if @car.overrevs(gear, speed) { continue }
+    score = @lag_and_fuel(gear, speed, seconds) else continue
+    if score < least or (score == least and current == gear) { (best, least) = (gear, score) }
+  }
+
+  best
+}
+
+// The worst shortfall in speed and the grams burned, if this gear is held. It's none for a stall.
+fn Driver.lag_and_fuel(self, gear: Size, start_speed: F64, seconds: [Second]) -> (F64, F64)? {
+  var speed = start_speed, lag = 0.0, grams = 0.0
+  for second in seconds {
+    step = try @follow(gear, speed, second)
+    lag = max(lag, second.speed - step.speed)
+    grams += step.engine.grams_per_second
+    speed = step.speed
+  }
+
+  (lag, grams)
+}

@@ -1,0 +1,60 @@
+import ./samples { sample_car }
+
+fn level(speeds: [F64]) -> List<Second> { speeds.map(speed => Second { speed, grade: 0.0 }) }
+
+fn choice(current: Size?, speed: F64, ahead: [Second]) -> Size {
+  vehicle = sample_car()
+  Driver { car: vehicle, payload_kg: 0.0 }.choose_gear(current, speed, ahead)
+}
+
+fn speed_reached(gear: Size, speed: F64, second: Second) -> F64? {
+  vehicle = sample_car()
+  Driver { car: vehicle, payload_kg: 0.0 }.follow(gear, speed, second)?.speed
+}
+
+test "the driver follows the trace exactly if the engine can" {
+  expect speed_reached(3, 20.0, Second { speed: 21.0, grade: 0.0 }) == 21.0
+}
+
+test "or else goes flat out" {
+  // 200 Nm gives 2400 N in fourth. The tires take 98.1 N, and the air 133.4 N at 21.08 m/s.
+  expect speed_reached(3, 20.0, Second { speed: 30.0, grade: 0.0 }) is some(speed)
+    and 22.168 < speed < 22.169
+}
+
+test "a hill that's too steep stalls a moving car, and holds a standing one" {
+  wall = Second { speed: 2.0, grade: 1.0 }
+  expect speed_reached(4, 1.0, wall) is none
+  expect speed_reached(4, 0.0, wall) == 0.0
+}
+
+test "the driver cruises in the highest gear that doesn't lug" {
+  (speed, gear) = each((0.0, 0), (3.0, 0), (5.0, 1), (7.0, 2), (10.0, 3), (13.0, 4), (35.0, 4))
+  expect choice(each(none, 0, 2, 4), speed, level([speed; 3])) == gear
+}
+
+test "the driver changes down for a hill" {
+  expect choice(4, 25.0, [Second { speed: 25.0, grade: 0.19 }; 3]) == 3
+}
+
+test "the driver doesn't change up just before the trace speeds away" {
+  expect choice(2, 20.0, level([20.0, 20.0, 22.5])) == 2
+  expect choice(2, 20.0, level([20.0, 20.0, 20.0, 22.5])) == 4
+}
+
+test "the driver stays in gear if a shift would save nothing" {
+  current = each(2, 3, 4)
+  expect choice(current, 24.0, level([22.0, 20.0, 18.0])) == current
+}
+
+test "the driver doesn't drop into first to brake for a stop" {
+  expect choice(2, 12.0, level([8.0, 4.0, 0.0])) == 2
+}
+
+test "a driver who can't keep up takes the gear that pulls hardest" {
+  expect choice(4, 18.0, level([40.0; 3])) == 1
+}
+
+test "the driver doesn't brake into a gear that would overrev" {
+  expect choice(none, 30.0, level([18.0, 6.0, 0.0])) != 0
+}
