@@ -1,6 +1,7 @@
-// Cars that several modules' tests share.
+// Cars and routes that several modules' tests share.
 import ./car { Car, Specs }
 import ./fuel_table
+import ./trace { Trace }
 
 // The fuel is 0.2 g/s at idle. It's cut off when the wheels turn the engine against -20 Nm.
 pub const engine = "rpm,torque_nm,fuel_g_per_s\n"
@@ -30,3 +31,28 @@ pub fn car_with(changed: Specs) -> Car {
 }
 
 pub fn sample_car() -> Car { car_with(specs) }
+
+// Each row is a time, a speed in km/h and a grade in percent.
+pub fn route_of(samples: [(Int, Int, Int)]) -> Trace {
+  lines = samples.map(((time, speed, grade)) => "{time},{speed},{grade}\n").join("")
+  trace.parse("time_s,speed_kmh,grade_percent\n{lines}") catch e {
+    panic("it's valid: {e.message}")
+  }
+}
+
+type LegSeconds = Int where 1 <= it <= 25
+type LegKmh = Int where 0 <= it <= 140
+type LegGrade = Int where -25 <= it <= 25
+
+// A stretch of a generated route, with the speed and the grade at its end.
+pub data Leg { seconds: LegSeconds, kmh: LegKmh, grade: LegGrade }
+
+pub fn route_through(start_kmh: Int, legs: [Leg]) -> Trace {
+  var samples: List<(Int, Int, Int)> = [(0, start_kmh, 0), (1, start_kmh, 0)], time = 1
+  for leg in legs {
+    time += leg.seconds
+    samples.push((time, leg.kmh, leg.grade))
+  }
+
+  route_of(samples)
+}

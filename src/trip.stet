@@ -1,0 +1,87 @@
+// Drives one car along one trace.
+import ./driver { Driver, Step }
+import ./trace { Trace, kmh_per_m_per_s }
+
+// A car that's always a little slow burns less only because it does less of the job.
+const least_share_of_distance = 0.99
+
+// Why a car couldn't keep up. Times are those of the trace's file, and speeds are in m/s.
+pub type Shortfall =
+  | too_slow(time: Int, wanted: F64, reached: F64)
+  | stalled(time: Int)
+  | fell_short(wanted_meters: F64, reached_meters: F64)
+
+// `steps[i]` is how the trace's `seconds[i]` was driven. They end where the car falls behind.
+pub data Trip { steps: List<Step>, shortfall: Shortfall? }
+
+spec fn shifts_at(steps: [Step], at: Int) -> Bool {
+  0 < at < steps.size and steps[at].gear != steps[at - 1].gear
+}
+
+spec fn spaces_shifts(steps: [Step], min_seconds: Int) -> Bool {
+  every later in 0..steps.size {
+    every earlier in 0..later {
+      if shifts_at(steps, earlier) and shifts_at(steps, later) { later - earlier >= min_seconds }
+    }
+  }
+}
+
+spec fn stays_within(steps: [Step], route: Trace, tolerance_kmh: F64) -> Bool {
+  steps.size <= route.seconds.size and every at in 0..steps.size {
+    (route.seconds[at].speed - steps[at].speed) * 3.6 <= tolerance_kmh
+  }
+}
+
+pub spec fn keeps_up(steps: [Step], route: Trace, tolerance_kmh: F64) -> Bool {
+  steps.size == route.seconds.size
+    and stays_within(steps, route, tolerance_kmh)
+    and meters(steps, route) >= 0.99 * route.meters()
+}
+
+pub fn drive(driver: Driver, route: Trace, tolerance_kmh: F64) -> Trip {
+  claim every step in result.steps { step.gear < driver.car.specs.gear_ratios.size }
+  claim spaces_shifts(result.steps, driver.car.specs.min_shift_seconds)
+  claim every step in result.steps { driver.car.table.backs(step.engine) }
+  claim (result.shortfall is none) == keeps_up(result.steps, route, tolerance_kmh)
+
+  var steps = List<Step>(), speed = route.start_speed, next_shift = 0
+  steps.reserve(route.seconds.size)
+  for at, second in route.seconds {
+    invariant steps.size == at
+    invariant every step in steps { step.gear < driver.car.specs.gear_ratios.size }
+    invariant every step in steps { driver.car.table.backs(step.engine) }
+    invariant stays_within(steps, route, tolerance_kmh)
+    invariant spaces_shifts(steps, driver.car.specs.min_shift_seconds)
+    invariant every shift in 0..steps.size {
+      if shifts_at(steps, shift) { shift + driver.car.specs.min_shift_seconds <= next_shift }
+    }
+
+    current = steps.last()?.gear
+    gear = match current {
+      some(held) if at < next_shift => held
+      else => driver.choose_gear(current, speed, route.seconds[at..])
+    }
+
+    if current is some(left) and left != gear {
+      next_shift = at + driver.car.specs.min_shift_seconds
+    }
+
+    step = driver.follow(gear, speed, second)
+      else return Trip { steps, shortfall: :stalled(route.time_after(at)) }
+
+    steps.push(step)
+    speed = step.speed
+    if not ((second.speed - speed) * kmh_per_m_per_s <= tolerance_kmh) {
+      return Trip { steps, shortfall: :too_slow(route.time_after(at), second.speed, speed) }
+    }
+  }
+
+  reached = meters(steps, route)
+  wanted = route.meters()
+  if reached >= least_share_of_distance * wanted { return Trip { steps, shortfall: none } }
+  Trip { steps, shortfall: :fell_short(wanted, reached) }
+}
+
+fn meters(steps: [Step], route: Trace) -> F64 {
+  trace.meters_covered(route.start_speed, steps, step => step.speed)
+}

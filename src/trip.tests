@@ -1,0 +1,88 @@
+import ./car { Specs }
+import ./samples { Leg, car_with, route_of, route_through, sample_car }
+
+type Pause = Int where 0 <= it <= 8
+type GearCount = Int where 1 <= it <= 5
+
+fn sample_trip(payload_kg: F64, route: Trace, tolerance_kmh: F64 = 3.0) -> Trip {
+  vehicle = sample_car()
+  drive(Driver { car: vehicle, payload_kg }, route, tolerance_kmh)
+}
+
+test "a trip goes up through the gears, and is back in first at the stop" {
+  route = route_of([(0, 0, 0), (3, 0, 0), (33, 90, 0), (43, 90, 0), (63, 0, 0), (70, 0, 0)])
+  trip = sample_trip(0.0, route)
+  expect trip.shortfall is none
+  expect trip.steps.map(step => step.speed) == route.seconds.map(second => second.speed)
+
+  var gears = trip.steps[..43].map(step => step.gear)
+  gears.dedup()
+  expect gears == [0, 1, 2, 3, 4]
+  expect trip.steps[69].gear == 0 and trip.steps[69].engine.rpm == 800.0
+}
+
+test "a car that's too slow is stopped at the first second beyond the tolerance" {
+  trip = sample_trip(0.0, route_of([(100, 72, 0), (105, 72, 0), (106, 108, 0), (120, 108, 0)]))
+  expect trip.shortfall is some(:too_slow(106, wanted, reached))
+    and wanted == 30.0
+    and 23.0 < reached < 25.0
+  expect trip.steps.size == 6
+}
+
+test "a car that lags within the tolerance catches up" {
+  route = route_of([(0, 54, 0), (5, 54, 0), (6, 71, 0), (20, 71, 0)])
+  trip = sample_trip(0.0, route)
+  expect trip.shortfall is none
+  expect trip.steps[5].speed < route.seconds[5].speed
+  expect trip.steps[6].speed == route.seconds[6].speed
+  expect sample_trip(0.0, route, tolerance_kmh: 0.0).shortfall is some(:too_slow(6, _, _))
+}
+
+test "a payload can make a hill too much" {
+  hill = route_of([(0, 80, 10), (60, 80, 10)])
+  expect sample_trip(0.0, hill).shortfall is none
+  expect sample_trip(4000.0, hill).shortfall is some(:too_slow(_, _, _))
+}
+
+test "a car that stalls is flagged" {
+  expect sample_trip(9000.0, route_of([(0, 2, 50), (9, 2, 50)])).shortfall == :stalled(1)
+}
+
+test "a car that never moves isn't let off by a trace that only crawls" {
+  crawl = route_of([(0, 0, 50), (1, 2, 50), (60, 2, 50)])
+  expect sample_trip(9000.0, crawl).shortfall is some(:fell_short(_, reached)) and reached == 0.0
+}
+
+// The tolerance is wide, so that a wild route is driven on, flat out, and not given up.
+test "any car keeps the shift rules on any route" (
+  legs: List<Leg>,
+  pause: Pause,
+  gears: GearCount,
+) {
+  ratios = copy samples.specs.gear_ratios[..gears]
+  vehicle = car_with(Specs { ..samples.specs, gear_ratios: ratios, min_shift_seconds: pause })
+  route = route_through(0, legs)
+  steps = drive(Driver { car: vehicle, payload_kg: 300.0 }, route, 1000.0).steps
+
+  var last_shift = -100
+  for at, step in steps {
+    expect step.gear < gears and step.speed <= route.seconds[at].speed
+    expect 800.0 <= step.engine.rpm <= 6000.0 and -20.0 <= step.engine.torque <= 200.0
+    if at > 0 and step.gear != steps[at - 1].gear {
+      expect at - last_shift >= pause
+      last_shift = at
+    }
+  }
+}
+
+// A false flag would cost a good car its place. This one has over twice the power that's needed.
+test "a car with power to spare is never flagged" (legs: List<Leg>) {
+  var gentle = List<Leg>(), kmh = 0
+  for leg in legs {
+    next = min(leg.kmh, min(kmh + 3 * leg.seconds, 110))
+    gentle.push(Leg { seconds: leg.seconds, kmh: next, grade: min(leg.grade, 2) })
+    kmh = next
+  }
+
+  expect sample_trip(0.0, route_through(0, gentle)).shortfall is none
+}
