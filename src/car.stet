@@ -56,7 +56,7 @@ pub fn Forces.total(self) -> F64 { @air + @tires + @slope + @inertia }
 pub fn Car.new(take specs: Specs, take table: FuelTable) -> Car {
   idle = table.read(specs.idle_rpm, 0.0) else {
     covered = "{table.lowest_rpm()} to {table.highest_rpm()} rpm"
-    fail BadInput { message: "it covers {covered}, but the car idles at {specs.idle_rpm}" }
+    fail BadInput { message: "it covers {covered}, but {specs.name} idles at {specs.idle_rpm}" }
   }
 
   Car { specs, table, idle }

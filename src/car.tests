@@ -57,5 +57,5 @@ test "a car whose idle isn't in its table is refused" {
   expect Car(
     Specs { ..samples.specs, idle_rpm: 700.0 },
     fuel_table.parse(samples.engine),
-  ) fails BadInput { message: "it covers 800 to 6000 rpm, but the car idles at 700" }
+  ) fails BadInput { message: "it covers 800 to 6000 rpm, but Sample idles at 700" }
 }

@@ -56,3 +56,30 @@ pub fn route_through(start_kmh: Int, legs: [Leg]) -> Trace {
 
   route_of(samples)
 }
+
+// Two cars with the same engine, of which only the light one can climb the hill.
+pub const study_json = """
+  \{
+    "fuels": \{"petrol": \{"price_per_liter": 2, "kg_per_liter": 0.75}},
+    "cars": [
+      \{"name": "Heavy", "mass_kg": 4000, {shared_specs}},
+      \{"name": "Light", "mass_kg": 1000, {shared_specs}}
+    ],
+    "routes": [
+      \{"name": "Level", "trace": "level.csv", "payload_kg": 500, "trips_per_year": 1000},
+      \{"name": "Hill", "trace": "traces/hill.csv", "payload_kg": 500, "trips_per_year": 200}
+    ]
+  }
+  """
+
+const shared_specs = """
+  "drag_coefficient": 0.25, "frontal_area_m2": 2, "rolling_resistance": 0.01,
+  "wheel_radius_m": 0.3, "gear_ratios": [3, 2, 1.5, 1, 0.75], "final_drive": 4,
+  "drivetrain_efficiency": 0.9, "min_shift_seconds": 3, "idle_rpm": 800,
+  "fuel": "petrol", "fuel_table": "engine.csv"
+  """
+
+pub const level_csv = "time_s,speed_kmh,grade_percent\n0,72,0\n100,72,0\n"
+
+pub const hill_csv = "time_s,speed_kmh,grade_percent\n"
+  + "0,0,0\n10,0,0\n50,80,0\n60,80,12\n90,80,12\n100,60,-8\n130,0,-8\n"

@@ -1,0 +1,81 @@
+// A study: the candidate cars, the routes and the fuel prices, read from study.json and the CSV
+// files that it names.
+import json { Json }
+import unicode
+import ./car { Car, Name }
+import ./fuel_table
+import ./rows { BadInput }
+import ./trace { Trace }
+
+const index_file = "study.json"
+
+type Price = F64 where 0.0 <= it <= 1e9, "must be 0 to 1000000000"
+type Density = F64 where 0.01 <= it <= 10.0, "must be 0.01 to 10"
+type Payload = F64 where 0.0 <= it <= 1e6, "must be 0 to 1000000"
+type Tolerance = F64 where 0.0 <= it <= 1000.0, "must be 0 to 1000"
+type Trips = Int where it >= 1, "must be 1 or more"
+
+pub data Fuel is Json { price_per_liter: Price, kg_per_liter: Density }
+data RouteEntry is Json { name: Name, trace: Text, payload_kg: Payload, trips_per_year: Trips }
+
+data Index is Json {
+  fuels: Map<Text, Fuel>,
+  cars: List<car.Specs>,
+  routes: List<RouteEntry>,
+  speed_tolerance_kmh: Tolerance = 3.0,
+}
+
+pub data Candidate { car: Car, fuel: Fuel }
+pub data Route { name: Name, trace: Trace, payload_kg: Payload, trips_per_year: Trips }
+pub data Study { candidates: List<Candidate>, routes: List<Route>, tolerance_kmh: Tolerance }
+
+// `read_file` gives the text of one of the study's files, by its name.
+pub fn load(read_file: fn(Str) -> Text fails BadInput) -> Study fails BadInput {
+  index = parse_file(index_file, read_file, parse_index)
+
+  var candidates = List<Candidate>()
+  for specs in index.cars {
+    fuel = index.fuels.get(specs.fuel) else fail BadInput {
+      message: "{index_file}: {specs.name} burns {specs.fuel}, which isn't in fuels",
+    }
+
+    built = parse_file(specs.fuel_table, read_file, text => Car(specs, fuel_table.parse(text)))
+    candidates.push(Candidate { car: built, fuel })
+  }
+
+  routes = index.routes.map(entry => Route {
+    name: entry.name,
+    trace: parse_file(entry.trace, read_file, trace.parse),
+    payload_kg: entry.payload_kg,
+    trips_per_year: entry.trips_per_year,
+  })
+
+  Study { candidates, routes, tolerance_kmh: index.speed_tolerance_kmh }
+}
+
+fn parse_file<T: Owned>(
+  name: Str,
+  read_file: fn(Str) -> Text fails BadInput,
+  parse: fn(Str) -> T fails BadInput,
+) -> T fails BadInput {
+  parse(read_file(name)) catch e { fail BadInput { message: "{name}: {e.message}" } }
+}
+
+fn parse_index(text: Str) -> Index {
+  index = json.decode_strict<Index>(text) catch e { fail BadInput { message: "{e}" } }
+  check_names("cars", index.cars.map(specs => specs.name))
+  check_names("routes", index.routes.map(entry => entry.name))
+  index
+}
+
+// The report tells cars and routes apart by their names alone.
+fn check_names(list: Str, names: [Name]) {
+  if names.is_empty() { fail BadInput { message: "there are no {list}" } }
+
+  var seen = Set<Text>()
+  for name in names {
+    if not seen.add(unicode.name_key(name)) {
+      fail BadInput { message: "two {list} are named {name}" }
+    }
+  }
+}

@@ -1,0 +1,64 @@
+import ./samples
+
+fn load_from(index: Str) -> Study {
+  load(name => match name {
+    "study.json" => index
+    "engine.csv" => samples.engine
+    "level.csv" => samples.level_csv
+    "traces/hill.csv" => samples.hill_csv
+    else => fail BadInput { message: "it's missing" }
+  })
+}
+
+test "a study's files are brought together" {
+  found = load_from(samples.study_json)
+  expect found.candidates[1].car.specs == car.Specs { ..samples.specs, name: "Light" }
+  expect found.candidates[1].fuel == Fuel { price_per_liter: 2.0, kg_per_liter: 0.75 }
+  expect found.routes.map(route => route.trace.seconds.size) == [100, 130]
+  expect found.routes[1].payload_kg == 500.0 and found.routes[1].trips_per_year == 200
+  expect found.tolerance_kmh == 3.0
+}
+
+test "a study can set its own tolerance" {
+  index = samples.study_json.replace(`"cars"`, `"speed_tolerance_kmh": 0.5, "cars"`)
+  expect load_from(index).tolerance_kmh == 0.5
+}
+
+test "a faulty study is refused, with the file and the reason" {
+  (good, bad, message) = each(
+    ("Heavy", "light ", "study.json: two cars are named Light"),
+    ("Hill", "Level", "study.json: two routes are named Level"),
+    (`"fuel": "petrol"`, `"fuel": "gas"`, "study.json: Heavy burns gas, which isn't in fuels"),
+    ("level.csv", "other.csv", "other.csv: it's missing"),
+    ("800", "700", "engine.csv: it covers 800 to 6000 rpm, but Heavy idles at 700"),
+    ("4000", "0", `study.json: "cars[0].mass_kg": must be 1 to 1000000`),
+    (
+      "3, 2, 1.5",
+      "3, 1.5, 2",
+      `study.json: "cars[0].gear_ratios": must list the ratios from the largest down`,
+    ),
+    (
+      "3, 2, 1.5, 1, 0.75",
+      "",
+      `study.json: "cars[0].gear_ratios": must list the ratios from the largest down`,
+    ),
+    (
+      "mass_kg",
+      "weight_kg",
+      `study.json: "cars[0]": line 4: the name at column 23 isn't allowed here`,
+    ),
+    ("Heavy", " ", `study.json: "cars[0].name": can't be blank`),
+    (`"cars"`, `cars`, `study.json: must be JSON, but has a syntax error at line 3, column 3`),
+  )
+
+  expect load_from(samples.study_json.replace(good, bad)) fails BadInput { message: found }
+    and found == message
+}
+
+expect load_from(samples.study_json.replace("level.csv", "engine.csv")) fails BadInput {
+  message: found,
+} and found.starts_with("engine.csv: time_s: there's no column with this name")
+
+expect load_from(`{"fuels": {}, "cars": [], "routes": []}`) fails BadInput {
+  message: "study.json: there are no cars",
+}
