@@ -31,3 +31,4 @@
 - One faulty file or an unknown field refuses the whole study. So do two cars or two routes whose
   names differ only in case, and a number far outside any road vehicle's, whose range the message
   gives.
+- Yearly costs are rounded to two places. Cars that then tie share a place, in the study's order.

@@ -1,0 +1,82 @@
+// Drives every candidate along a route, and ranks those that keep up by their yearly fuel cost.
+import ./driver { Driver }
+import ./rows { BadInput }
+import ./study { Candidate, Route }
+import ./totals { Totals }
+import ./trip { Shortfall, Trip }
+
+pub type Money = Decimal(2)
+
+// `candidate` is an index into the study's candidates. `liters` is for one trip.
+pub data Ranked { candidate: Size, totals: Totals, liters: F64, yearly_cost: Money }
+pub data Flagged { candidate: Size, shortfall: Shortfall }
+pub data Ranking { ranked: List<Ranked>, flagged: List<Flagged> }
+
+pub fn rank(candidates: [Candidate], route: Route, tolerance_kmh: F64) -> Ranking {
+  // A car that keeps up is ranked once. Any other is flagged once, and isn't ranked.
+  claim if succeeds {
+    every index in 0..candidates.size {
+      appears(result, index, keeps_up(candidates[index], route, tolerance_kmh))
+    }
+  }
+
+  claim if succeeds {
+    every later in 0..result.ranked.size {
+      every earlier in 0..later {
+        result.ranked[earlier].yearly_cost <= result.ranked[later].yearly_cost
+      }
+    }
+  }
+
+  var ranked = List<Ranked>(), flagged = List<Flagged>()
+  for index, candidate in candidates {
+    invariant every entry in ranked { entry.candidate < index }
+    invariant every entry in flagged { entry.candidate < index }
+    invariant every done in 0..index {
+      appears(Ranking { ranked, flagged }, done, keeps_up(candidates[done], route, tolerance_kmh))
+    }
+
+    driven = drive(candidate, route, tolerance_kmh)
+    match driven.shortfall {
+      some(shortfall) => flagged.push(Flagged { candidate: index, shortfall })
+      none => ranked.push(price(index, candidate, route, driven))
+    }
+  }
+
+  ranked.sort_by(entry => entry.yearly_cost)
+  Ranking { ranked, flagged }
+}
+
+spec fn keeps_up(candidate: Candidate, route: Route, tolerance_kmh: F64) -> Bool {
+  trip.keeps_up(drive(candidate, route, tolerance_kmh).steps, route.trace, tolerance_kmh)
+}
+
+spec fn appears(ranking: Ranking, index: Int, is_ranked: Bool) -> Bool {
+  times_ranked = ranking.ranked.count(entry => entry.candidate == index)
+  times_flagged = ranking.flagged.count(entry => entry.candidate == index)
+  (times_ranked, times_flagged) == if is_ranked { (1, 0) } else { (0, 1) }
+}
+
+// Counts from 1. Cars that cost the same share a place.
+pub fn Ranking.place_of(self, entry: Ranked) -> Int {
+  1 + @ranked.count(other => other.yearly_cost < entry.yearly_cost)
+}
+
+pub fn drive(candidate: Candidate, route: Route, tolerance_kmh: F64) -> Trip {
+  trip.drive(driver_for(candidate, route), route.trace, tolerance_kmh)
+}
+
+fn driver_for(candidate: Candidate, route: Route) -> Driver {
+  Driver { car: candidate.car, payload_kg: route.payload_kg }
+}
+
+fn price(index: Size, candidate: Candidate, route: Route, driven: Trip) -> Ranked {
+  sums = totals.add_up(driver_for(candidate, route), route.trace, driven.steps)
+  liters = sums.fuel_grams / 1000.0 / candidate.fuel.kg_per_liter
+  cost = liters * F64(route.trips_per_year) * candidate.fuel.price_per_liter
+  yearly_cost = Money.from_float(cost, :half_even) else fail BadInput {
+    message: "the yearly cost of {candidate.car.specs.name} on {route.name} is too large to count",
+  }
+
+  Ranked { candidate: index, totals: sums, liters, yearly_cost }
+}
