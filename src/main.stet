@@ -1,9 +1,10 @@
-// fleet-fuel FOLDER
+// fleet-fuel FOLDER [--log CAR --on ROUTE]
 //
-// Reads the study in FOLDER, and prints the report. Only this module uses ports.
+// Reads the study in FOLDER, and prints the report or one trip's log. Only this module uses ports.
 import cli
 import io
 import system
+import ./logbook
 import ./report
 import ./rows { BadInput }
 import ./study
@@ -11,9 +12,11 @@ import ./study
 // Drives candidate cars along your routes, and ranks them by yearly fuel cost.
 data Options {
   folder: cli.File,  // the folder with study.json and the CSV files that it names
-}
+  log: Text?,        // print this car's trip as CSV, second by second, in place of the report
+  on: Text?,         // the route for --log
+} where (log is none) == (on is none), "--log and --on go together"
 
-Options is cli.Cli { folder as "FOLDER" }
+Options is cli.Cli { folder as "FOLDER", log as "--log CAR", on as "--on ROUTE" }
 
 fn read_file(folder: Path, name: Str) -> Text {
   path = folder.resolve_inside(name) catch e {
@@ -30,8 +33,20 @@ fn load_study(folder: Path) -> study.Study {
 }
 
 fn run(options: Options) {
-  text = report.for_study(load_study(options.folder.path()))
+  plan = load_study(options.folder.path())
+  if options.log is some(car_name) and options.on is some(route_name) {
+    return print_log(logbook.record(plan, car_name, route_name))
+  }
+
+  text = report.for_study(plan)
   io.with_stdout(add => add(text))
+}
+
+fn print_log(book: logbook.Logbook) {
+  io.with_stdout(add => book.write(add))
+  if book.trip.shortfall is some(shortfall) {
+    io.print_error("fleet-fuel: this car can't keep up: {report.describe(shortfall)}")
+  }
 }
 
 fn complain(exit_code: u8, message: Str) -> u8 {
