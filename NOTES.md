@@ -24,7 +24,9 @@
   then revs only as high as the torque needs.
 - While the car slows in gear, the engine drags as hard as its table goes. So fuel is cut off only
   if the table has negative torques that say so.
-- The driver looks ahead by the car's minimum shift time. Of the gears that follow that stretch
+- The driver knows the route. If any legal series of shifts follows the trace exactly, the driver
+  does so too.
+- Within that, the driver looks ahead by the car's minimum shift time. Of the gears that follow that stretch
   without pulling below 1.5 times idle, they take the thriftiest, but don't shift to save 3% or
   less. If there's none, they stay while the present gear suits, and then take the one that falls
   least behind. At a stop they take first.

@@ -64,6 +64,8 @@ pub fn Car.new(take specs: Specs, take table: FuelTable) -> Car {
 
 pub fn Car.gear_count(self) -> Size { @specs.gear_ratios.size }
 
+pub fn Car.gears(self) -> List<Size> { List.filled_by(@gear_count(), gear => Size(gear)) }
+
 pub fn Car.forces(self, payload_kg: F64, motion: Motion) -> Forces {
   mass = @specs.mass_kg + payload_kg
   speed = motion.mean_speed()

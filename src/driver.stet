@@ -33,28 +33,49 @@ fn Driver.step_to(self, gear: Size, speed: F64, second: Second) -> Step? {
   Step { gear, speed: second.speed, engine: try @car.engine_for(@payload_kg, gear, motion) }
 }
 
-// Picks the gear for `ahead[0]`. `current` is none at the start of a trip.
-pub fn Driver.choose_gear(self, current: Size?, speed: F64, ahead: [Second]) -> Size {
-  require not ahead.is_empty()
+// Picks one of `gears` for `ahead[0]`. `current` is none at the start of a trip.
+pub fn Driver.choose_gear(
+  self,
+  gears: [Size],
+  current: Size?,
+  speed: F64,
+  ahead: [Second],
+) -> Size {
+  require not gears.is_empty(), not ahead.is_empty()
 
-  claim result < @car.gear_count() or current == result
+  claim gears.has(result)
 
   is_standing = speed == 0.0 and ahead[0].speed == 0.0
-  if is_standing { return 0 }
+  if is_standing and gears.has(0) { return 0 }
 
   // A new gear can't be left until the minimum time is up, so it's judged over all of that time.
   committed = ahead.first_items(max(@car.specs.min_shift_seconds, 1))
-  if @thriftiest_gear(current, speed, committed) is some(gear) { return gear }
-  if current is some(gear) and @fuel_if_suited(gear, speed, ahead[..1]) is not none { return gear }
-  @strongest_gear(current, speed, committed)
+  if @thriftiest_gear(gears, current, speed, committed) is some(gear) { return gear }
+  if current is some(gear) and gears.has(gear) {
+    if @fuel_if_suited(gear, speed, ahead[..1]) is not none { return gear }
+  }
+
+  // No gear suits, so keeping up comes first.
+  strongest = gears.min_by(gear => {
+    (lag, grams) = @lag_and_fuel(gear, speed, committed) else (F64.infinity(), 0.0)
+    (lag, @car.overrevs(gear, speed), grams, current != gear)
+  })
+
+  strongest else panic("there's a gear")
 }
 
 // Of the gears that suit all of these seconds, the one that burns least.
-fn Driver.thriftiest_gear(self, current: Size?, speed: F64, seconds: [Second]) -> Size? {
-  claim if result is some(gear) { gear < @car.gear_count() }
+fn Driver.thriftiest_gear(
+  self,
+  gears: [Size],
+  current: Size?,
+  speed: F64,
+  seconds: [Second],
+) -> Size? {
+  claim if result is some(gear) { gears.has(gear) }
 
   var best: Size? = none, least = F64.infinity()
-  for gear in reverse 0..@car.gear_count() {
+  for gear in reverse gears {
     grams = @fuel_if_suited(gear, speed, seconds) else continue
     score = if current == gear { grams * shift_threshold } else { grams }
     if score < least or (score == least and current == gear) { (best, least) = (gear, score) }
@@ -77,20 +98,6 @@ fn Driver.fuel_if_suited(self, gear: Size, start_speed: F64, seconds: [Second]) 
   }
 
   grams
-}
-
-// For when no gear suits: the one that falls least behind, and then the one that burns least.
-fn Driver.strongest_gear(self, current: Size?, speed: F64, seconds: [Second]) -> Size {
-  claim result < @car.gear_count()
-
-  var best = @car.gear_count() - 1, least = (F64.infinity(), F64.infinity())
-  for gear in 0..@car.gear_count() {
-    if @car.overrevs(gear, speed) { continue }
-    score = @lag_and_fuel(gear, speed, seconds) else continue
-    if score < least or (score == least and current == gear) { (best, least) = (gear, score) }
-  }
-
-  best
 }
 
 // The worst shortfall in speed and the grams burned, if this gear is held. It's none for a stall.

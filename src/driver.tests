@@ -4,7 +4,7 @@ fn level(speeds: [F64]) -> List<Second> { speeds.map(speed => Second { speed, gr
 
 fn choice(current: Size?, speed: F64, ahead: [Second]) -> Size {
   vehicle = sample_car()
-  Driver { car: vehicle, payload_kg: 0.0 }.choose_gear(current, speed, ahead)
+  Driver { car: vehicle, payload_kg: 0.0 }.choose_gear([0, 1, 2, 3, 4], current, speed, ahead)
 }
 
 fn speed_reached(gear: Size, speed: F64, second: Second) -> F64? {

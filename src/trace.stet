@@ -56,6 +56,10 @@ fn add_seconds(edit seconds: List<Second>, from: Sample, to: Sample) {
   }
 }
 
+pub fn Trace.speed_before(self, index: Size) -> F64 {
+  if index == 0 { @start_speed } else { @seconds[index - 1].speed }
+}
+
 // The time in the trace's file at which `seconds[index]` ends.
 pub fn Trace.time_after(self, index: Size) -> Int { @start_time + index + 1 }
 

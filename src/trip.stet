@@ -1,5 +1,6 @@
 // Drives one car along one trace.
 import ./driver { Driver, Step }
+import ./foresight { Foresight }
 import ./trace { Trace, kmh_per_m_per_s }
 
 // A car that's always a little slow burns less only because it does less of the job.
@@ -44,6 +45,7 @@ pub fn drive(driver: Driver, route: Trace, tolerance_kmh: F64) -> Trip {
   claim every step in result.steps { driver.car.table.backs(step.engine) }
   claim (result.shortfall is none) == keeps_up(result.steps, route, tolerance_kmh)
 
+  sight = Foresight(driver.car, driver.payload_kg, route)
   var steps = List<Step>(), speed = route.start_speed, next_shift = 0
   steps.reserve(route.seconds.size)
   for at, second in route.seconds {
@@ -59,7 +61,12 @@ pub fn drive(driver: Driver, route: Trace, tolerance_kmh: F64) -> Trip {
     current = steps.last()?.gear
     gear = match current {
       some(held) if at < next_shift => held
-      else => driver.choose_gear(current, speed, route.seconds[at..])
+      else => {
+        // The foresight is about the trace's speeds, so it's no guide to a car that's behind.
+        is_on_trace = speed == route.speed_before(at)
+        gears = if is_on_trace { sight.safe_gears(at, current) } else { driver.car.gears() }
+        driver.choose_gear(gears, current, speed, route.seconds[at..])
+      }
     }
 
     if current is some(left) and left != gear {

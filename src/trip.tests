@@ -1,8 +1,15 @@
 import ./car { Specs }
 import ./samples { Leg, car_with, route_of, route_through, sample_car }
+import ./trace { Second }
 
 type Pause = Int where 0 <= it <= 8
 type GearCount = Int where 1 <= it <= 5
+type Gear = Int where 0 <= it <= 4
+type Push = Int where -4 <= it <= 8
+type Slope = Int where -10 <= it <= 10
+
+// One second of a test driver's run: the gear that they'd like, and the m/s that they try to gain.
+data Whim { gear: Gear, push: Push, grade_percent: Slope }
 
 fn sample_trip(payload_kg: F64, route: Trace, tolerance_kmh: F64 = 3.0) -> Trip {
   vehicle = sample_car()
@@ -85,4 +92,41 @@ test "a car with power to spare is never flagged" (legs: List<Leg>) {
   }
 
   expect sample_trip(0.0, route_through(0, gentle)).shortfall is none
+}
+
+// The trace is recorded from the car itself, often flat out, so some legal shifts must follow it.
+fn follows_own_trace(whims: [Whim], pause: Pause) -> Bool {
+  vehicle = car_with(Specs { ..samples.specs, min_shift_seconds: pause })
+  empty = Driver { car: vehicle, payload_kg: 0.0 }
+
+  var seconds = List<Second>(), speed = 10.0, gear: Size = 1, last_shift = -100
+  for at, whim in whims {
+    if whim.gear != gear and at - last_shift >= pause { (gear, last_shift) = (whim.gear, at) }
+    grade = F64(whim.grade_percent) / 100.0
+    wanted = Second { speed: max(speed + F64(whim.push), 0.0), grade }
+    speed = empty.follow(gear, speed, wanted)?.speed else break
+    seconds.push(Second { speed, grade })
+  }
+
+  drive(empty, Trace { start_time: 0, start_speed: 10.0, seconds }, 0.0).shortfall is none
+}
+
+test "a car keeps up with any trace that it could have made" (whims: List<Whim>, pause: Pause) {
+  expect follows_own_trace(whims, pause)
+}
+
+test "a trace that a driver without foresight fell behind on" {
+  gears: [Gear] = [0, 0, 0, 1, 0, 0, 2, 0, 0, 3, 0, 0, 0, 0, 0, 3, 0, 0, 2, 0, 0, 3]
+  pushes: [Push] = [3, 0, 0, 4, 1, 4, -2, 1, 3, 2, 2, 0, 0, 0, 0, 1, 2, 2, -3, 3, 0, 1]
+  whims = List.filled_by(22, at => Whim { gear: gears[at], push: pushes[at], grade_percent: 0 })
+  expect follows_own_trace(whims, 3)
+}
+
+// Only first can make the burst, and it overrevs a second later. So the driver has to take it early
+// enough to leave it again in time.
+test "the driver changes down well before a burst that needs two gears" {
+  route = route_of([(0, 30, 0), (10, 30, 0), (11, 52, 0), (12, 62, 0), (20, 62, 0)])
+  trip = sample_trip(0.0, route)
+  expect trip.shortfall is none
+  expect trip.steps[7..11].map(step => step.gear) == [2, 0, 0, 0]
 }
