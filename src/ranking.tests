@@ -49,3 +49,16 @@ expect rank(
   steady(72, 0, trips_per_year: Int.max_value()),
   3.0,
 ) fails BadInput { message: "the yearly cost of Sample on Steady is too large to count" }
+
+test "any car that a study accepts is flagged or gets finite figures" (
+  specs: Specs,
+  leg: samples.Leg,
+) {
+  candidate = Candidate { ..weighing(1000.0), car: car_with(Specs { ..specs, idle_rpm: 800.0 }) }
+  route = Route { ..steady(0, 0), trace: samples.route_through(0, [leg]) }
+  ranking = rank([candidate], route, 3.0)
+  expect ranking.ranked.size + ranking.flagged.size == 1
+  expect ranking.ranked.all(
+    entry => entry.liters >= 0.0 and entry.totals.energy.spent().is_finite()
+  )
+}
