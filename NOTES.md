@@ -34,3 +34,6 @@
   names differ only in case, and a number far outside any road vehicle's, whose range the message
   gives.
 - Yearly costs are rounded to two places. Cars that then tie share a place, in the study's order.
+- A trip of less than a meter has no figure for L/100 km.
+- A yearly cost that's too large to count ends the run with exit code 2, and no report.
+- `--log` ignores case in names. A flagged car's log ends where it fell behind.

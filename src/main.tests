@@ -75,6 +75,13 @@ test "a route that never moves has a cost, but no fuel per distance" with scenar
   })
 }
 
+test "nor has one that moves less than a meter, where the figure could overflow" with scenarios {
+  with_study(() => {
+    write_file("fleet/level.csv", "time_s,speed_kmh,grade_percent\n0,1e-310,0\n60,1e-310,0\n")
+    expect run_command("fleet").stdout.lines()[4].words().get(5) == "-"
+  })
+}
+
 test "a name can't send codes to the terminal" with scenarios {
   with_study(() => {
     name = each("Heavy", "Light", "Hill")

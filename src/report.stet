@@ -51,7 +51,7 @@ fn cost_table(plan: Study, route: Route, outcome: Ranking) -> Text {
       entry.yearly_cost.text().with_commas(),
       "+{extra.text().with_commas()}",
       fixed(entry.liters * F64(route.trips_per_year), 1).with_commas(),
-      if sums.meters == 0.0 { "-" } else { fixed(entry.liters / sums.meters * 100_000.0, 2) },
+      if sums.meters < 1.0 { "-" } else { fixed(entry.liters / sums.meters * 100_000.0, 2) },
       percent(sums.idle_grams, sums.fuel_grams),
       "{sums.shifts}",
     ])
