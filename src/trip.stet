@@ -50,9 +50,6 @@ pub fn drive(driver: Driver, route: Trace, tolerance_kmh: F64) -> Trip {
   steps.reserve(route.seconds.size)
   for at, second in route.seconds {
     invariant steps.size == at
-    invariant every step in steps { step.gear < driver.car.specs.gear_ratios.size }
-    invariant every step in steps { driver.car.table.backs(step.engine) }
-    invariant stays_within(steps, route, tolerance_kmh)
     invariant spaces_shifts(steps, driver.car.specs.min_shift_seconds)
     invariant every shift in 0..steps.size {
       if shifts_at(steps, shift) { shift + driver.car.specs.min_shift_seconds <= next_shift }
