@@ -26,9 +26,9 @@
   if the table has negative torques that say so.
 - The driver knows the route. If any legal series of shifts follows the trace exactly, the driver
   does so too.
-- Within that, the driver looks ahead by the car's minimum shift time. Of the gears that follow that stretch
-  without pulling below 1.5 times idle, they take the thriftiest, but don't shift to save 3% or
-  less. If there's none, they stay while the present gear suits, and then take the one that falls
+- Within that, the driver looks ahead by the car's minimum shift time. Of the gears that follow that
+  stretch without pulling below 1.5 times idle, they take the thriftiest, but don't shift to save 3%
+  or less. If there's none, they stay while the present gear suits, and then take the one that falls
   least behind. At a stop they take first.
 - One faulty file or an unknown field refuses the whole study. So do two cars or two routes whose
   names differ only in case, and a number far outside any road vehicle's, whose range the message

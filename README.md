@@ -63,14 +63,16 @@ For every car, table and trace, once they've been read:
 - No two shifts are closer together than the car's minimum time.
 - Each second's engine speed and torque lie inside the fuel table, and its fuel is within the range
   that was measured at the two neighboring speeds. The exact figure in that range is only tested.
-- A car is ranked on a route, once, just when its trip drives every second within the tolerance and
-  covers 99% of the distance. Every other car is flagged, once. Adding up the distance is only tested.
+- In any ranking that's made, a car is ranked, once, just when its trip drives every second within
+  the tolerance and covers 99% of the distance. Every other car is flagged, once. Adding up the
+  distance is only tested.
 - The ranked cars are in order of yearly cost. Working out that cost is only tested.
 
 ## What's only tested
 - The forces, torques, fuel totals and costs, against hand calculations.
 - That the energy adds up, and matches the engine's own work, on generated routes.
-- That a car isn't flagged if some legal series of shifts follows the trace exactly.
+- That a car isn't flagged if some legal series of shifts follows the trace exactly. Where none
+  does, the driver tries to lag least, but a cleverer one might stay within the tolerance for longer.
 - The choice of gear, which is thrifty but isn't the best possible.
 - Reading the files, and printing the report and the log. Each number's range is checked as it's read.
 
