@@ -14,7 +14,8 @@ data Point is csv.Csv { rpm: Rpm, torque_nm: Torque, fuel_g_per_s: Rate }
 // The points that were measured at one engine speed.
 type Sweep { rpm: Rpm, points: List<Point> }
   where points.size >= 2,
-    every i in 1..points.size { points[i - 1].torque_nm < points[i].torque_nm }
+    every i in 1..points.size { points[i - 1].torque_nm < points[i].torque_nm },
+    points[0].torque_nm <= 0.0 < points[points.size - 1].torque_nm
 
 pub type FuelTable { sweeps: List<Sweep> }
   where sweeps.size >= 2, every i in 1..sweeps.size { sweeps[i - 1].rpm < sweeps[i].rpm }
@@ -97,7 +98,8 @@ pub fn FuelTable.read_revving_up(self, rpm: F64, torque: F64) -> Reading? {
   @read(linear.find_edge(enough.rpm, rpm, faster => @read(faster, torque) is not none), torque)
 }
 
-// The reading lies between two neighboring sweeps: in its speed, in its torque and in its fuel.
+// The reading lies between two neighboring sweeps, and its fuel is interpolated from the four
+// measured points around it.
 pub spec fn FuelTable.backs(self, reading: Reading) -> Bool {
   any at in 0..@sweeps.size - 1 { lies_between(@sweeps[at], @sweeps[at + 1], reading) }
 }
@@ -106,24 +108,45 @@ spec fn lies_between(slow: Sweep, fast: Sweep, reading: Reading) -> Bool {
   if not (slow.rpm <= reading.rpm <= fast.rpm and slow.rpm < fast.rpm) { return false }
   share = fraction_of(reading.rpm, slow.rpm, fast.rpm)
   least = blend(slow.points[0].torque_nm, fast.points[0].torque_nm, share)
-  most = blend(
-    slow.points[slow.points.size - 1].torque_nm,
-    fast.points[fast.points.size - 1].torque_nm,
-    share,
+  most = blend(slow.top().torque_nm, fast.top().torque_nm, share)
+  if not (least <= reading.torque <= most and least < most) { return false }
+
+  load = fraction_of(reading.torque, least, most)
+  any i in 0..slow.points.size - 1 {
+    any j in 0..fast.points.size - 1 {
+      slow.rate_above(i, load) is some(slow_rate)
+        and fast.rate_above(j, load) is some(fast_rate)
+        and reading.grams_per_second == blend(slow_rate, fast_rate, share)
+    }
+  }
+}
+
+// The sweep's point at full load.
+spec fn Sweep.top(self) -> Point { @points[@points.size - 1] }
+
+// The fuel on the line from this point to the next, or none if the load isn't between the two.
+spec fn Sweep.rate_above(self, at: Int, load: linear.Fraction) -> Rate? {
+  below = try @points.get(at)
+  above = try @points.get(at + 1)
+  torque = blend(@points[0].torque_nm, @top().torque_nm, load)
+  if not (below.torque_nm <= torque <= above.torque_nm) { return none }
+  blend(
+    below.fuel_g_per_s,
+    above.fuel_g_per_s,
+    fraction_of(torque, below.torque_nm, above.torque_nm),
+  )
+}
+
+// A fuel cut-off, or any other thrifty part of the table, can't make full load look cheap.
+pub proof fn full_load_is_paid_for(slow: Sweep, fast: Sweep, reading: Reading) {
+  require lies_between(slow, fast, reading)
+  require reading.torque == blend(
+    slow.top().torque_nm,
+    fast.top().torque_nm,
+    fraction_of(reading.rpm, slow.rpm, fast.rpm),
   )
 
-  rate = reading.grams_per_second
-  least <= reading.torque <= most
-    and (slow.has_rate_up_to(rate) or fast.has_rate_up_to(rate))
-    and (slow.has_rate_from(rate) or fast.has_rate_from(rate))
-}
-
-spec fn Sweep.has_rate_up_to(self, rate: F64) -> Bool {
-  any point in @points { point.fuel_g_per_s <= rate }
-}
-
-spec fn Sweep.has_rate_from(self, rate: F64) -> Bool {
-  any point in @points { point.fuel_g_per_s >= rate }
+  claim reading.grams_per_second >= min(slow.top().fuel_g_per_s, fast.top().fuel_g_per_s)
 }
 
 // Returns the index of a sweep that has `rpm` between it and the next.
@@ -150,7 +173,7 @@ fn Sweep.most_torque(self) -> Torque { @points[@points.size - 1].torque_nm }
 
 // `load` runs from 0 at the sweep's least torque to 1 at its most.
 fn Sweep.rate_at(self, load: linear.Fraction) -> Rate {
-  claim @has_rate_up_to(result) and @has_rate_from(result)
+  claim any at in 0..@points.size - 1 { @rate_above(at, load) == result }
 
   torque = blend(@least_torque(), @most_torque(), load)
   at = (@points.size - 2).partition_point(i => @points[i + 1].torque_nm <= torque)

@@ -79,3 +79,48 @@ test "a faulty table is refused, with the reason" {
 
   expect parse(header + text) fails BadInput { message: found } and found == message
 }
+
+type Figure = Int where 0 <= it <= 50
+type Stride = Int where 1 <= it <= 200
+
+// A row of a generated table: how much more torque it has than the row before, and its fuel.
+data Rise { torque: Stride, rate: Figure }
+data Curve { more_rpm: Stride, drag: Figure, drag_rate: Figure, first: Rise, rest: List<Rise> }
+
+// Neither the torques nor the fuel have to be smooth, or even to rise with the load.
+fn points_of(curves: [Curve]) -> List<Point> {
+  var points = List<Point>(), rpm = 500.0
+  for curve in curves.first_items(8) {
+    rpm += F64(10 * curve.more_rpm)
+    points.push(Point { rpm, torque_nm: -F64(curve.drag), fuel_g_per_s: F64(curve.drag_rate) })
+
+    var torque_nm = 0.0
+    for rise in [curve.first] + curve.rest.first_items(8) {
+      torque_nm += F64(rise.torque)
+      points.push(Point { rpm, torque_nm, fuel_g_per_s: F64(rise.rate) })
+    }
+  }
+
+  points
+}
+
+test "any table gives back each of its rows, and nothing beyond its outer ones" (
+  slowest: Curve,
+  next: Curve,
+  rest: List<Curve>,
+) {
+  points = points_of([slowest, next] + rest)
+  table = parse(header + points.map(p => "{p.rpm},{p.torque_nm},{p.fuel_g_per_s}\n").join(""))
+  for point in points {
+    expect rate(table, point.rpm, point.torque_nm) is some(found)
+      and found.is_near(point.fuel_g_per_s, 1e-9)
+  }
+
+  for run in points.chunks_by(point => point.rpm) {
+    expect rate(table, run[0].rpm, run[0].torque_nm - 1e-6) is none
+    expect rate(table, run[0].rpm, run[run.size - 1].torque_nm + 1e-6) is none
+  }
+
+  expect table.torque_range(points[0].rpm - 1e-6) is none
+  expect table.torque_range(points[points.size - 1].rpm + 1e-6) is none
+}

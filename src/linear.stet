@@ -9,8 +9,12 @@ pub type Fraction = F64 where 0.0 <= it <= 1.0
 pub fn blend(from: Value, to: Value, fraction: Fraction) -> Value {
   claim from <= result <= to or to <= result <= from
   claim (result - (from + (to - from) * fraction)).abs() <= 1e-8
+  claim if fraction == 1.0 { result == to }
 
-  // This form is exact at both ends. The clamp only takes back rounding, as the last claim shows.
+  // The formula gives the same, but the prover allows for rounding even in a product with 1.
+  if fraction == 1.0 { return to }
+
+  // This form is exact at both ends. The clamp only takes back rounding, as the second claim shows.
   (from * (1.0 - fraction) + to * fraction).clamp(min(from, to), max(from, to))
 }
 
@@ -19,6 +23,7 @@ pub fn fraction_of(value: Value, low: Value, high: Value) -> Fraction {
   require low <= value <= high, low < high
 
   claim (low + (high - low) * result - value).abs() <= 1e-8
+  claim if value == high { result == 1.0 }
 
   (value - low) / (high - low)
 }
