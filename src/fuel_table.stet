@@ -61,6 +61,13 @@ pub fn FuelTable.highest_rpm(self) -> Rpm { @sweeps[@sweeps.size - 1].rpm }
 
 // Returns none at a speed that's outside the table.
 pub fn FuelTable.torque_range(self, rpm: F64) -> TorqueRange? {
+  claim (result is not none) == (@lowest_rpm() <= rpm <= @highest_rpm())
+  claim every band in 0..@sweeps.size - 1 {
+    if limits_between(@sweeps[band], @sweeps[band + 1], rpm) is some(limits) { result == limits }
+  } by {
+    sweeps_rise(self)
+  }
+
   at = try @find_band(rpm)
   range_between(@sweeps[at], @sweeps[at + 1], rpm)
 }
@@ -72,9 +79,7 @@ pub fn FuelTable.read(self, rpm: F64, torque: F64) -> Reading? {
   }
 
   // Nothing inside the table is refused.
-  claim if @torque_range(rpm) is some(range) and range.least <= torque <= range.most {
-    result is not none
-  }
+  claim (result is not none) == @covers(rpm, torque)
 
   at = try @find_band(rpm)
   slow = @sweeps[at]
@@ -91,11 +96,43 @@ pub fn FuelTable.read(self, rpm: F64, torque: F64) -> Reading? {
 
 // Like `read`, but raises the speed as far as it takes to make the torque.
 pub fn FuelTable.read_revving_up(self, rpm: F64, torque: F64) -> Reading? {
-  claim if result is some(reading) { @backs(reading) }
+  claim if result is some(reading) {
+    reading.rpm >= rpm and reading.torque == torque and @backs(reading)
+  }
+
+  claim if @covers(rpm, torque) { result?.rpm == rpm }
+
+  // It only gives up if no faster sweep makes the torque.
+  claim if torque >= 0.0 and @reaches_above(rpm, torque) { result is not none }
 
   if @read(rpm, torque) is some(reading) { return reading }
   enough = try @sweeps.first_where(sweep => sweep.rpm > rpm and sweep.most_torque() >= torque)
   @read(linear.find_edge(enough.rpm, rpm, faster => @read(faster, torque) is not none), torque)
+}
+
+// The engine can run at this speed and torque.
+pub spec fn FuelTable.covers(self, rpm: F64, torque: F64) -> Bool {
+  @torque_range(rpm) is some(range) and range.least <= torque <= range.most
+}
+
+proof fn sweeps_rise(table: FuelTable) {
+  claim every later in 0..table.sweeps.size {
+    every earlier in 0..later { table.sweeps[earlier].rpm < table.sweeps[later].rpm }
+  }
+}
+
+pub spec fn FuelTable.reaches_above(self, rpm: F64, torque: F64) -> Bool {
+  any sweep in @sweeps { sweep.rpm > rpm and sweep.top().torque_nm >= torque }
+}
+
+// The limits run straight from one sweep to the next. They're none at a speed that isn't between.
+spec fn limits_between(slow: Sweep, fast: Sweep, rpm: F64) -> TorqueRange? {
+  if not (slow.rpm <= rpm <= fast.rpm and slow.rpm < fast.rpm) { return none }
+  share = fraction_of(rpm, slow.rpm, fast.rpm)
+  TorqueRange {
+    least: blend(slow.points[0].torque_nm, fast.points[0].torque_nm, share),
+    most: blend(slow.top().torque_nm, fast.top().torque_nm, share),
+  }
 }
 
 // The reading lies between two neighboring sweeps, and its fuel is interpolated from the four

@@ -9,9 +9,11 @@ pub type Fraction = F64 where 0.0 <= it <= 1.0
 pub fn blend(from: Value, to: Value, fraction: Fraction) -> Value {
   claim from <= result <= to or to <= result <= from
   claim (result - (from + (to - from) * fraction)).abs() <= 1e-8
+  claim if fraction == 0.0 { result == from }
   claim if fraction == 1.0 { result == to }
 
   // The formula gives the same, but the prover allows for rounding even in a product with 1.
+  if fraction == 0.0 { return from }
   if fraction == 1.0 { return to }
 
   // This form is exact at both ends. The clamp only takes back rounding, as the second claim shows.
@@ -23,6 +25,7 @@ pub fn fraction_of(value: Value, low: Value, high: Value) -> Fraction {
   require low <= value <= high, low < high
 
   claim (low + (high - low) * result - value).abs() <= 1e-8
+  claim if value == low { result == 0.0 }
   claim if value == high { result == 1.0 }
 
   (value - low) / (high - low)
@@ -33,15 +36,46 @@ expect blend(0.7, 0.1, 1.0) == 0.1 and blend(0.1, 0.1, 0.3) == 0.1
 expect fraction_of(12.5, 10.0, 20.0) == 0.25
 
 // Moves from `inside`, where `holds` is true, toward `outside`, and returns a place where it's
-// still true, within a billionth of that distance from one where it isn't.
-pub fn find_edge(inside: F64, outside: F64, holds: fn(F64) -> Bool) -> F64 {
-  var good = inside, bad = outside
-  for _ in 0..30 {
-    middle = (good + bad) / 2.0
-    if holds(middle) { good = middle } else { bad = middle }
+// still true, within about a billionth of that distance from one where it isn't.
+pub fn find_edge(inside: Value, outside: Value, holds: pure fn(Value) -> Bool) -> Value {
+  claim inside <= result <= outside or outside <= result <= inside
+  claim result == inside or holds(result)
+  claim if not holds(outside) {
+    any beyond: Value {
+      not holds(beyond) and is_just_beyond(beyond, result, inside, outside)
+    }
   }
 
+  var good = inside, bad = outside, share_left = 1.0
+  while share_left > 1e-9 {
+    invariant inside <= good <= bad <= outside or outside <= bad <= good <= inside
+    invariant good == inside or holds(good)
+    invariant if not holds(outside) { not holds(bad) }
+    invariant 0.0 <= share_left <= 1.0
+    invariant (bad - good).abs() <= share_left * (outside - inside).abs() + 5e-8
+
+    middle = blend(good, bad, 0.5)
+    proof halving(good, bad, middle, (outside - inside).abs(), share_left)
+    if holds(middle) { good = middle } else { bad = middle }
+    share_left /= 2.0
+  }
+
+  prove is_just_beyond(bad, good, inside, outside)
   good
+}
+
+pub spec fn is_just_beyond(beyond: Value, edge: Value, inside: Value, outside: Value) -> Bool {
+  (edge <= beyond <= outside or outside <= beyond <= edge)
+    and (beyond - edge).abs() <= 1e-9 * (outside - inside).abs() + 1e-7
+}
+
+proof fn halving(good: Value, bad: Value, middle: Value, whole: F64, share: F64) {
+  require 0.0 <= whole <= 3e6, 0.0 <= share <= 1.0
+  require (middle - (good + (bad - good) * 0.5)).abs() <= 1e-8
+  require (bad - good).abs() <= share * whole + 5e-8
+
+  claim (bad - middle).abs() <= share / 2.0 * whole + 5e-8
+  claim (middle - good).abs() <= share / 2.0 * whole + 5e-8
 }
 
 expect 0.299_999_999 < find_edge(0.0, 1.0, x => x <= 0.3) <= 0.3
