@@ -2,7 +2,9 @@
 import json { Json }
 import math { tau }
 import ./fuel_table { FuelTable, Reading }
+import ./physics
 import ./rows { BadInput }
+import ./trace { Grade, Speed }
 
 const gravity = 9.81     // m/s²
 const air_density = 1.2  // kg/m³, at sea level and 20 °C
@@ -16,6 +18,7 @@ type Radius = F64 where 0.01 <= it <= 10.0, "must be 0.01 to 10"
 type Ratio = F64 where 0.01 <= it <= 1000.0, "must be 0.01 to 1000"
 type ShiftSeconds = Int where 0 <= it <= 60
 type Ratios = List<Ratio> where is_gearbox(it), "must list the ratios from the largest down"
+pub type Payload = F64 where 0.0 <= it <= 1e6, "must be 0 to 1000000"
 pub type Name = Text where not it.is_blank(), "can't be blank"
 
 fn is_gearbox(ratios: [Ratio]) -> Bool {
@@ -40,10 +43,10 @@ pub data Specs is Json {
 }
 
 pub type Car { pub readonly specs: Specs, pub readonly table: FuelTable, idle: Reading }
-  claim @table.backs(@idle)
+  claim @table.backs(@idle) and @idle.rpm == @specs.idle_rpm and @idle.torque == 0.0
 
-// One second of driving, from one speed to another in m/s.
-pub data Motion { from: F64, to: F64, grade: F64 }
+// One second of driving, from one speed to another.
+pub data Motion { from: Speed, to: Speed, grade: Grade }
 
 // What holds the car back, in newtons. `slope` is negative downhill, and `inertia` while slowing.
 pub data Forces { air: F64, tires: F64, slope: F64, inertia: F64 }
@@ -66,7 +69,9 @@ pub fn Car.gear_count(self) -> Size { @specs.gear_ratios.size }
 
 pub fn Car.gears(self) -> List<Size> { List.filled_by(@gear_count(), gear => Size(gear)) }
 
-pub fn Car.forces(self, payload_kg: F64, motion: Motion) -> Forces {
+pub fn Car.forces(self, payload_kg: Payload, motion: Motion) -> Forces {
+  claim identical(result, physics.forces(@specs, payload_kg, motion))
+
   mass = @specs.mass_kg + payload_kg
   speed = motion.mean_speed()
   weight_on_road = mass * gravity / (1.0 + motion.grade * motion.grade).sqrt()
@@ -88,16 +93,25 @@ pub fn Car.overrevs(self, gear: Size, speed: F64) -> Bool {
 }
 
 // What the engine does to make this motion in this gear, or none if it can't.
-pub fn Car.engine_for(self, payload_kg: F64, gear: Size, motion: Motion) -> Reading? {
-  claim if result is some(reading) { @table.backs(reading) }
+pub fn Car.engine_for(self, payload_kg: Payload, gear: Size, motion: Motion) -> Reading? {
+  claim if result is some(reading) { physics.drives(self, payload_kg, gear, motion, reading) }
+  claim (result is not none) == physics.is_within_reach(self, payload_kg, gear, motion)
 
   if motion.mean_speed() == 0.0 { return @idle }
 
   force = @forces(payload_kg, motion).total()
   lossless_torque = force * @meters_per_radian(gear)
   rpm = @geared_rpm(gear, motion.mean_speed())
+  prove identical(force, physics.pull(@specs, payload_kg, motion))
+  prove identical(@meters_per_radian(gear), physics.lever(@specs, gear))
+  prove identical(rpm, physics.rpm_at(@specs, gear, physics.mean_speed(motion)))
+  prove 0.0 < @meters_per_radian(gear) <= 1e6
+  prove force.abs() <= 1e10
+  prove if force > 0.0 { lossless_torque / @specs.drivetrain_efficiency >= 0.0 }
+  prove if force <= 0.0 { lossless_torque * @specs.drivetrain_efficiency <= 0.0 }
   is_too_slow = rpm < @idle.rpm
   is_too_fast = @overrevs(gear, max(motion.from, motion.to))
+  prove is_too_fast == physics.overrevs(self, gear, motion)
   if force <= 0.0 {
     if is_too_slow or is_too_fast { return @idle }  // The clutch is open.
 

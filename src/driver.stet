@@ -1,8 +1,8 @@
 // What a driver does in one second: which gear they'd like, and how fast they get in it.
-import ./car { Car, Motion }
+import ./car { Car, Motion, Payload }
 import ./fuel_table { Reading }
 import ./linear
-import ./trace { Second }
+import ./trace { Second, Speed }
 
 // Below this multiple of idle, an engine that pulls lugs, and the driver would rather change down.
 const lugging_factor = 1.5
@@ -10,14 +10,14 @@ const lugging_factor = 1.5
 // The driver leaves a gear that suits only for one that burns less than this share of its fuel.
 const shift_threshold = 0.97
 
-pub data Driver { car: read Car, payload_kg: F64 }
+pub data Driver { car: read Car, payload_kg: Payload }
 
-// One second as it was driven. `speed` is the one at its end, in m/s. Gears are counted from 0.
-pub data Step { gear: Size, speed: F64, engine: Reading }
+// One second as it was driven. `speed` is the one at its end. Gears are counted from 0.
+pub data Step { gear: Size, speed: Speed, engine: Reading }
 
 // Follows the trace for a second, or comes as near as the engine allows. Returns none for a stall:
 // the car can't get through the second even by slowing to a stop.
-pub fn Driver.follow(self, gear: Size, speed: F64, second: Second) -> Step? {
+pub fn Driver.follow(self, gear: Size, speed: Speed, second: Second) -> Step? {
   claim if result is some(step) { step.gear == gear and @car.table.backs(step.engine) }
 
   if @step_to(gear, speed, second) is some(step) { return step }
@@ -28,7 +28,7 @@ pub fn Driver.follow(self, gear: Size, speed: F64, second: Second) -> Step? {
   @step_to(gear, speed, Second { ..second, speed: reachable })
 }
 
-fn Driver.step_to(self, gear: Size, speed: F64, second: Second) -> Step? {
+fn Driver.step_to(self, gear: Size, speed: Speed, second: Second) -> Step? {
   motion = Motion { from: speed, to: second.speed, grade: second.grade }
   Step { gear, speed: second.speed, engine: try @car.engine_for(@payload_kg, gear, motion) }
 }
@@ -38,7 +38,7 @@ pub fn Driver.choose_gear(
   self,
   gears: [Size],
   current: Size?,
-  speed: F64,
+  speed: Speed,
   ahead: [Second],
 ) -> Size {
   require not gears.is_empty(), not ahead.is_empty()
@@ -69,7 +69,7 @@ fn Driver.thriftiest_gear(
   self,
   gears: [Size],
   current: Size?,
-  speed: F64,
+  speed: Speed,
   seconds: [Second],
 ) -> Size? {
   claim if result is some(gear) { gears.has(gear) }
@@ -86,7 +86,7 @@ fn Driver.thriftiest_gear(
 
 // The grams that a gear burns over these seconds, if it follows them without lugging or
 // overrevving.
-fn Driver.fuel_if_suited(self, gear: Size, start_speed: F64, seconds: [Second]) -> F64? {
+fn Driver.fuel_if_suited(self, gear: Size, start_speed: Speed, seconds: [Second]) -> F64? {
   var speed = start_speed, grams = 0.0
   for second in seconds {
     engine = (try @step_to(gear, speed, second)).engine
@@ -101,7 +101,7 @@ fn Driver.fuel_if_suited(self, gear: Size, start_speed: F64, seconds: [Second]) 
 }
 
 // The worst shortfall in speed and the grams burned, if this gear is held. It's none for a stall.
-fn Driver.lag_and_fuel(self, gear: Size, start_speed: F64, seconds: [Second]) -> (F64, F64)? {
+fn Driver.lag_and_fuel(self, gear: Size, start_speed: Speed, seconds: [Second]) -> (F64, F64)? {
   var speed = start_speed, lag = 0.0, grams = 0.0
   for second in seconds {
     step = try @follow(gear, speed, second)

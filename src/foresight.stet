@@ -1,6 +1,6 @@
 // What a driver who knows the route can tell about each gear. A shift that looks fine now can leave
 // the car unable to make the next one in time, and the car shouldn't be flagged for that.
-import ./car { Car, Motion }
+import ./car { Car, Motion, Payload }
 import ./trace { Trace }
 
 // The index of the first second that can't be followed exactly, after the best of later shifts.
@@ -14,7 +14,7 @@ pub type Foresight {
 }
 
 // Works back from the end of the trace, since each second's reach depends on later ones.
-pub fn Foresight.new(vehicle: Car, payload_kg: F64, route: Trace) -> Foresight {
+pub fn Foresight.new(vehicle: Car, payload_kg: Payload, route: Trace) -> Foresight {
   claim result.gear_count == vehicle.gear_count()
 
   end = route.seconds.size

@@ -62,6 +62,7 @@ pub fn FuelTable.highest_rpm(self) -> Rpm { @sweeps[@sweeps.size - 1].rpm }
 // Returns none at a speed that's outside the table.
 pub fn FuelTable.torque_range(self, rpm: F64) -> TorqueRange? {
   claim (result is not none) == (@lowest_rpm() <= rpm <= @highest_rpm())
+  claim if result is some(range) { range.least <= 0.0 < range.most }
   claim every band in 0..@sweeps.size - 1 {
     if limits_between(@sweeps[band], @sweeps[band + 1], rpm) is some(limits) { result == limits }
   } by {
@@ -75,7 +76,7 @@ pub fn FuelTable.torque_range(self, rpm: F64) -> TorqueRange? {
 // Returns none at a speed or a torque that's outside the table.
 pub fn FuelTable.read(self, rpm: F64, torque: F64) -> Reading? {
   claim if result is some(reading) {
-    reading.rpm == rpm and reading.torque == torque and @backs(reading)
+    identical(reading.rpm, rpm) and reading.torque == torque and @backs(reading)
   }
 
   // Nothing inside the table is refused.
@@ -95,24 +96,50 @@ pub fn FuelTable.read(self, rpm: F64, torque: F64) -> Reading? {
 }
 
 // Like `read`, but raises the speed as far as it takes to make the torque.
-pub fn FuelTable.read_revving_up(self, rpm: F64, torque: F64) -> Reading? {
+pub fn FuelTable.read_revving_up(self, rpm: Rpm, torque: F64) -> Reading? {
   claim if result is some(reading) {
-    reading.rpm >= rpm and reading.torque == torque and @backs(reading)
+    @revs_up_to(rpm, torque, reading.rpm) and reading.torque == torque and @backs(reading)
   }
 
-  claim if @covers(rpm, torque) { result?.rpm == rpm }
-
-  // It only gives up if no faster sweep makes the torque.
-  claim if torque >= 0.0 and @reaches_above(rpm, torque) { result is not none }
+  claim if torque >= 0.0 {
+    (result is not none) == (@covers(rpm, torque) or @reaches_above(rpm, torque))
+  }
 
   if @read(rpm, torque) is some(reading) { return reading }
   enough = try @sweeps.first_where(sweep => sweep.rpm > rpm and sweep.most_torque() >= torque)
-  @read(linear.find_edge(enough.rpm, rpm, faster => @read(faster, torque) is not none), torque)
+  raised = linear.find_edge(enough.rpm, rpm, faster => @read(faster, torque) is not none)
+  prove if torque >= 0.0 { @covers(enough.rpm, torque) } by { covers_sweep(self, enough, torque) }
+  prove if torque >= 0.0 { @covers(raised, torque) }
+  prove any slower: linear.Value {
+    not @covers(slower, torque) and linear.is_just_beyond(slower, raised, enough.rpm, rpm)
+  }
+
+  prove every slower: linear.Value {
+    if linear.is_just_beyond(slower, raised, enough.rpm, rpm) {
+      rpm <= slower <= raised and raised - slower <= 0.001
+    }
+  }
+
+  prove @revs_up_to(rpm, torque, raised)
+  @read(raised, torque)
 }
 
 // The engine can run at this speed and torque.
 pub spec fn FuelTable.covers(self, rpm: F64, torque: F64) -> Bool {
   @torque_range(rpm) is some(range) and range.least <= torque <= range.most
+}
+
+proof fn covers_sweep(table: FuelTable, sweep: Sweep, torque: F64) {
+  require any other in table.sweeps { identical(other, sweep) }
+  require 0.0 <= torque <= sweep.top().torque_nm
+
+  claim table.covers(sweep.rpm, torque)
+
+  if table.sweeps.find_where(other => identical(other, sweep)) is some(at) {
+    band = if at == 0 { 0 } else { at - 1 }
+    prove limits_between(table.sweeps[band], table.sweeps[band + 1], sweep.rpm) is some(limits)
+      and limits.least <= torque <= limits.most
+  }
 }
 
 proof fn sweeps_rise(table: FuelTable) {
@@ -121,6 +148,15 @@ proof fn sweeps_rise(table: FuelTable) {
   }
 }
 
+// The engine stays at `rpm` if it can make the torque there, and otherwise only just reaches it.
+pub spec fn FuelTable.revs_up_to(self, rpm: F64, torque: F64, raised: F64) -> Bool {
+  if @covers(rpm, torque) { return raised == rpm }
+  any slower: linear.Value {
+    rpm <= slower <= raised and raised - slower <= 0.001 and not @covers(slower, torque)
+  }
+}
+
+// A faster sweep makes this torque.
 pub spec fn FuelTable.reaches_above(self, rpm: F64, torque: F64) -> Bool {
   any sweep in @sweeps { sweep.rpm > rpm and sweep.top().torque_nm >= torque }
 }
@@ -138,6 +174,7 @@ spec fn limits_between(slow: Sweep, fast: Sweep, rpm: F64) -> TorqueRange? {
 // The reading lies between two neighboring sweeps, and its fuel is interpolated from the four
 // measured points around it.
 pub spec fn FuelTable.backs(self, reading: Reading) -> Bool {
+  opaque
   any at in 0..@sweeps.size - 1 { lies_between(@sweeps[at], @sweeps[at + 1], reading) }
 }
 

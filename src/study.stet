@@ -2,7 +2,7 @@
 // files that it names.
 import json { Json }
 import unicode
-import ./car { Car, Name }
+import ./car { Car, Name, Payload }
 import ./fuel_table
 import ./rows { BadInput }
 import ./trace { Trace }
@@ -11,7 +11,6 @@ const index_file = "study.json"
 
 type Price = F64 where 0.0 <= it <= 1e9, "must be 0 to 1000000000"
 type Density = F64 where 0.01 <= it <= 10.0, "must be 0.01 to 10"
-type Payload = F64 where 0.0 <= it <= 1e6, "must be 0 to 1000000"
 type Tolerance = F64 where 0.0 <= it <= 1000.0, "must be 0 to 1000"
 type Trips = Int where it >= 1, "must be 1 or more"
 

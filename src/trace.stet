@@ -13,11 +13,17 @@ type Kmh = F64 where 0.0 <= it <= 1000.0, "must be 0 to 1000"
 type Percent = F64 where -100.0 <= it <= 100.0, "must be -100 to 100"
 data Sample is csv.Csv { time_s: Time, speed_kmh: Kmh, grade_percent: Percent }
 
-// `speed` is the one to reach by the second's end, in m/s. `grade` is the rise over the run.
-pub data Second { speed: F64, grade: F64 }
+// In m/s, with room for the fastest row.
+pub type Speed = F64 where 0.0 <= it <= 280.0
+
+// The rise over the run.
+pub type Grade = F64 where -1.0 <= it <= 1.0
+
+// `speed` is the one to reach by the second's end.
+pub data Second { speed: Speed, grade: Grade }
 
 // `start_time` is the file's first time, so that a message can name a place in the file.
-pub data Trace { start_time: Int, start_speed: F64, seconds: List<Second> }
+pub data Trace { start_time: Int, start_speed: Speed, seconds: List<Second> }
 
 // Rows that are more than a second apart are joined by straight lines.
 pub fn parse(text: Str) -> Trace {
@@ -56,7 +62,7 @@ fn add_seconds(edit seconds: List<Second>, from: Sample, to: Sample) {
   }
 }
 
-pub fn Trace.speed_before(self, index: Size) -> F64 {
+pub fn Trace.speed_before(self, index: Size) -> Speed {
   if index == 0 { @start_speed } else { @seconds[index - 1].speed }
 }
 

@@ -1,0 +1,128 @@
+// The model that the claims hold a car to. It's never built, and it shares no formula or constant
+// with the code that it checks, so keep the two apart.
+import math { tau }
+import ./car { Car, Forces, Motion, Payload, Specs }
+import ./fuel_table { Reading }
+
+pub spec fn mean_speed(motion: Motion) -> F64 { (motion.from + motion.to) / 2.0 }
+
+pub spec fn forces(specs: Specs, payload_kg: Payload, motion: Motion) -> Forces {
+  mass = specs.mass_kg + payload_kg
+  speed = mean_speed(motion)
+  normal = mass * 9.81 / (1.0 + motion.grade * motion.grade).sqrt()
+  Forces {
+    air: 0.5 * 1.2 * specs.drag_coefficient * specs.frontal_area_m2 * speed * speed,
+    tires: specs.rolling_resistance * normal,
+    slope: motion.grade * normal,
+    inertia: mass * (motion.to - motion.from),
+  }
+}
+
+// The force that the wheels have to put on the road. It's negative if the car has to brake.
+pub spec fn pull(specs: Specs, payload_kg: Payload, motion: Motion) -> F64 {
+  Forces { air, tires, slope, inertia } = forces(specs, payload_kg, motion)
+  air + tires + slope + inertia
+}
+
+// The wheel's radius as the engine feels it through this gear.
+pub spec fn lever(specs: Specs, gear: Size) -> F64 {
+  specs.wheel_radius_m / ((specs.gear_ratios.get(gear) else 0.0) * specs.final_drive)
+}
+
+pub spec fn rpm_at(specs: Specs, gear: Size, speed: F64) -> F64 {
+  speed / lever(specs, gear) * 60.0 / tau
+}
+
+pub spec fn overrevs(vehicle: Car, gear: Size, motion: Motion) -> Bool {
+  rpm_at(vehicle.specs, gear, max(motion.from, motion.to)) > vehicle.table.highest_rpm()
+}
+
+// This reading is from the car's table, and it's what the engine does in this gear and motion.
+pub spec fn drives(
+  vehicle: Car,
+  payload_kg: Payload,
+  gear: Size,
+  motion: Motion,
+  engine: Reading,
+) -> Bool {
+  specs = vehicle.specs
+  if not vehicle.table.backs(engine) { return false }
+
+  idles = engine.rpm == specs.idle_rpm and engine.torque == 0.0
+  if mean_speed(motion) == 0.0 { return idles }
+
+  force = pull(specs, payload_kg, motion)
+  rpm = rpm_at(specs, gear, mean_speed(motion))
+  if force <= 0.0 {
+    if rpm < specs.idle_rpm or overrevs(vehicle, gear, motion) { return idles }
+    limits = vehicle.table.torque_range(rpm) else return false
+    drag = force * lever(specs, gear) * specs.drivetrain_efficiency
+    return engine.rpm == rpm and engine.torque == max(drag, limits.least)
+  }
+
+  torque = force * lever(specs, gear) / specs.drivetrain_efficiency
+  if engine.torque != torque or overrevs(vehicle, gear, motion) { return false }
+  if gear > 0 and not (rpm < specs.idle_rpm) { return engine.rpm == rpm }
+  vehicle.table.revs_up_to(max(rpm, specs.idle_rpm), torque, engine.rpm)
+}
+
+// The engine can make this motion in this gear. Any car can stand, coast or brake.
+pub spec fn is_within_reach(vehicle: Car, payload_kg: Payload, gear: Size, motion: Motion) -> Bool {
+  specs = vehicle.specs
+  force = pull(specs, payload_kg, motion)
+  if mean_speed(motion) == 0.0 or force <= 0.0 { return true }
+  if overrevs(vehicle, gear, motion) { return false }
+
+  rpm = rpm_at(specs, gear, mean_speed(motion))
+  torque = force * lever(specs, gear) / specs.drivetrain_efficiency
+  if gear > 0 and not (rpm < specs.idle_rpm) { return vehicle.table.covers(rpm, torque) }
+  slipping = max(rpm, specs.idle_rpm)
+  vehicle.table.covers(slipping, torque) or vehicle.table.reaches_above(slipping, torque)
+}
+
+// No car gets a free ride: its engine's power, less the drivetrain's losses, is never below the
+// power that its motion takes. The milliwatt and the billionth are for rounding.
+pub proof fn engine_pays_for_motion(
+  vehicle: Car,
+  payload_kg: Payload,
+  gear: Size,
+  motion: Motion,
+  engine: Reading,
+) {
+  require gear < vehicle.specs.gear_ratios.size
+  require drives(vehicle, payload_kg, gear, motion, engine)
+  require pull(vehicle.specs, payload_kg, motion) > 0.0, mean_speed(motion) > 0.0
+
+  claim engine.torque * engine.rpm * tau / 60.0 * vehicle.specs.drivetrain_efficiency
+    >= pull(vehicle.specs, payload_kg, motion) * mean_speed(motion) * (1.0 - 1e-9) - 1e-3
+
+  specs = vehicle.specs
+  force = pull(specs, payload_kg, motion)
+  prove force <= 1e10
+  prove 1e-9 <= lever(specs, gear) <= 1e6
+  prove 0.0 <= engine.rpm <= 1e5
+  prove engine.rpm >= rpm_at(specs, gear, mean_speed(motion))
+  gears_keep_power(
+    force,
+    mean_speed(motion),
+    lever(specs, gear),
+    specs.drivetrain_efficiency,
+    engine.rpm,
+    engine.torque,
+  )
+}
+
+proof fn gears_keep_power(
+  force: F64,
+  speed: F64,
+  arm: F64,
+  efficiency: F64,
+  rpm: F64,
+  torque: F64,
+) {
+  require 0.0 <= force <= 1e10, 0.0 <= speed <= 300.0, 1e-9 <= arm <= 1e6
+  require 0.01 <= efficiency <= 1.0
+  require speed / arm * 60.0 / tau <= rpm <= 1e5, torque == force * arm / efficiency
+
+  claim torque * rpm * tau / 60.0 * efficiency >= force * speed * (1.0 - 1e-9) - 1e-3
+}
