@@ -44,6 +44,7 @@ pub data Specs is Json {
 
 pub type Car { pub readonly specs: Specs, pub readonly table: FuelTable, idle: Reading }
   claim @table.backs(@idle) and @idle.rpm == @specs.idle_rpm and @idle.torque == 0.0
+  claim @table.lowest_rpm() <= @idle.rpm <= @table.highest_rpm()
 
 // One second of driving, from one speed to another.
 pub data Motion { from: Speed, to: Speed, grade: Grade }
@@ -94,6 +95,10 @@ pub fn Car.overrevs(self, gear: Size, speed: F64) -> Bool {
 
 // What the engine does to make this motion in this gear, or none if it can't.
 pub fn Car.engine_for(self, payload_kg: Payload, gear: Size, motion: Motion) -> Reading? {
+  require gear < @gear_count()
+
+  claim never panics
+  claim terminates
   claim if result is some(reading) { physics.drives(self, payload_kg, gear, motion, reading) }
   claim (result is not none) == physics.is_within_reach(self, payload_kg, gear, motion)
 
@@ -110,7 +115,9 @@ pub fn Car.engine_for(self, payload_kg: Payload, gear: Size, motion: Motion) -> 
   prove if force > 0.0 { lossless_torque / @specs.drivetrain_efficiency >= 0.0 }
   prove if force <= 0.0 { lossless_torque * @specs.drivetrain_efficiency <= 0.0 }
   is_too_slow = rpm < @idle.rpm
-  is_too_fast = @overrevs(gear, max(motion.from, motion.to))
+
+  // The second test only differs if the mean is rounded up, which the prover can't rule out.
+  is_too_fast = @overrevs(gear, max(motion.from, motion.to)) or rpm > @table.highest_rpm()
   prove is_too_fast == physics.overrevs(self, gear, motion)
   if force <= 0.0 {
     if is_too_slow or is_too_fast { return @idle }  // The clutch is open.

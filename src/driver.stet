@@ -2,7 +2,8 @@
 import ./car { Car, Motion, Payload }
 import ./fuel_table { Reading }
 import ./linear
-import ./trace { Second, Speed }
+import ./physics
+import ./trace { Grade, Second, Speed }
 
 // Below this multiple of idle, an engine that pulls lugs, and the driver would rather change down.
 const lugging_factor = 1.5
@@ -15,20 +16,87 @@ pub data Driver { car: read Car, payload_kg: Payload }
 // One second as it was driven. `speed` is the one at its end. Gears are counted from 0.
 pub data Step { gear: Size, speed: Speed, engine: Reading }
 
+// The engine can take the car from one speed to the other in a second.
+pub spec fn Driver.can_reach(self, gear: Size, from: Speed, to: Speed, grade: Grade) -> Bool {
+  opaque
+  physics.is_within_reach(@car, @payload_kg, gear, Motion { from, to, grade })
+}
+
+// The step's gear and reading are what take the car from `speed` to the step's own.
+pub spec fn Driver.makes(self, step: Step, speed: Speed, grade: Grade) -> Bool {
+  opaque
+  motion = Motion { from: speed, to: step.speed, grade }
+  physics.drives(@car, @payload_kg, step.gear, motion, step.engine)
+}
+
+// The step meets the trace if its gear can. If not, it's slower, and a hair faster is out of reach.
+pub spec fn Driver.tries_hardest(self, step: Step, speed: Speed, second: Second) -> Bool {
+  opaque
+  if @can_reach(step.gear, speed, second.speed, second.grade) { return step.speed == second.speed }
+  any faster: Speed {
+    step.speed <= faster <= second.speed
+      and faster - step.speed <= 1e-6
+      and not @can_reach(step.gear, speed, faster, second.grade)
+  }
+}
+
+// The car can neither follow this second nor get through it by slowing to a stop.
+pub spec fn Driver.stalls(self, gear: Size, speed: Speed, second: Second) -> Bool {
+  not @can_reach(gear, speed, second.speed, second.grade)
+    and not @can_reach(gear, speed, 0.0, second.grade)
+}
+
 // Follows the trace for a second, or comes as near as the engine allows. Returns none for a stall:
 // the car can't get through the second even by slowing to a stop.
 pub fn Driver.follow(self, gear: Size, speed: Speed, second: Second) -> Step? {
-  claim if result is some(step) { step.gear == gear and @car.table.backs(step.engine) }
+  require gear < @car.gear_count()
+
+  claim match result {
+    some(step) => step.gear == gear
+      and @car.table.backs(step.engine)
+      and @makes(step, speed, second.grade)
+      and @tries_hardest(step, speed, second)
+    none => @stalls(gear, speed, second)
+  }
 
   if @step_to(gear, speed, second) is some(step) { return step }
   reachable = linear.find_edge(0.0, second.speed, slower => {
     @step_to(gear, speed, Second { ..second, speed: slower }) is not none
   })
 
+  prove every faster: Speed {
+    (@step_to(gear, speed, Second { ..second, speed: faster }) is not none)
+      == @can_reach(gear, speed, faster, second.grade)
+  }
+
+  prove any faster: linear.Value {
+    0.0 <= faster <= 280.0
+      and not @can_reach(gear, speed, faster, second.grade)
+      and linear.is_just_beyond(faster, reachable, 0.0, second.speed)
+  }
+
+  prove every faster: linear.Value {
+    if linear.is_just_beyond(faster, reachable, 0.0, second.speed) {
+      reachable <= faster <= second.speed and faster - reachable <= 1e-6
+    }
+  }
+
   @step_to(gear, speed, Second { ..second, speed: reachable })
 }
 
 fn Driver.step_to(self, gear: Size, speed: Speed, second: Second) -> Step? {
+  require gear < @car.gear_count()
+
+  claim never panics
+  claim terminates
+  claim (result is not none) == @can_reach(gear, speed, second.speed, second.grade)
+  claim if result is some(step) {
+    step.gear == gear
+      and identical(step.speed, second.speed)
+      and @car.table.backs(step.engine)
+      and @makes(step, speed, second.grade)
+  }
+
   motion = Motion { from: speed, to: second.speed, grade: second.grade }
   Step { gear, speed: second.speed, engine: try @car.engine_for(@payload_kg, gear, motion) }
 }

@@ -39,33 +39,40 @@ expect fraction_of(12.5, 10.0, 20.0) == 0.25
 // still true, within about a billionth of that distance from one where it isn't.
 pub fn find_edge(inside: Value, outside: Value, holds: pure fn(Value) -> Bool) -> Value {
   claim inside <= result <= outside or outside <= result <= inside
-  claim result == inside or holds(result)
+  claim identical(result, inside) or holds(result)
   claim if not holds(outside) {
     any beyond: Value {
-      not holds(beyond) and is_just_beyond(beyond, result, inside, outside)
+      is_just_beyond(beyond, result, inside, outside) and not holds(beyond)
     }
   }
 
-  var good = inside, bad = outside, share_left = 1.0
-  while share_left > 1e-9 {
+  var good = inside, bad = outside
+  spec var share_left = 1.0
+  for halvings in 0..30 {
     invariant inside <= good <= bad <= outside or outside <= bad <= good <= inside
-    invariant good == inside or holds(good)
+    invariant identical(good, inside) or holds(good)
     invariant if not holds(outside) { not holds(bad) }
     invariant 0.0 <= share_left <= 1.0
+    invariant share_left <= (1.0 + F64(halvings) * 1e-6) / F64(1 << halvings)
     invariant (bad - good).abs() <= share_left * (outside - inside).abs() + 5e-8
 
     middle = blend(good, bad, 0.5)
     proof halving(good, bad, middle, (outside - inside).abs(), share_left)
     if holds(middle) { good = middle } else { bad = middle }
-    share_left /= 2.0
+    prove share_left / 2.0 <= (1.0 + F64(halvings + 1) * 1e-6) / F64(1 << (halvings + 1)) by {
+      cases halvings
+    }
+
+    spec share_left /= 2.0
   }
 
+  prove share_left <= 1e-9
   prove is_just_beyond(bad, good, inside, outside)
   good
 }
 
 pub spec fn is_just_beyond(beyond: Value, edge: Value, inside: Value, outside: Value) -> Bool {
-  (edge <= beyond <= outside or outside <= beyond <= edge)
+  (inside <= edge <= beyond <= outside or outside <= beyond <= edge <= inside)
     and (beyond - edge).abs() <= 1e-9 * (outside - inside).abs() + 1e-7
 }
 

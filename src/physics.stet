@@ -34,7 +34,9 @@ pub spec fn rpm_at(specs: Specs, gear: Size, speed: F64) -> F64 {
 }
 
 pub spec fn overrevs(vehicle: Car, gear: Size, motion: Motion) -> Bool {
-  rpm_at(vehicle.specs, gear, max(motion.from, motion.to)) > vehicle.table.highest_rpm()
+  top = vehicle.table.highest_rpm()
+  rpm_at(vehicle.specs, gear, max(motion.from, motion.to)) > top
+    or rpm_at(vehicle.specs, gear, mean_speed(motion)) > top
 }
 
 // This reading is from the car's table, and it's what the engine does in this gear and motion.

@@ -1,7 +1,7 @@
 // Drives one car along one trace.
 import ./driver { Driver, Step }
 import ./foresight { Foresight }
-import ./trace { Trace, kmh_per_m_per_s }
+import ./trace { Speed, Trace, kmh_per_m_per_s }
 
 // A car that's always a little slow burns less only because it does less of the job.
 const least_share_of_distance = 0.99
@@ -39,17 +39,33 @@ pub spec fn keeps_up(steps: [Step], route: Trace, tolerance_kmh: F64) -> Bool {
     and meters(steps, route) >= 0.99 * route.meters()
 }
 
+// The car's own speed at the start of a second, which may be below the trace's.
+pub spec fn speed_before(steps: [Step], route: Trace, at: Int) -> Speed {
+  if 0 < at <= steps.size { steps[at - 1].speed } else { route.start_speed }
+}
+
+// Each second starts at the speed that the last one ended at, and is driven by the car's own power.
+pub spec fn is_driven(steps: [Step], driver: Driver, route: Trace) -> Bool {
+  steps.size <= route.seconds.size and every at in 0..steps.size {
+    driver.makes(steps[at], speed_before(steps, route, at), route.seconds[at].grade)
+      and driver.tries_hardest(steps[at], speed_before(steps, route, at), route.seconds[at])
+  }
+}
+
 pub fn drive(driver: Driver, route: Trace, tolerance_kmh: F64) -> Trip {
   claim every step in result.steps { step.gear < driver.car.specs.gear_ratios.size }
   claim spaces_shifts(result.steps, driver.car.specs.min_shift_seconds)
   claim every step in result.steps { driver.car.table.backs(step.engine) }
   claim (result.shortfall is none) == keeps_up(result.steps, route, tolerance_kmh)
+  claim is_driven(result.steps, driver, route)
 
   sight = Foresight(driver.car, driver.payload_kg, route)
   var steps = List<Step>(), speed = route.start_speed, next_shift = 0
   steps.reserve(route.seconds.size)
   for at, second in route.seconds {
     invariant steps.size == at
+    invariant identical(speed, speed_before(steps, route, at))
+    invariant is_driven(steps, driver, route)
     invariant spaces_shifts(steps, driver.car.specs.min_shift_seconds)
     invariant every shift in 0..steps.size {
       if shifts_at(steps, shift) { shift + driver.car.specs.min_shift_seconds <= next_shift }
