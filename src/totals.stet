@@ -1,7 +1,9 @@
 // Adds up a trip: its distance, its fuel, and where its energy went.
 import ./car { Motion }
 import ./driver { Driver, Step }
+import ./physics
 import ./trace { Trace }
+import ./trip
 
 // Energy at the wheels, in joules. The first four are what's spent, and the rest what pays for it.
 pub data Energy {
@@ -24,11 +26,68 @@ pub data Totals {
 
 pub fn Energy.spent(self) -> F64 { @air + @tires + @climbing + @brakes }
 
+// One second of a trip, as the model sees it.
+spec fn motion_at(steps: [Step], route: Trace, at: Int) -> Motion {
+  Motion {
+    from: trip.speed_before(steps, route, at),
+    to: trip.speed_before(steps, route, at + 1),
+    grade: route.seconds.get(at)?.grade else 0.0,
+  }
+}
+
+// Each part of the energy is its force times the distance, added up over the first `count` seconds.
+spec fn energy_of(steps: [Step], driver: Driver, route: Trace, count: Int) -> Energy {
+  if count <= 0 { return Energy {} }
+  before = energy_of(steps, driver, route, count - 1)
+  motion = motion_at(steps, route, count - 1)
+  meters = physics.mean_speed(motion)
+  forces = physics.forces(driver.car.specs, driver.payload_kg, motion)
+  rise = forces.slope * meters
+  work = physics.pull(driver.car.specs, driver.payload_kg, motion) * meters
+  Energy {
+    air: before.air + forces.air * meters,
+    tires: before.tires + forces.tires * meters,
+    climbing: if rise > 0.0 { before.climbing + rise } else { before.climbing },
+    brakes: if work > 0.0 { before.brakes } else { before.brakes - work },
+    engine: if work > 0.0 { before.engine + work } else { before.engine },
+    descents: if rise > 0.0 { before.descents } else { before.descents - rise },
+    momentum: before.momentum - forces.inertia * meters,
+  }
+}
+
+// The fuel of the first `count` seconds in which the car stood still.
+spec fn grams_at_stops(steps: [Step], route: Trace, count: Int) -> F64 {
+  if not (0 < count <= steps.size) { return 0.0 }
+  before = grams_at_stops(steps, route, count - 1)
+  is_stop = physics.mean_speed(motion_at(steps, route, count - 1)) == 0.0
+  if is_stop { before + steps[count - 1].engine.grams_per_second } else { before }
+}
+
+pub spec fn grams_burned(steps: [Step]) -> F64 { steps.sum(step => step.engine.grams_per_second) }
+
+// Every total is that of these steps.
+pub spec fn Totals.are_of(self, steps: [Step], driver: Driver, route: Trace) -> Bool {
+  identical(@fuel_grams, grams_burned(steps))
+    and identical(@idle_grams, grams_at_stops(steps, route, steps.size))
+    and identical(@meters, trip.meters_driven(steps, route))
+    and @shifts == range_list(0, steps.size).count(at => trip.shifts_at(steps, at))
+    and identical(@energy, energy_of(steps, driver, route, steps.size))
+}
+
 pub fn add_up(driver: Driver, route: Trace, steps: [Step]) -> Totals {
   require steps.size <= route.seconds.size
 
+  claim result.are_of(steps, driver, route)
+
   var totals = Totals {}, speed = route.start_speed
   for at, step in steps {
+    invariant identical(speed, trip.speed_before(steps, route, at))
+    invariant identical(totals.fuel_grams, grams_burned(steps[..at]))
+    invariant identical(totals.idle_grams, grams_at_stops(steps, route, at))
+    invariant identical(totals.meters, trip.meters_driven(steps[..at], route))
+    invariant totals.shifts == range_list(0, at).count(second => trip.shifts_at(steps, second))
+    invariant identical(totals.energy, energy_of(steps, driver, route, at))
+
     motion = Motion { from: speed, to: step.speed, grade: route.seconds[at].grade }
     meters = motion.mean_speed()
     totals.meters += meters

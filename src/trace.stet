@@ -69,14 +69,26 @@ pub fn Trace.speed_before(self, index: Size) -> Speed {
 // The time in the trace's file at which `seconds[index]` ends.
 pub fn Trace.time_after(self, index: Size) -> Int { @start_time + index + 1 }
 
+// For claims: the meters covered from `start` through these speeds, which are a second apart.
+pub spec fn distance(start: F64, speeds: [F64]) -> F64 {
+  last = speeds.last() else return 0.0
+  before = speeds[..speeds.size - 1]
+  distance(start, before) + ((before.last() else start) + last) / 2.0
+}
+
 pub fn Trace.meters(self) -> F64 {
   meters_covered(@start_speed, @seconds, second => second.speed)
 }
 
 // The distance that a run of seconds covers, if speed changes steadily within each.
 pub fn meters_covered<T>(start_speed: F64, seconds: [T], end_speed: pure fn(T) -> F64) -> F64 {
+  claim identical(result, distance(start_speed, seconds.map(end_speed)))
+
   var meters = 0.0, speed = start_speed
-  for second in seconds {
+  for at, second in seconds {
+    invariant identical(meters, distance(start_speed, seconds[..at].map(end_speed)))
+    invariant identical(speed, if at == 0 { start_speed } else { end_speed(seconds[at - 1]) })
+
     meters += (speed + end_speed(second)) / 2.0
     speed = end_speed(second)
   }

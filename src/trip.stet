@@ -15,7 +15,7 @@ pub type Shortfall =
 // `steps[i]` is how the trace's `seconds[i]` was driven. They end where the car falls behind.
 pub data Trip { steps: List<Step>, shortfall: Shortfall? }
 
-spec fn shifts_at(steps: [Step], at: Int) -> Bool {
+pub spec fn shifts_at(steps: [Step], at: Int) -> Bool {
   0 < at < steps.size and steps[at].gear != steps[at - 1].gear
 }
 
@@ -36,7 +36,15 @@ spec fn stays_within(steps: [Step], route: Trace, tolerance_kmh: F64) -> Bool {
 pub spec fn keeps_up(steps: [Step], route: Trace, tolerance_kmh: F64) -> Bool {
   steps.size == route.seconds.size
     and stays_within(steps, route, tolerance_kmh)
-    and meters(steps, route) >= 0.99 * route.meters()
+    and meters_driven(steps, route) >= 0.99 * meters_wanted(route)
+}
+
+pub spec fn meters_driven(steps: [Step], route: Trace) -> F64 {
+  trace.distance(route.start_speed, steps.map(step => step.speed))
+}
+
+spec fn meters_wanted(route: Trace) -> F64 {
+  trace.distance(route.start_speed, route.seconds.map(second => second.speed))
 }
 
 // The car's own speed at the start of a second, which may be below the trace's.
@@ -52,12 +60,55 @@ pub spec fn is_driven(steps: [Step], driver: Driver, route: Trace) -> Bool {
   }
 }
 
+// The car has this gear, and may be in it in the second after these steps.
+spec fn may_take(steps: [Step], driver: Driver, gear: Size) -> Bool {
+  specs = driver.car.specs
+  if gear >= specs.gear_ratios.size { return false }
+  steps.last()?.gear == gear or every at in 0..steps.size {
+    if shifts_at(steps, at) { steps.size - at >= specs.min_shift_seconds }
+  }
+}
+
+// The flag is about the first thing that went wrong on this trip, and its figures are the trip's.
+pub spec fn is_true_of(
+  shortfall: Shortfall,
+  steps: [Step],
+  driver: Driver,
+  route: Trace,
+  tolerance_kmh: F64,
+) -> Bool {
+  done = steps.size
+  match shortfall {
+    :too_slow(time, wanted, reached) => 0 < done <= route.seconds.size
+      and stays_within(steps[..done - 1], route, tolerance_kmh)
+      and time == route.start_time + done
+      and wanted == route.seconds[done - 1].speed
+      and reached == steps[done - 1].speed
+      and not ((wanted - reached) * 3.6 <= tolerance_kmh)
+    :stalled(time) => done < route.seconds.size
+      and stays_within(steps, route, tolerance_kmh)
+      and time == route.start_time + done + 1
+      and any gear: Size {
+        may_take(steps, driver, gear)
+          and driver.stalls(gear, speed_before(steps, route, done), route.seconds[done])
+      }
+    :fell_short(wanted, reached) => done == route.seconds.size
+      and stays_within(steps, route, tolerance_kmh)
+      and identical(wanted, meters_wanted(route))
+      and identical(reached, meters_driven(steps, route))
+      and not (reached >= 0.99 * wanted)
+  }
+}
+
 pub fn drive(driver: Driver, route: Trace, tolerance_kmh: F64) -> Trip {
   claim every step in result.steps { step.gear < driver.car.specs.gear_ratios.size }
   claim spaces_shifts(result.steps, driver.car.specs.min_shift_seconds)
   claim every step in result.steps { driver.car.table.backs(step.engine) }
   claim (result.shortfall is none) == keeps_up(result.steps, route, tolerance_kmh)
   claim is_driven(result.steps, driver, route)
+  claim if result.shortfall is some(shortfall) {
+    is_true_of(shortfall, result.steps, driver, route, tolerance_kmh)
+  }
 
   sight = Foresight(driver.car, driver.payload_kg, route)
   var steps = List<Step>(), speed = route.start_speed, next_shift = 0
@@ -65,6 +116,8 @@ pub fn drive(driver: Driver, route: Trace, tolerance_kmh: F64) -> Trip {
   for at, second in route.seconds {
     invariant steps.size == at
     invariant identical(speed, speed_before(steps, route, at))
+    invariant stays_within(steps, route, tolerance_kmh)
+    invariant every step in steps { step.gear < driver.car.specs.gear_ratios.size }
     invariant is_driven(steps, driver, route)
     invariant spaces_shifts(steps, driver.car.specs.min_shift_seconds)
     invariant every shift in 0..steps.size {
@@ -86,6 +139,7 @@ pub fn drive(driver: Driver, route: Trace, tolerance_kmh: F64) -> Trip {
       next_shift = at + driver.car.specs.min_shift_seconds
     }
 
+    prove may_take(steps, driver, gear)
     step = driver.follow(gear, speed, second)
       else return Trip { steps, shortfall: :stalled(route.time_after(at)) }
 
@@ -103,5 +157,7 @@ pub fn drive(driver: Driver, route: Trace, tolerance_kmh: F64) -> Trip {
 }
 
 fn meters(steps: [Step], route: Trace) -> F64 {
+  claim identical(result, meters_driven(steps, route))
+
   trace.meters_covered(route.start_speed, steps, step => step.speed)
 }
