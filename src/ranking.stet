@@ -1,5 +1,5 @@
 // Drives every candidate along a route, and ranks those that keep up by their yearly fuel cost.
-import ./driver { Driver }
+import ./driver { Driver, Step }
 import ./rows { BadInput }
 import ./study { Candidate, Route }
 import ./totals { Totals }
@@ -22,9 +22,21 @@ pub fn rank(candidates: [Candidate], route: Route, tolerance_kmh: F64) -> Rankin
 
   claim if succeeds {
     every later in 0..result.ranked.size {
-      every earlier in 0..later {
-        result.ranked[earlier].yearly_cost <= result.ranked[later].yearly_cost
-      }
+      every earlier in 0..later { goes_before(result.ranked[earlier], result.ranked[later]) }
+    }
+  }
+
+  // Every entry is about its own car's trip.
+  claim if succeeds {
+    (every entry in result.ranked { is_priced(entry, candidates, route, tolerance_kmh) })
+      and every entry in result.flagged { is_explained(entry, candidates, route, tolerance_kmh) }
+  }
+
+  // It only fails if a car that keeps up costs too much to count.
+  claim if fails {
+    any candidate in candidates {
+      keeps_up(candidate, route, tolerance_kmh)
+        and cost_of(candidate, route, drive(candidate, route, tolerance_kmh).steps) is none
     }
   }
 
@@ -32,6 +44,12 @@ pub fn rank(candidates: [Candidate], route: Route, tolerance_kmh: F64) -> Rankin
   for index, candidate in candidates {
     invariant every entry in ranked { entry.candidate < index }
     invariant every entry in flagged { entry.candidate < index }
+    invariant every entry in ranked { is_priced(entry, candidates, route, tolerance_kmh) }
+    invariant every entry in flagged { is_explained(entry, candidates, route, tolerance_kmh) }
+    invariant every later in 0..ranked.size {
+      every earlier in 0..later { ranked[earlier].candidate < ranked[later].candidate }
+    }
+
     invariant every done in 0..index {
       appears(Ranking { ranked, flagged }, done, keeps_up(candidates[done], route, tolerance_kmh))
     }
@@ -51,6 +69,49 @@ spec fn keeps_up(candidate: Candidate, route: Route, tolerance_kmh: F64) -> Bool
   trip.keeps_up(drive(candidate, route, tolerance_kmh).steps, route.trace, tolerance_kmh)
 }
 
+// Cars that tie stay in the study's order.
+spec fn goes_before(a: Ranked, b: Ranked) -> Bool {
+  a.yearly_cost < b.yearly_cost or (a.yearly_cost == b.yearly_cost and a.candidate < b.candidate)
+}
+
+// The candidate's own car, with the route's payload.
+spec fn loaded(candidate: Candidate, route: Route) -> Driver {
+  Driver { car: candidate.car, payload_kg: route.payload_kg }
+}
+
+spec fn liters_of(candidate: Candidate, steps: [Step]) -> F64 {
+  totals.grams_burned(steps) / 1000.0 / candidate.fuel.kg_per_liter
+}
+
+spec fn cost_of(candidate: Candidate, route: Route, steps: [Step]) -> Money? {
+  yearly_liters = liters_of(candidate, steps) * F64(route.trips_per_year)
+  Money.from_float(yearly_liters * candidate.fuel.price_per_liter, :half_even)
+}
+
+spec fn is_priced(
+  entry: Ranked,
+  candidates: [Candidate],
+  route: Route,
+  tolerance_kmh: F64,
+) -> Bool {
+  candidate = candidates.get(entry.candidate) else return false
+  steps = drive(candidate, route, tolerance_kmh).steps
+  entry.totals.are_of(steps, loaded(candidate, route), route.trace)
+    and identical(entry.liters, liters_of(candidate, steps))
+    and cost_of(candidate, route, steps) == entry.yearly_cost
+}
+
+spec fn is_explained(
+  entry: Flagged,
+  candidates: [Candidate],
+  route: Route,
+  tolerance_kmh: F64,
+) -> Bool {
+  candidate = candidates.get(entry.candidate) else return false
+  steps = drive(candidate, route, tolerance_kmh).steps
+  trip.is_true_of(entry.shortfall, steps, loaded(candidate, route), route.trace, tolerance_kmh)
+}
+
 spec fn appears(ranking: Ranking, index: Int, is_ranked: Bool) -> Bool {
   times_ranked = ranking.ranked.count(entry => entry.candidate == index)
   times_flagged = ranking.flagged.count(entry => entry.candidate == index)
@@ -63,6 +124,9 @@ pub fn Ranking.place_of(self, entry: Ranked) -> Int {
 }
 
 pub fn drive(candidate: Candidate, route: Route, tolerance_kmh: F64) -> Trip {
+  claim trip.is_driven(result.steps, loaded(candidate, route), route.trace)
+  claim trip.keeps_shift_rules(result.steps, candidate.car.specs)
+
   trip.drive(driver_for(candidate, route), route.trace, tolerance_kmh)
 }
 
@@ -71,6 +135,14 @@ fn driver_for(candidate: Candidate, route: Route) -> Driver {
 }
 
 fn price(index: Size, candidate: Candidate, route: Route, driven: Trip) -> Ranked {
+  claim fails == (cost_of(candidate, route, driven.steps) is none)
+  claim if succeeds {
+    result.candidate == index
+      and result.totals.are_of(driven.steps, loaded(candidate, route), route.trace)
+      and identical(result.liters, liters_of(candidate, driven.steps))
+      and cost_of(candidate, route, driven.steps) == result.yearly_cost
+  }
+
   sums = totals.add_up(driver_for(candidate, route), route.trace, driven.steps)
   liters = sums.fuel_grams / 1000.0 / candidate.fuel.kg_per_liter
   cost = liters * F64(route.trips_per_year) * candidate.fuel.price_per_liter

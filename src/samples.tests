@@ -10,6 +10,12 @@ pub const engine = "rpm,torque_nm,fuel_g_per_s\n"
   + "4000,-20,0\n4000,0,0.9\n4000,200,6.5\n"
   + "6000,-20,0\n6000,0,1.6\n6000,160,8.4\n"
 
+// This one has no fuel cut-off, and its torque falls away early.
+pub const diesel_engine = "rpm,torque_nm,fuel_g_per_s\n"
+  + "700,0,0.1\n700,120,0.6\n"
+  + "1800,0,0.3\n1800,150,1.7\n1800,320,3.5\n"
+  + "4500,0,1.1\n4500,170,5.4\n"
+
 pub const specs = Specs {
   name: "Sample",
   mass_kg: 1000.0,

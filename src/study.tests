@@ -4,6 +4,7 @@ fn load_from(index: Str) -> Study {
   load(name => match name {
     "study.json" => index
     "engine.csv" => samples.engine
+    "diesel.csv" => samples.diesel_engine
     "level.csv" => samples.level_csv
     "traces/hill.csv" => samples.hill_csv
     else => fail BadInput { message: "it's missing" }
@@ -17,6 +18,23 @@ test "a study's files are brought together" {
   expect found.routes.map(route => route.trace.seconds.size) == [100, 130]
   expect found.routes[1].payload_kg == 500.0 and found.routes[1].trips_per_year == 200
   expect found.tolerance_kmh == 3.0
+}
+
+test "each car gets the fuel and the table that it names, and each route its own figures" {
+  index = samples.study_json
+    .replace(`"fuels": {`, `"fuels": {"diesel": {"price_per_liter": 3, "kg_per_liter": 0.8}, `)
+    .replace(`500, "trips_per_year": 200`, `70, "trips_per_year": 200`)
+  (before, some(after)) = index.cut_text(`"fuel": "petrol", "fuel_table": "engine.csv"`)
+    else panic("the first car has these")
+  found = load_from(before + `"fuel": "diesel", "fuel_table": "diesel.csv"` + after)
+
+  expect found.candidates.map(entry => entry.car.specs.mass_kg) == [4000.0, 1000.0]
+  expect found.candidates[0].fuel == Fuel { price_per_liter: 3.0, kg_per_liter: 0.8 }
+  expect found.candidates[1].fuel == Fuel { price_per_liter: 2.0, kg_per_liter: 0.75 }
+  expect found.candidates[0].car.table == fuel_table.parse(samples.diesel_engine)
+  expect found.candidates[1].car.table == fuel_table.parse(samples.engine)
+  expect found.routes.map(route => (route.payload_kg, route.trips_per_year))
+    == [(500.0, 1000), (70.0, 200)]
 }
 
 test "a study can set its own tolerance" {

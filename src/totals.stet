@@ -67,6 +67,7 @@ pub spec fn grams_burned(steps: [Step]) -> F64 { steps.sum(step => step.engine.g
 
 // Every total is that of these steps.
 pub spec fn Totals.are_of(self, steps: [Step], driver: Driver, route: Trace) -> Bool {
+  opaque
   identical(@fuel_grams, grams_burned(steps))
     and identical(@idle_grams, grams_at_stops(steps, route, steps.size))
     and identical(@meters, trip.meters_driven(steps, route))

@@ -1,4 +1,5 @@
 // Drives one car along one trace.
+import ./car { Specs }
 import ./driver { Driver, Step }
 import ./foresight { Foresight }
 import ./trace { Speed, Trace, kmh_per_m_per_s }
@@ -25,6 +26,11 @@ spec fn spaces_shifts(steps: [Step], min_seconds: Int) -> Bool {
       if shifts_at(steps, earlier) and shifts_at(steps, later) { later - earlier >= min_seconds }
     }
   }
+}
+
+pub spec fn keeps_shift_rules(steps: [Step], specs: Specs) -> Bool {
+  spaces_shifts(steps, specs.min_shift_seconds)
+    and every step in steps { step.gear < specs.gear_ratios.size }
 }
 
 spec fn stays_within(steps: [Step], route: Trace, tolerance_kmh: F64) -> Bool {
@@ -101,8 +107,7 @@ pub spec fn is_true_of(
 }
 
 pub fn drive(driver: Driver, route: Trace, tolerance_kmh: F64) -> Trip {
-  claim every step in result.steps { step.gear < driver.car.specs.gear_ratios.size }
-  claim spaces_shifts(result.steps, driver.car.specs.min_shift_seconds)
+  claim keeps_shift_rules(result.steps, driver.car.specs)
   claim every step in result.steps { driver.car.table.backs(step.engine) }
   claim (result.shortfall is none) == keeps_up(result.steps, route, tolerance_kmh)
   claim is_driven(result.steps, driver, route)

@@ -1,4 +1,3 @@
-import ./car { Specs }
 import ./samples { Leg, car_with, route_of, route_through, sample_car }
 import ./trace { Second }
 
