@@ -97,6 +97,7 @@ spec fn is_priced(
   candidate = candidates.get(entry.candidate) else return false
   steps = drive(candidate, route, tolerance_kmh).steps
   entry.totals.are_of(steps, loaded(candidate, route), route.trace)
+    and entry.totals.energy.adds_up(steps.size)
     and identical(entry.liters, liters_of(candidate, steps))
     and cost_of(candidate, route, steps) == entry.yearly_cost
 }
@@ -139,6 +140,7 @@ fn price(index: Size, candidate: Candidate, route: Route, driven: Trip) -> Ranke
   claim if succeeds {
     result.candidate == index
       and result.totals.are_of(driven.steps, loaded(candidate, route), route.trace)
+      and result.totals.energy.adds_up(driven.steps.size)
       and identical(result.liters, liters_of(candidate, driven.steps))
       and cost_of(candidate, route, driven.steps) == result.yearly_cost
   }

@@ -38,6 +38,51 @@ pub fn car_with(changed: Specs) -> Car {
 
 pub fn sample_car() -> Car { car_with(specs) }
 
+type Kilograms = Int where 500 <= it <= 6000
+type Tenths = Int where 1 <= it <= 9
+type GearCount = Int where 1 <= it <= 7
+type Pause = Int where 0 <= it <= 8
+
+// A generated car that could be on the road. Most generated `Specs` can't move, or never run out of
+// power. Each `Tenths` places a figure in its usual range.
+pub data Design {
+  mass_kg: Kilograms,
+  drag: Tenths,
+  area: Tenths,
+  rolling: Tenths,
+  wheel: Tenths,
+  gears: GearCount,
+  final_drive: Tenths,
+  losses: Tenths,
+  pause: Pause,
+  idle: Tenths,
+  is_diesel: Bool,
+}
+
+pub fn Design.specs(self) -> Specs {
+  Specs {
+    name: "Generated",
+    mass_kg: F64(@mass_kg),
+    drag_coefficient: F64(20 + 3 * @drag) / 100.0,
+    frontal_area_m2: F64(15 + 4 * @area) / 10.0,
+    rolling_resistance: F64(5 + @rolling) / 1000.0,
+    wheel_radius_m: F64(25 + 2 * @wheel) / 100.0,
+    gear_ratios: List.filled_by(@gears, gear => 3.6 / (1.0 + 0.8 * F64(gear))),
+    final_drive: F64(25 + 3 * @final_drive) / 10.0,
+    drivetrain_efficiency: F64(100 - 3 * @losses) / 100.0,
+    min_shift_seconds: @pause,
+    idle_rpm: F64(775 + 25 * @idle),
+    fuel: if @is_diesel { "diesel" } else { "petrol" },
+    fuel_table: if @is_diesel { "diesel.csv" } else { "engine.csv" },
+  }
+}
+
+pub fn Design.car(self) -> Car {
+  Car(@specs(), fuel_table.parse(if @is_diesel { diesel_engine } else { engine })) catch e {
+    panic("the design is valid: {e.message}")
+  }
+}
+
 // Each row is a time, a speed in km/h and a grade in percent.
 pub fn route_of(samples: [(Int, Int, Int)]) -> Trace {
   lines = samples.map(((time, speed, grade)) => "{time},{speed},{grade}\n").join("")

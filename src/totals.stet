@@ -1,4 +1,6 @@
 // Adds up a trip: its distance, its fuel, and where its energy went.
+part proofs/totals
+
 import ./car { Motion }
 import ./driver { Driver, Step }
 import ./physics
@@ -38,12 +40,14 @@ spec fn motion_at(steps: [Step], route: Trace, at: Int) -> Motion {
 // Each part of the energy is its force times the distance, added up over the first `count` seconds.
 spec fn energy_of(steps: [Step], driver: Driver, route: Trace, count: Int) -> Energy {
   if count <= 0 { return Energy {} }
-  before = energy_of(steps, driver, route, count - 1)
   motion = motion_at(steps, route, count - 1)
-  meters = physics.mean_speed(motion)
   forces = physics.forces(driver.car.specs, driver.payload_kg, motion)
+  with_second(energy_of(steps, driver, route, count - 1), forces, physics.mean_speed(motion))
+}
+
+spec fn with_second(before: Energy, forces: car.Forces, meters: F64) -> Energy {
+  work = (forces.air + forces.tires + forces.slope + forces.inertia) * meters
   rise = forces.slope * meters
-  work = physics.pull(driver.car.specs, driver.payload_kg, motion) * meters
   Energy {
     air: before.air + forces.air * meters,
     tires: before.tires + forces.tires * meters,
@@ -65,6 +69,30 @@ spec fn grams_at_stops(steps: [Step], route: Trace, count: Int) -> F64 {
 
 pub spec fn grams_burned(steps: [Step]) -> F64 { steps.sum(step => step.engine.grams_per_second) }
 
+// What's spent is what's supplied, apart from rounding. Even after a year, that's under 0.001%.
+pub spec fn Energy.adds_up(self, seconds: Size) -> Bool {
+  opaque
+  @has_no_negative_part() and @gap().abs() <= F64(seconds) * 2e-13 * @turnover()
+}
+
+spec fn Energy.has_no_negative_part(self) -> Bool {
+  @air >= 0.0
+    and @tires >= 0.0
+    and @climbing >= 0.0
+    and @brakes >= 0.0
+    and @engine >= 0.0
+    and @descents >= 0.0
+}
+
+spec fn Energy.gap(self) -> F64 {
+  (@air + @tires + @climbing + @brakes) - (@engine + @descents + @momentum)
+}
+
+// The scale of the rounding. The extra joule covers a trip that barely moves.
+spec fn Energy.turnover(self) -> F64 {
+  @air + @tires + @climbing + @brakes + @engine + @descents + 1.0
+}
+
 // Every total is that of these steps.
 pub spec fn Totals.are_of(self, steps: [Step], driver: Driver, route: Trace) -> Bool {
   opaque
@@ -79,6 +107,7 @@ pub fn add_up(driver: Driver, route: Trace, steps: [Step]) -> Totals {
   require steps.size <= route.seconds.size
 
   claim result.are_of(steps, driver, route)
+  claim result.energy.adds_up(steps.size) by { energy_adds_up(steps, driver, route, steps.size) }
 
   var totals = Totals {}, speed = route.start_speed
   for at, step in steps {

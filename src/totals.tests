@@ -1,8 +1,9 @@
 import math { tau }
-import ./samples { Leg, route_of, route_through, sample_car }
-import ./trip
+import ./car { Car }
+import ./samples { Design, Leg, route_of, route_through, sample_car }
 
 type StartKmh = Int where 0 <= it <= 100
+type LoadKg = Int where 0 <= it <= 3000
 
 // The sample car weighs 1500 kg with this.
 const payload_kg = 500.0
@@ -50,25 +51,55 @@ test "each change of gear is counted" {
   expect driven(route_of([(0, 0, 0), (30, 90, 0), (40, 90, 0)])).0.shifts == 4
 }
 
+test "the energy adds up for any car, payload and route" (
+  design: Design,
+  load: LoadKg,
+  start_kmh: StartKmh,
+  legs: List<Leg>,
+) {
+  expect_energy_adds_up(design.car(), F64(load), route_through(start_kmh, legs))
+}
+
 test "the energy adds up on any route" (start_kmh: StartKmh, legs: List<Leg>) {
-  route = route_through(start_kmh, legs)
-  (found, steps) = driven(route)
-  energy = found.energy
+  expect_energy_adds_up(sample_car(), payload_kg, route_through(start_kmh, legs))
+}
+
+fn expect_energy_adds_up(vehicle: Car, load_kg: F64, route: Trace) {
+  loaded = Driver { car: vehicle, payload_kg: load_kg }
+  steps = trip.drive(loaded, route, 1000.0).steps
+  energy = add_up(loaded, route, steps).energy
   expect is_close(energy.spent(), energy.engine + energy.descents + energy.momentum)
   expect [energy.air, energy.tires, energy.climbing, energy.brakes].all(part => part >= 0.0)
 
+  specs = vehicle.specs
+  mass = specs.mass_kg + load_kg
   end_speed = steps.last()?.speed else panic("any car drives the first, level second")
-  expect (energy.momentum - 750.0 * (route.start_speed.powi(2) - end_speed.powi(2))).abs() < 1e-3
+  kinetic = mass / 2.0 * (route.start_speed.powi(2) - end_speed.powi(2))
+  expect (energy.momentum - kinetic).abs() < 1e-3
 
-  // Worked out from the engine's side: its torque, through the turns of the clutch's output.
+  // The road's side is worked out by angles, and the engine's from its torque, through the turns of
+  // the clutch's output.
+  var up = 0.0, down = 0.0, across = 0.0, cubes = 0.0
   var work = 0.0, crank_work = 0.0, speed = route.start_speed
-  for step in steps {
-    radians = (speed + step.speed) / 2.0 / 0.3 * 4.0 * samples.specs.gear_ratios[step.gear]
-    work += 0.9 * max(step.engine.torque, 0.0) * radians
-    crank_work += 0.9 * max(step.engine.torque, 0.0) * step.engine.rpm * tau / 60.0
+  for at, step in steps {
+    meters = (speed + step.speed) / 2.0
+    angle = route.seconds[at].grade.atan()
+    up += max(meters * angle.sin(), 0.0)
+    down += max(-meters * angle.sin(), 0.0)
+    across += meters * angle.cos()
+    cubes += meters.powi(3)
+
+    radians = meters / specs.wheel_radius_m * specs.final_drive * specs.gear_ratios[step.gear]
+    useful_torque = specs.drivetrain_efficiency * max(step.engine.torque, 0.0)
+    work += useful_torque * radians
+    crank_work += useful_torque * step.engine.rpm * tau / 60.0
     speed = step.speed
   }
 
+  expect is_close(energy.climbing, mass * 9.81 * up)
+  expect is_close(energy.descents, mass * 9.81 * down)
+  expect is_close(energy.tires, specs.rolling_resistance * mass * 9.81 * across)
+  expect is_close(energy.air, 0.6 * specs.drag_coefficient * specs.frontal_area_m2 * cubes)
   expect is_close(energy.engine, work)
   expect energy.engine <= crank_work + 1e-3
 }

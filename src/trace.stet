@@ -24,6 +24,7 @@ pub data Second { speed: Speed, grade: Grade }
 
 // `start_time` is the file's first time, so that a message can name a place in the file.
 pub data Trace { start_time: Int, start_speed: Speed, seconds: List<Second> }
+  where seconds.size <= longest_seconds
 
 // Rows that are more than a second apart are joined by straight lines.
 pub fn parse(text: Str) -> Trace {
