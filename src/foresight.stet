@@ -1,6 +1,10 @@
 // What a driver who knows the route can tell about each gear. A shift that looks fine now can leave
 // the car unable to make the next one in time, and the car shouldn't be flagged for that.
-import ./car { Car, Motion, Payload }
+part proofs/foresight
+
+import ./car { Motion }
+import ./driver { Driver }
+import ./physics
 import ./trace { Trace }
 
 // The index of the first second that can't be followed exactly, after the best of later shifts.
@@ -13,13 +17,49 @@ pub type Foresight {
   best_shifts: List<u32>,  // The furthest `if_shifted_into` of each row.
 }
 
+// In this gear, the car can follow this second of the trace exactly.
+pub spec fn follows(driver: Driver, route: Trace, gear: Size, at: Int) -> Bool {
+  opaque
+  second = route.seconds.get(at) else return false
+  from = route.seconds.get(at - 1)?.speed else route.start_speed
+  driver.can_reach(gear, from, second.speed, second.grade)
+}
+
+pub spec fn follows_all(driver: Driver, route: Trace, gear: Size, from: Int, until: Int) -> Bool {
+  every at in from..min(until, route.seconds.size) { follows(driver, route, gear, at) }
+}
+
+// A car that's on the trace in this gear, and is free to shift, can follow the rest of it exactly.
+pub spec fn can_finish(driver: Driver, route: Trace, gear: Size, at: Int) -> Bool {
+  decreases route.seconds.size - at
+
+  if at >= route.seconds.size { return true }
+  until = at + max(driver.car.specs.min_shift_seconds, 1)
+  (follows(driver, route, gear, at) and can_finish(driver, route, gear, at + 1))
+    or any next in 0..driver.car.gear_count() {
+      follows_all(driver, route, next, at, until) and can_finish(driver, route, next, until)
+    }
+}
+
+// It can do so if it holds this gear from one second until another.
+pub spec fn finishes_in(driver: Driver, route: Trace, gear: Size, from: Int, until: Int) -> Bool {
+  follows_all(driver, route, gear, from, until) and can_finish(driver, route, gear, until)
+}
+
+// In every second, a gear's reach is the trace's end just when that gear can finish.
+pub spec fn Foresight.knows(self, driver: Driver, route: Trace) -> Bool {
+  @has_shape(driver, route)
+    and every at in 0..route.seconds.size { @knows_second(driver, route, at) }
+}
+
 // Works back from the end of the trace, since each second's reach depends on later ones.
-pub fn Foresight.new(vehicle: Car, payload_kg: Payload, route: Trace) -> Foresight {
-  claim result.gear_count == vehicle.gear_count()
+pub fn Foresight.new(driver: Driver, route: Trace) -> Foresight {
+  claim result.gear_count == driver.car.gear_count()
+  claim result.knows(driver, route)
 
   end = route.seconds.size
-  gear_count = vehicle.gear_count()
-  lock_seconds = max(vehicle.specs.min_shift_seconds, 1)
+  gear_count = driver.car.gear_count()
+  lock_seconds = max(driver.car.specs.min_shift_seconds, 1)
   var sight = Foresight {
     gear_count,
     reaches: List.filled(end * gear_count, Reach { if_held: 0, if_shifted_into: 0 }),
@@ -28,17 +68,40 @@ pub fn Foresight.new(vehicle: Car, payload_kg: Payload, route: Trace) -> Foresig
 
   var next_failures = List.filled(gear_count, end)
   for at in reverse 0..end {
+    invariant sight.has_shape(driver, route) and next_failures.size == gear_count
+    invariant every later in at..end { sight.knows_second(driver, route, later) }
+    invariant every earlier in 0..at { sight.best_shifts[earlier] == 0 }
+    invariant every gear in 0..gear_count {
+      fails_next(driver, route, gear, at, next_failures[gear])
+    }
+
     second = route.seconds[at]
     motion = Motion { from: route.speed_before(at), to: second.speed, grade: second.grade }
     for gear in 0..gear_count {
-      if vehicle.engine_for(payload_kg, gear, motion) is none { next_failures[gear] = at }
+      invariant sight.has_shape(driver, route) and next_failures.size == gear_count
+      invariant every later in at + 1..end { sight.knows_second(driver, route, later) }
+      invariant every earlier in 0..at { sight.best_shifts[earlier] == 0 }
+      invariant sight.knows_gears(driver, route, at, gear)
+      invariant every done in 0..gear { fails_next(driver, route, done, at, next_failures[done]) }
+      invariant every left in gear..gear_count {
+        fails_next(driver, route, left, at + 1, next_failures[left])
+      }
+
+      prove follows(driver, route, gear, at)
+        == physics.is_within_reach(driver.car, driver.payload_kg, gear, motion)
+      if driver.car.engine_for(driver.payload_kg, gear, motion) is none { next_failures[gear] = at }
+      prove fails_next(driver, route, gear, at, next_failures[gear])
       reach = Reach {
         if_held: sight.reach_holding(gear, until: at + 1, failure: next_failures[gear]),
         if_shifted_into: sight.reach_holding(gear, at + lock_seconds, next_failures[gear]),
       }
 
+      proof reach_is_right(sight, driver, route, gear, at, at + 1, next_failures[gear])
+      proof reach_is_right(sight, driver, route, gear, at, at + lock_seconds, next_failures[gear])
+      spec before = sight
       sight.reaches[at * gear_count + gear] = reach
       sight.best_shifts[at] = max(sight.best_shifts[at], reach.if_shifted_into)
+      proof filling_in(before, sight, driver, route, at, gear, reach)
     }
   }
 
@@ -51,13 +114,27 @@ fn Foresight.reach_holding(self, gear: Size, until: Size, failure: Size) -> u32 
   max(@reaches[until * @gear_count + gear].if_held, @best_shifts[until])
 }
 
+pub spec fn Foresight.reach_of(self, at: Int, current: Size?, gear: Int) -> Int {
+  both = @cell(at, gear)
+  if current is none or current == gear { both.if_held } else { both.if_shifted_into }
+}
+
 // The gears for this second that let a car which is on the trace stay on it for longest. There's
 // always at least one. `current` is none at the start, where taking a gear isn't a shift.
 pub fn Foresight.safe_gears(self, at: Size, current: Size?) -> List<Size> {
   claim every gear in result { gear < @gear_count }
+  claim every gear in result {
+    every other in 0..@gear_count {
+      @reach_of(at, current, gear) >= @reach_of(at, current, other)
+    }
+  }
 
   var gears = List<Size>(), furthest: u32 = 0
   for gear, both in @reaches[at * @gear_count..(at + 1) * @gear_count] {
+    invariant every kept in gears { kept < gear and @reach_of(at, current, kept) == furthest }
+    invariant every other in 0..gear { @reach_of(at, current, other) <= furthest }
+
+    prove both == @cell(at, gear)
     reach = if current is none or current == gear { both.if_held } else { both.if_shifted_into }
     if reach > furthest {
       gears.clear()

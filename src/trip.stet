@@ -115,7 +115,7 @@ pub fn drive(driver: Driver, route: Trace, tolerance_kmh: F64) -> Trip {
     is_true_of(shortfall, result.steps, driver, route, tolerance_kmh)
   }
 
-  sight = Foresight(driver.car, driver.payload_kg, route)
+  sight = Foresight(driver, route)
   var steps = List<Step>(), speed = route.start_speed, next_shift = 0
   steps.reserve(route.seconds.size)
   for at, second in route.seconds {

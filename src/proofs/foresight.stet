@@ -1,0 +1,117 @@
+// Why the table of reaches says which gears can finish the trace.
+part of foresight
+
+spec fn Foresight.cell(self, at: Int, gear: Int) -> Reach {
+  @reaches.get(at * @gear_count + gear) else Reach { if_held: 0, if_shifted_into: 0 }
+}
+
+spec fn Foresight.has_shape(self, driver: Driver, route: Trace) -> Bool {
+  @gear_count == driver.car.gear_count()
+    and @best_shifts.size == route.seconds.size
+    and @reaches.size == route.seconds.size * @gear_count
+}
+
+spec fn is_right(
+  reach: Int,
+  driver: Driver,
+  route: Trace,
+  gear: Size,
+  at: Int,
+  until: Int,
+) -> Bool {
+  reach <= route.seconds.size
+    and (reach == route.seconds.size) == finishes_in(driver, route, gear, at, until)
+}
+
+// This second's row is filled in for the first `count` gears.
+spec fn Foresight.knows_gears(self, driver: Driver, route: Trace, at: Int, count: Size) -> Bool {
+  until = at + max(driver.car.specs.min_shift_seconds, 1)
+  best = @best_shifts.get(at) else return false
+  best <= route.seconds.size
+    and (best == route.seconds.size)
+      == (any gear in 0..count { finishes_in(driver, route, gear, at, until) })
+    and every gear in 0..count {
+      is_right(@cell(at, gear).if_held, driver, route, gear, at, at + 1)
+        and is_right(@cell(at, gear).if_shifted_into, driver, route, gear, at, until)
+    }
+}
+
+spec fn Foresight.knows_second(self, driver: Driver, route: Trace, at: Int) -> Bool {
+  @knows_gears(driver, route, at, @gear_count)
+}
+
+// `failure` is the first second from `at` on that this gear can't follow, or else the trace's end.
+spec fn fails_next(driver: Driver, route: Trace, gear: Size, at: Int, failure: Int) -> Bool {
+  at <= failure <= route.seconds.size
+    and follows_all(driver, route, gear, at, failure)
+    and (failure == route.seconds.size or not follows(driver, route, gear, failure))
+}
+
+proof fn reach_is_right(
+  sight: Foresight,
+  driver: Driver,
+  route: Trace,
+  gear: Size,
+  at: Size,
+  until: Size,
+  failure: Size,
+) {
+  require sight.has_shape(driver, route), gear < sight.gear_count, at < until
+  require fails_next(driver, route, gear, at, failure)
+  require until >= route.seconds.size or sight.knows_second(driver, route, until)
+
+  claim is_right(sight.reach_holding(gear, until, failure), driver, route, gear, at, until)
+
+  if failure >= until and until < route.seconds.size {
+    prove until * sight.gear_count + gear < sight.reaches.size
+    prove is_right(sight.cell(until, gear).if_held, driver, route, gear, until, until + 1)
+    prove follows_all(driver, route, gear, until, until + 1) == follows(driver, route, gear, until)
+    prove can_finish(driver, route, gear, until)
+      == (sight.cell(until, gear).if_held == route.seconds.size
+        or sight.best_shifts[until] == route.seconds.size)
+  }
+}
+
+proof fn filling_in(
+  before: Foresight,
+  after: Foresight,
+  driver: Driver,
+  route: Trace,
+  at: Size,
+  gear: Size,
+  reach: Reach,
+) {
+  require before.has_shape(driver, route), after.has_shape(driver, route)
+  require at < route.seconds.size,
+    gear < before.gear_count,
+    at * before.gear_count + gear < before.reaches.size
+  require after.reaches == before.reaches.with_item_at(at * before.gear_count + gear, reach)
+  require after.best_shifts
+    == before.best_shifts.with_item_at(at, max(before.best_shifts[at], reach.if_shifted_into))
+  require every later in at + 1..route.seconds.size { before.knows_second(driver, route, later) }
+  require before.knows_gears(driver, route, at, gear)
+  require is_right(reach.if_held, driver, route, gear, at, at + 1)
+  require is_right(
+    reach.if_shifted_into,
+    driver,
+    route,
+    gear,
+    at,
+    at + max(driver.car.specs.min_shift_seconds, 1),
+  )
+
+  claim every later in at + 1..route.seconds.size { after.knows_second(driver, route, later) }
+  claim after.knows_gears(driver, route, at, gear + 1)
+
+  prove every later in at + 1..route.seconds.size { after.knows_second(driver, route, later) } by {
+    prove later * before.gear_count >= (at + 1) * before.gear_count
+    prove every other in 0..before.gear_count {
+      after.cell(later, other) == before.cell(later, other)
+    }
+
+    prove before.knows_second(driver, route, later)
+  }
+
+  prove every other in 0..gear { after.cell(at, other) == before.cell(at, other) }
+  prove after.cell(at, gear) == reach
+}
