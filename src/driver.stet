@@ -32,7 +32,10 @@ pub spec fn Driver.makes(self, step: Step, speed: Speed, grade: Grade) -> Bool {
 // The step meets the trace if its gear can. If not, it's slower, and a hair faster is out of reach.
 pub spec fn Driver.tries_hardest(self, step: Step, speed: Speed, second: Second) -> Bool {
   opaque
-  if @can_reach(step.gear, speed, second.speed, second.grade) { return step.speed == second.speed }
+  if @can_reach(step.gear, speed, second.speed, second.grade) {
+    return identical(step.speed, second.speed)
+  }
+
   any faster: Speed {
     step.speed <= faster <= second.speed
       and faster - step.speed <= 1e-6

@@ -32,6 +32,13 @@ pub fn rank(candidates: [Candidate], route: Route, tolerance_kmh: F64) -> Rankin
       and every entry in result.flagged { is_explained(entry, candidates, route, tolerance_kmh) }
   }
 
+  // No car loses its place to poor driving, if some legal series of shifts follows the trace.
+  claim if succeeds and tolerance_kmh >= 0.0 {
+    every index, candidate in candidates {
+      if trip.has_exact_plan(loaded(candidate, route), route.trace) { appears(result, index, true) }
+    }
+  }
+
   // It only fails if a car that keeps up costs too much to count.
   claim if fails {
     any candidate in candidates {

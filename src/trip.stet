@@ -1,7 +1,9 @@
 // Drives one car along one trace.
+part proofs/trip
+
 import ./car { Specs }
 import ./driver { Driver, Step }
-import ./foresight { Foresight }
+import ./foresight { Foresight, can_finish, finishes_in, follows }
 import ./trace { Speed, Trace, kmh_per_m_per_s }
 
 // A car that's always a little slow burns less only because it does less of the job.
@@ -106,6 +108,32 @@ pub spec fn is_true_of(
   }
 }
 
+// These gears, one for each second, keep the shift rules and follow the trace exactly.
+pub spec fn is_exact_plan(gears: [Size], driver: Driver, route: Trace) -> Bool {
+  specs = driver.car.specs
+  gears.size == route.seconds.size
+    and (every at, gear in gears {
+      gear < specs.gear_ratios.size and follows(driver, route, gear, at)
+    })
+    and every later in 1..gears.size {
+      every earlier in 1..later {
+        if gears[earlier] != gears[earlier - 1] and gears[later] != gears[later - 1] {
+          later - earlier >= specs.min_shift_seconds
+        }
+      }
+    }
+}
+
+pub spec fn has_exact_plan(driver: Driver, route: Trace) -> Bool {
+  opaque
+  any gears: List<Size> { is_exact_plan(gears, driver, route) }
+}
+
+spec fn is_on_the_trace(steps: [Step], route: Trace) -> Bool {
+  steps.size <= route.seconds.size
+    and every at, step in steps { identical(step.speed, route.seconds[at].speed) }
+}
+
 pub fn drive(driver: Driver, route: Trace, tolerance_kmh: F64) -> Trip {
   claim keeps_shift_rules(result.steps, driver.car.specs)
   claim every step in result.steps { driver.car.table.backs(step.engine) }
@@ -115,6 +143,12 @@ pub fn drive(driver: Driver, route: Trace, tolerance_kmh: F64) -> Trip {
     is_true_of(shortfall, result.steps, driver, route, tolerance_kmh)
   }
 
+  // A car isn't flagged for its driver's poor choice of gears.
+  claim if has_exact_plan(driver, route) and tolerance_kmh >= 0.0 {
+    result.shortfall is none and is_on_the_trace(result.steps, route)
+  }
+
+  proof a_plan_has_a_start(driver, route)
   sight = Foresight(driver, route)
   var steps = List<Step>(), speed = route.start_speed, next_shift = 0
   steps.reserve(route.seconds.size)
@@ -129,6 +163,8 @@ pub fn drive(driver: Driver, route: Trace, tolerance_kmh: F64) -> Trip {
       if shifts_at(steps, shift) { shift + driver.car.specs.min_shift_seconds <= next_shift }
     }
 
+    invariant if has_exact_plan(driver, route) { is_on_course(steps, driver, route, next_shift) }
+
     current = steps.last()?.gear
     gear = match current {
       some(held) if at < next_shift => held
@@ -136,7 +172,26 @@ pub fn drive(driver: Driver, route: Trace, tolerance_kmh: F64) -> Trip {
         // The foresight is about the trace's speeds, so it's no guide to a car that's behind.
         is_on_trace = speed == route.speed_before(at)
         gears = if is_on_trace { sight.safe_gears(at, current) } else { driver.car.gears() }
-        driver.choose_gear(gears, current, speed, route.seconds[at..])
+        chosen = driver.choose_gear(gears, current, speed, route.seconds[at..])
+        prove if has_exact_plan(driver, route) {
+          finishes_in(
+            driver,
+            route,
+            chosen,
+            at,
+            at
+              + if current is none or current == chosen {
+                1
+              } else {
+                max(driver.car.specs.min_shift_seconds, 1)
+              },
+          )
+        } by {
+          prove is_on_trace
+          foresight.furthest_finishes(sight, driver, route, at, current, chosen)
+        }
+
+        chosen
       }
     }
 
@@ -145,8 +200,24 @@ pub fn drive(driver: Driver, route: Trace, tolerance_kmh: F64) -> Trip {
     }
 
     prove may_take(steps, driver, gear)
+    prove if has_exact_plan(driver, route) {
+      finishes_in(driver, route, gear, at, max(at + 1, next_shift))
+    }
+
+    prove if has_exact_plan(driver, route) { follows(driver, route, gear, at) }
+    prove if has_exact_plan(driver, route) {
+      driver.can_reach(gear, speed, second.speed, second.grade)
+    }
+
     step = driver.follow(gear, speed, second)
       else return Trip { steps, shortfall: :stalled(route.time_after(at)) }
+
+    prove if has_exact_plan(driver, route) { identical(step.speed, second.speed) }
+    prove if has_exact_plan(driver, route) {
+      (second.speed - step.speed) * kmh_per_m_per_s <= 0.0
+    } by {
+      prove second.speed - step.speed == 0.0
+    }
 
     steps.push(step)
     speed = step.speed
@@ -157,6 +228,10 @@ pub fn drive(driver: Driver, route: Trace, tolerance_kmh: F64) -> Trip {
 
   reached = meters(steps, route)
   wanted = route.meters()
+  prove if has_exact_plan(driver, route) { reached >= 0.99 * wanted } by {
+    covers_the_distance(steps, route)
+  }
+
   if reached >= least_share_of_distance * wanted { return Trip { steps, shortfall: none } }
   Trip { steps, shortfall: :fell_short(wanted, reached) }
 }

@@ -115,3 +115,59 @@ proof fn filling_in(
   prove every other in 0..gear { after.cell(at, other) == before.cell(at, other) }
   prove after.cell(at, gear) == reach
 }
+
+// Holding a gear is one of the choices of a driver who's free to shift.
+proof fn holding_finishes(driver: Driver, route: Trace, gear: Size, at: Size, until: Int) {
+  require at <= until, finishes_in(driver, route, gear, at, until)
+  decreases until - at
+
+  claim can_finish(driver, route, gear, at)
+
+  if at < until and at < route.seconds.size { holding_finishes(driver, route, gear, at + 1, until) }
+}
+
+// If the car can finish from here, it still can in any gear that has the furthest reach.
+pub proof fn furthest_finishes(
+  sight: Foresight,
+  driver: Driver,
+  route: Trace,
+  at: Size,
+  current: Size?,
+  gear: Size,
+) {
+  require sight.knows(driver, route), at < route.seconds.size, gear < sight.gear_count
+  require every other in 0..sight.gear_count {
+    sight.reach_of(at, current, gear) >= sight.reach_of(at, current, other)
+  }
+
+  require match current {
+    some(held) => held < sight.gear_count and can_finish(driver, route, held, at)
+    none => any first in 0..sight.gear_count { finishes_in(driver, route, first, at, at + 1) }
+  }
+
+  spec lock_seconds = max(driver.car.specs.min_shift_seconds, 1)
+  claim finishes_in(
+    driver,
+    route,
+    gear,
+    at,
+    at + if current is none or current == gear { 1 } else { lock_seconds },
+  )
+
+  prove sight.knows_second(driver, route, at)
+  if current is some(held) {
+    if finishes_in(driver, route, held, at, at + lock_seconds) {
+      holding_finishes(driver, route, held, at + 1, at + lock_seconds)
+    }
+
+    prove finishes_in(driver, route, held, at, at + 1) or any next in 0..sight.gear_count {
+      next != held and finishes_in(driver, route, next, at, at + lock_seconds)
+    }
+  }
+
+  prove any other in 0..sight.gear_count {
+    sight.reach_of(at, current, other) == route.seconds.size
+  }
+
+  prove sight.reach_of(at, current, gear) == route.seconds.size
+}

@@ -1,0 +1,70 @@
+// Why a car that some plan would keep on the trace is kept on it.
+part of trip
+
+// The car is on the trace, and can finish it with no shift before `next_shift`.
+spec fn is_on_course(steps: [Step], driver: Driver, route: Trace, next_shift: Int) -> Bool {
+  last = steps.last() else return next_shift == 0
+  is_on_the_trace(steps, route)
+    and finishes_in(driver, route, last.gear, steps.size, max(steps.size, next_shift))
+}
+
+proof fn a_plan_has_a_start(driver: Driver, route: Trace) {
+  claim if has_exact_plan(driver, route) and route.seconds.size > 0 {
+    any first in 0..driver.car.gear_count() { finishes_in(driver, route, first, 0, 1) }
+  }
+
+  prove every gears: List<Size> {
+    if is_exact_plan(gears, driver, route) and route.seconds.size > 0 {
+      gears[0] < driver.car.gear_count() and finishes_in(driver, route, gears[0], 0, 1)
+    }
+  } by {
+    a_plan_finishes(gears, driver, route, 1)
+  }
+}
+
+proof fn a_plan_finishes(gears: [Size], driver: Driver, route: Trace, at: Size) {
+  require is_exact_plan(gears, driver, route), 0 < at <= gears.size
+  decreases gears.size - at
+
+  claim can_finish(driver, route, gears[at - 1], at)
+
+  if at == gears.size { return }
+  if gears[at] == gears[at - 1] {
+    a_plan_finishes(gears, driver, route, at + 1)
+  } else {
+    until = at + max(driver.car.specs.min_shift_seconds, 1)
+    end = min(until, gears.size)
+    a_new_gear_is_held(gears, driver, route, at, end)
+    a_plan_finishes(gears, driver, route, end)
+    prove finishes_in(driver, route, gears[at], at, until)
+  }
+}
+
+proof fn a_new_gear_is_held(gears: [Size], driver: Driver, route: Trace, at: Size, end: Size) {
+  require is_exact_plan(gears, driver, route), 0 < at < end <= gears.size
+  require gears[at] != gears[at - 1], end <= at + max(driver.car.specs.min_shift_seconds, 1)
+
+  claim every later in at..end { gears[later] == gears[at] }
+
+  if end > at + 1 { a_new_gear_is_held(gears, driver, route, at, end - 1) }
+}
+
+proof fn covers_the_distance(steps: [Step], route: Trace) {
+  require steps.size == route.seconds.size, is_on_the_trace(steps, route)
+
+  claim meters_driven(steps, route) >= 0.99 * meters_wanted(route)
+
+  prove identical(steps.map(step => step.speed), route.seconds.map(second => second.speed))
+  prove identical(meters_driven(steps, route), meters_wanted(route))
+
+  distance_is_in_range(route.start_speed, steps.map(step => step.speed))
+  prove 0.0 <= meters_wanted(route) <= 1e11
+}
+
+proof fn distance_is_in_range(start: Speed, speeds: [F64]) {
+  require speeds.size <= 40_000_000, every speed in speeds { 0.0 <= speed <= 280.0 }
+
+  claim 0.0 <= trace.distance(start, speeds) <= 300.0 * F64(speeds.size)
+
+  if speeds.size > 0 { distance_is_in_range(start, speeds[..speeds.size - 1]) }
+}
