@@ -1,6 +1,8 @@
 // These tests run the real main on a simulated machine.
+import json
 import server/scenarios { CommandResult, run_command, start_command, write_file }
-import ./samples
+import ./car
+import ./samples { Design, Leg }
 
 fn with_study(scene: fn()) {
   files: List<(Str, [u8])> = [
@@ -147,6 +149,118 @@ test "a log needs a car and a route from the study" with scenarios {
 
     alone = run_command(each("fleet --log Light", "fleet --on Hill"))
     expect alone.exit_code == 2 and alone.stderr.contains("--log and --on go together")
+  })
+}
+
+type Fleet = List<Design> where 1 <= it.size <= 3
+type Legs = List<Leg> where it.size <= 5
+type StartKmh = Int where 0 <= it <= 60
+type LoadKg = Int where 0 <= it <= 1000
+
+fn write_study(fleet: Fleet, load: LoadKg, start_kmh: StartKmh, legs: Legs) {
+  var cars = List<Text>()
+  for at, design in fleet {
+    cars.push(json.encode(car.Specs { ..design.specs(), name: "car{at}" }))
+  }
+
+  write_file("fleet/diesel.csv", samples.diesel_engine)
+  write_file(
+    "fleet/study.json",
+    """
+      \{
+        "fuels": \{
+          "petrol": \{"price_per_liter": 2, "kg_per_liter": 0.75},
+          "diesel": \{"price_per_liter": 1.5, "kg_per_liter": 0.85}
+        },
+        "cars": [{cars.join(",")}],
+        "routes": [\{"name": "r", "trace": "r.csv", "payload_kg": {load}, "trips_per_year": 1000}],
+        "speed_tolerance_kmh": 5
+      }
+      """,
+  )
+
+  // The legs are tamed, so that some cars keep up and some don't.
+  var text = "time_s,speed_kmh,grade_percent\n0,{start_kmh},0\n1,{start_kmh},0\n"
+  var time = 1, kmh = Int(start_kmh)
+  for leg in legs {
+    time += leg.seconds
+    kmh = min(leg.kmh, kmh + 4 * leg.seconds)
+    text.add("{time},{kmh},{leg.grade / 3}\n")
+  }
+
+  write_file("fleet/r.csv", text)
+}
+
+fn number(cell: Str) -> F64 {
+  cell.replace(",", "").trim_suffix("%").to_float() else panic("{cell} is a number")
+}
+
+// What a reader would add up from a car's log. `is_complete` is false for a flagged car.
+data Logged { is_complete: Bool, grams: F64, end_kmh: F64, shifts: Int }
+
+fn read_log(name: Str, start_kmh: StartKmh) -> Logged {
+  printed = run_command("fleet --log {name} --on r")
+  expect printed.exit_code == 0
+
+  rows = printed.stdout.lines()[1..].map(line => line.split(',').map(cell => number(cell)))
+  var grams = 0.0, kmh = F64(start_kmh), shifts = 0
+  for at, row in rows {
+    if printed.stderr.is_empty() { expect row[1] - row[2] <= 5.01 }
+    grams += row[7]
+    kmh = row[2]
+    if at > 0 and row[4] != rows[at - 1][4] { shifts += 1 }
+  }
+
+  Logged { is_complete: printed.stderr.is_empty(), grams, end_kmh: kmh, shifts }
+}
+
+// The proofs end before printing. Each allowance is for the places that a figure is printed to.
+test "each car's rows in the report agree with its own log" (
+  fleet: Fleet,
+  load: LoadKg,
+  start_kmh: StartKmh,
+  legs: Legs,
+) with scenarios {
+  with_study(() => {
+    write_study(fleet, load, start_kmh, legs)
+    printed = run_command("fleet")
+    expect printed.exit_code == 0 and printed.stderr.is_empty()
+
+    lines = printed.stdout.lines().map(line => line.words().list())
+    ranked =
+      lines.filter(words => words.size == 8 and words[1].starts_with("car") and words[0] != "No")
+    costs = ranked.map(words => number(words[2]))
+    for at, words in ranked {
+      expect at == 0 or costs[at - 1] <= costs[at]
+      expect words[0] == "{1 + costs.count(cost => cost < costs[at])}"
+      expect number(words[3]).is_near(costs[at] - costs[0], 1e-6)
+    }
+
+    for at, design in fleet {
+      name = "car{at}"
+      logged = read_log(name, start_kmh)
+      cost_rows = ranked.filter(words => words[1] == name)
+      energy_rows = lines.filter(words => words.first() == name)
+      flags = lines.count(words => words.first() == "{name}:")
+      expect (cost_rows.size, energy_rows.size, flags)
+        == if logged.is_complete { (1, 1, 0) } else { (0, 0, 1) }
+      if not logged.is_complete { continue }
+
+      (price, density) = if design.is_diesel { (1.5, 0.85) } else { (2.0, 0.75) }
+      liters_a_year = logged.grams / density
+      expect (number(cost_rows[0][2]) - liters_a_year * price).abs() <= 0.025
+      expect (number(cost_rows[0][4]) - liters_a_year).abs() <= 0.06
+      expect cost_rows[0][7] == "{logged.shifts}"
+
+      row = energy_rows[0]
+      spent = [1, 3, 5, 7].sum(column => number(row[column]))
+      supplied = [10, 11, 12].sum(column => number(row[column]))
+      expect (spent - supplied).abs() <= 0.036
+
+      squares = F64(start_kmh).powi(2) - logged.end_kmh.powi(2)
+      momentum_kwh = F64(design.mass_kg + load) / 2.0 * squares / 3.6 / 3.6 / 3.6e6
+      expect (number(row[12]) - momentum_kwh).abs() <= 0.0052
+    }
   })
 }
 

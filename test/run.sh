@@ -23,6 +23,14 @@ printf 'time_s,speed_kmh,grade_percent\n0,72,0\n3600,72,0\n' > fleet/level.csv
 "$PROGRAM" fleet > out
 grep -Eq '^ +1 +Van +359\.24 +\+0\.00 +179\.6 ' out || { cat out; exit 1; }
 
+# A report that couldn't be written isn't passed off as a success.
+if [ -w /dev/full ]; then
+  code=0
+  "$PROGRAM" fleet > /dev/full 2> err || code=$?
+  test "$code" = 3
+  grep -q '^fleet-fuel: the output is incomplete: ' err
+fi
+
 # A link can't lead the program out of the study's folder.
 mv fleet/level.csv outside.csv
 ln -s ../outside.csv fleet/level.csv
