@@ -68,20 +68,12 @@ pub fn Foresight.new(driver: Driver, route: Trace) -> Foresight {
 
   var next_failures = List.filled(gear_count, end)
   for at in reverse 0..end {
-    invariant sight.has_shape(driver, route) and next_failures.size == gear_count
     invariant every later in at..end { sight.knows_second(driver, route, later) }
     invariant every earlier in 0..at { sight.best_shifts[earlier] == 0 }
-    invariant every gear in 0..gear_count {
-      fails_next(driver, route, gear, at, next_failures[gear])
-    }
 
     second = route.seconds[at]
     motion = Motion { from: route.speed_before(at), to: second.speed, grade: second.grade }
     for gear in 0..gear_count {
-      invariant sight.has_shape(driver, route) and next_failures.size == gear_count
-      invariant every later in at + 1..end { sight.knows_second(driver, route, later) }
-      invariant every earlier in 0..at { sight.best_shifts[earlier] == 0 }
-      invariant sight.knows_gears(driver, route, at, gear)
       invariant every done in 0..gear { fails_next(driver, route, done, at, next_failures[done]) }
       invariant every left in gear..gear_count {
         fails_next(driver, route, left, at + 1, next_failures[left])
@@ -90,7 +82,6 @@ pub fn Foresight.new(driver: Driver, route: Trace) -> Foresight {
       prove follows(driver, route, gear, at)
         == physics.is_within_reach(driver.car, driver.payload_kg, gear, motion)
       if driver.car.engine_for(driver.payload_kg, gear, motion) is none { next_failures[gear] = at }
-      prove fails_next(driver, route, gear, at, next_failures[gear])
       reach = Reach {
         if_held: sight.reach_holding(gear, until: at + 1, failure: next_failures[gear]),
         if_shifted_into: sight.reach_holding(gear, at + lock_seconds, next_failures[gear]),
@@ -134,7 +125,6 @@ pub fn Foresight.safe_gears(self, at: Size, current: Size?) -> List<Size> {
     invariant every kept in gears { kept < gear and @reach_of(at, current, kept) == furthest }
     invariant every other in 0..gear { @reach_of(at, current, other) <= furthest }
 
-    prove both == @cell(at, gear)
     reach = if current is none or current == gear { both.if_held } else { both.if_shifted_into }
     if reach > furthest {
       gears.clear()

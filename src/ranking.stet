@@ -51,8 +51,6 @@ pub fn rank(candidates: [Candidate], route: Route, tolerance_kmh: F64) -> Rankin
   for index, candidate in candidates {
     invariant every entry in ranked { entry.candidate < index }
     invariant every entry in flagged { entry.candidate < index }
-    invariant every entry in ranked { is_priced(entry, candidates, route, tolerance_kmh) }
-    invariant every entry in flagged { is_explained(entry, candidates, route, tolerance_kmh) }
     invariant every later in 0..ranked.size {
       every earlier in 0..later { ranked[earlier].candidate < ranked[later].candidate }
     }

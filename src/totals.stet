@@ -114,9 +114,6 @@ pub fn add_up(driver: Driver, route: Trace, steps: [Step]) -> Totals {
     invariant identical(speed, trip.speed_before(steps, route, at))
     invariant identical(totals.fuel_grams, grams_burned(steps[..at]))
     invariant identical(totals.idle_grams, grams_at_stops(steps, route, at))
-    invariant identical(totals.meters, trip.meters_driven(steps[..at], route))
-    invariant totals.shifts == range_list(0, at).count(second => trip.shifts_at(steps, second))
-    invariant identical(totals.energy, energy_of(steps, driver, route, at))
 
     motion = Motion { from: speed, to: step.speed, grade: route.seconds[at].grade }
     meters = motion.mean_speed()

@@ -87,7 +87,6 @@ pub fn meters_covered<T>(start_speed: F64, seconds: [T], end_speed: pure fn(T) -
 
   var meters = 0.0, speed = start_speed
   for at, second in seconds {
-    invariant identical(meters, distance(start_speed, seconds[..at].map(end_speed)))
     invariant identical(speed, if at == 0 { start_speed } else { end_speed(seconds[at - 1]) })
 
     meters += (speed + end_speed(second)) / 2.0

@@ -157,7 +157,6 @@ pub fn drive(driver: Driver, route: Trace, tolerance_kmh: F64) -> Trip {
     invariant identical(speed, speed_before(steps, route, at))
     invariant stays_within(steps, route, tolerance_kmh)
     invariant every step in steps { step.gear < driver.car.specs.gear_ratios.size }
-    invariant is_driven(steps, driver, route)
     invariant spaces_shifts(steps, driver.car.specs.min_shift_seconds)
     invariant every shift in 0..steps.size {
       if shifts_at(steps, shift) { shift + driver.car.specs.min_shift_seconds <= next_shift }
@@ -187,7 +186,6 @@ pub fn drive(driver: Driver, route: Trace, tolerance_kmh: F64) -> Trip {
               },
           )
         } by {
-          prove is_on_trace
           foresight.furthest_finishes(sight, driver, route, at, current, chosen)
         }
 
@@ -200,24 +198,13 @@ pub fn drive(driver: Driver, route: Trace, tolerance_kmh: F64) -> Trip {
     }
 
     prove may_take(steps, driver, gear)
-    prove if has_exact_plan(driver, route) {
-      finishes_in(driver, route, gear, at, max(at + 1, next_shift))
-    }
 
     prove if has_exact_plan(driver, route) { follows(driver, route, gear, at) }
-    prove if has_exact_plan(driver, route) {
-      driver.can_reach(gear, speed, second.speed, second.grade)
-    }
 
     step = driver.follow(gear, speed, second)
       else return Trip { steps, shortfall: :stalled(route.time_after(at)) }
 
-    prove if has_exact_plan(driver, route) { identical(step.speed, second.speed) }
-    prove if has_exact_plan(driver, route) {
-      (second.speed - step.speed) * kmh_per_m_per_s <= 0.0
-    } by {
-      prove second.speed - step.speed == 0.0
-    }
+    prove if has_exact_plan(driver, route) { (second.speed - step.speed) * kmh_per_m_per_s <= 0.0 }
 
     steps.push(step)
     speed = step.speed

@@ -61,15 +61,6 @@ proof fn reach_is_right(
   require until >= route.seconds.size or sight.knows_second(driver, route, until)
 
   claim is_right(sight.reach_holding(gear, until, failure), driver, route, gear, at, until)
-
-  if failure >= until and until < route.seconds.size {
-    prove until * sight.gear_count + gear < sight.reaches.size
-    prove is_right(sight.cell(until, gear).if_held, driver, route, gear, until, until + 1)
-    prove follows_all(driver, route, gear, until, until + 1) == follows(driver, route, gear, until)
-    prove can_finish(driver, route, gear, until)
-      == (sight.cell(until, gear).if_held == route.seconds.size
-        or sight.best_shifts[until] == route.seconds.size)
-  }
 }
 
 proof fn filling_in(
@@ -102,18 +93,6 @@ proof fn filling_in(
 
   claim every later in at + 1..route.seconds.size { after.knows_second(driver, route, later) }
   claim after.knows_gears(driver, route, at, gear + 1)
-
-  prove every later in at + 1..route.seconds.size { after.knows_second(driver, route, later) } by {
-    prove later * before.gear_count >= (at + 1) * before.gear_count
-    prove every other in 0..before.gear_count {
-      after.cell(later, other) == before.cell(later, other)
-    }
-
-    prove before.knows_second(driver, route, later)
-  }
-
-  prove every other in 0..gear { after.cell(at, other) == before.cell(at, other) }
-  prove after.cell(at, gear) == reach
 }
 
 // Holding a gear is one of the choices of a driver who's free to shift.
@@ -159,15 +138,9 @@ pub proof fn furthest_finishes(
     if finishes_in(driver, route, held, at, at + lock_seconds) {
       holding_finishes(driver, route, held, at + 1, at + lock_seconds)
     }
-
-    prove finishes_in(driver, route, held, at, at + 1) or any next in 0..sight.gear_count {
-      next != held and finishes_in(driver, route, next, at, at + lock_seconds)
-    }
   }
 
   prove any other in 0..sight.gear_count {
     sight.reach_of(at, current, other) == route.seconds.size
   }
-
-  prove sight.reach_of(at, current, gear) == route.seconds.size
 }

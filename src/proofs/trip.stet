@@ -36,7 +36,6 @@ proof fn a_plan_finishes(gears: [Size], driver: Driver, route: Trace, at: Size) 
     end = min(until, gears.size)
     a_new_gear_is_held(gears, driver, route, at, end)
     a_plan_finishes(gears, driver, route, end)
-    prove finishes_in(driver, route, gears[at], at, until)
   }
 }
 
@@ -54,11 +53,9 @@ proof fn covers_the_distance(steps: [Step], route: Trace) {
 
   claim meters_driven(steps, route) >= 0.99 * meters_wanted(route)
 
-  prove identical(steps.map(step => step.speed), route.seconds.map(second => second.speed))
   prove identical(meters_driven(steps, route), meters_wanted(route))
 
   distance_is_in_range(route.start_speed, steps.map(step => step.speed))
-  prove 0.0 <= meters_wanted(route) <= 1e11
 }
 
 proof fn distance_is_in_range(start: Speed, speeds: [F64]) {
