@@ -107,18 +107,22 @@ pub fn Car.engine_for(self, payload_kg: Payload, gear: Size, motion: Motion) -> 
   force = @forces(payload_kg, motion).total()
   lossless_torque = force * @meters_per_radian(gear)
   rpm = @geared_rpm(gear, motion.mean_speed())
-  prove identical(force, physics.pull(@specs, payload_kg, motion))
-  prove identical(@meters_per_radian(gear), physics.lever(@specs, gear))
-  prove identical(rpm, physics.rpm_at(@specs, gear, physics.mean_speed(motion)))
-  prove 0.0 < @meters_per_radian(gear) <= 1e6
-  prove force.abs() <= 1e10
-  prove if force > 0.0 { lossless_torque / @specs.drivetrain_efficiency >= 0.0 }
-  prove if force <= 0.0 { lossless_torque * @specs.drivetrain_efficiency <= 0.0 }
   is_too_slow = rpm < @idle.rpm
 
   // The second test only differs if the mean is rounded up, which the prover can't rule out.
   is_too_fast = @overrevs(gear, max(motion.from, motion.to)) or rpm > @table.highest_rpm()
+
+  // These tie the figures to the model's, which makes the proof much quicker.
+  prove identical(force, physics.pull(@specs, payload_kg, motion))
+  prove identical(@meters_per_radian(gear), physics.lever(@specs, gear))
+  prove identical(rpm, physics.rpm_at(@specs, gear, physics.mean_speed(motion)))
   prove is_too_fast == physics.overrevs(self, gear, motion)
+
+  // The torque has the force's sign.
+  prove 0.0 < @meters_per_radian(gear) <= 1e6 and force.abs() <= 1e10
+  prove if force > 0.0 { lossless_torque / @specs.drivetrain_efficiency >= 0.0 }
+  prove if force <= 0.0 { lossless_torque * @specs.drivetrain_efficiency <= 0.0 }
+
   if force <= 0.0 {
     if is_too_slow or is_too_fast { return @idle }  // The clutch is open.
 

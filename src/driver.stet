@@ -72,12 +72,6 @@ pub fn Driver.follow(self, gear: Size, speed: Speed, second: Second) -> Step? {
       == @can_reach(gear, speed, faster, second.grade)
   }
 
-  prove any faster: linear.Value {
-    0.0 <= faster <= 280.0
-      and not @can_reach(gear, speed, faster, second.grade)
-      and linear.is_just_beyond(faster, reachable, 0.0, second.speed)
-  }
-
   prove every faster: linear.Value {
     if linear.is_just_beyond(faster, reachable, 0.0, second.speed) {
       reachable <= faster <= second.speed and faster - reachable <= 1e-6

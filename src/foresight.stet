@@ -69,7 +69,6 @@ pub fn Foresight.new(driver: Driver, route: Trace) -> Foresight {
   var next_failures = List.filled(gear_count, end)
   for at in reverse 0..end {
     invariant every later in at..end { sight.knows_second(driver, route, later) }
-    invariant every earlier in 0..at { sight.best_shifts[earlier] == 0 }
 
     second = route.seconds[at]
     motion = Motion { from: route.speed_before(at), to: second.speed, grade: second.grade }

@@ -1,5 +1,7 @@
 // An engine's measured fuel use. The table's edges are also the engine's limits: it turns no slower
 // or faster, and pulls or drags no harder, than was measured.
+part proofs/fuel_table
+
 import csv
 import ./linear { blend, fraction_of }
 import ./rows { BadInput }
@@ -109,43 +111,13 @@ pub fn FuelTable.read_revving_up(self, rpm: Rpm, torque: F64) -> Reading? {
   enough = try @sweeps.first_where(sweep => sweep.rpm > rpm and sweep.most_torque() >= torque)
   raised = linear.find_edge(enough.rpm, rpm, faster => @read(faster, torque) is not none)
   prove if torque >= 0.0 { @covers(enough.rpm, torque) } by { covers_sweep(self, enough, torque) }
-  prove if torque >= 0.0 { @covers(raised, torque) }
-  prove any slower: linear.Value {
-    not @covers(slower, torque) and linear.is_just_beyond(slower, raised, enough.rpm, rpm)
-  }
-
-  prove every slower: linear.Value {
-    if linear.is_just_beyond(slower, raised, enough.rpm, rpm) {
-      rpm <= slower <= raised and raised - slower <= 0.001
-    }
-  }
-
-  prove @revs_up_to(rpm, torque, raised)
+  proof stops_at_the_edge(self, rpm, torque, enough.rpm, raised)
   @read(raised, torque)
 }
 
 // The engine can run at this speed and torque.
 pub spec fn FuelTable.covers(self, rpm: F64, torque: F64) -> Bool {
   @torque_range(rpm) is some(range) and range.least <= torque <= range.most
-}
-
-proof fn covers_sweep(table: FuelTable, sweep: Sweep, torque: F64) {
-  require any other in table.sweeps { identical(other, sweep) }
-  require 0.0 <= torque <= sweep.top().torque_nm
-
-  claim table.covers(sweep.rpm, torque)
-
-  if table.sweeps.find_where(other => identical(other, sweep)) is some(at) {
-    band = if at == 0 { 0 } else { at - 1 }
-    prove limits_between(table.sweeps[band], table.sweeps[band + 1], sweep.rpm) is some(limits)
-      and limits.least <= torque <= limits.most
-  }
-}
-
-proof fn sweeps_rise(table: FuelTable) {
-  claim every later in 0..table.sweeps.size {
-    every earlier in 0..later { table.sweeps[earlier].rpm < table.sweeps[later].rpm }
-  }
 }
 
 // The engine stays at `rpm` if it can make the torque there, and otherwise only just reaches it.

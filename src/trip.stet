@@ -162,6 +162,7 @@ pub fn drive(driver: Driver, route: Trace, tolerance_kmh: F64) -> Trip {
       if shifts_at(steps, shift) { shift + driver.car.specs.min_shift_seconds <= next_shift }
     }
 
+    // A car that can finish exactly still can after each choice of gear.
     invariant if has_exact_plan(driver, route) { is_on_course(steps, driver, route, next_shift) }
 
     current = steps.last()?.gear
@@ -172,20 +173,7 @@ pub fn drive(driver: Driver, route: Trace, tolerance_kmh: F64) -> Trip {
         is_on_trace = speed == route.speed_before(at)
         gears = if is_on_trace { sight.safe_gears(at, current) } else { driver.car.gears() }
         chosen = driver.choose_gear(gears, current, speed, route.seconds[at..])
-        prove if has_exact_plan(driver, route) {
-          finishes_in(
-            driver,
-            route,
-            chosen,
-            at,
-            at
-              + if current is none or current == chosen {
-                1
-              } else {
-                max(driver.car.specs.min_shift_seconds, 1)
-              },
-          )
-        } by {
+        proof if has_exact_plan(driver, route) {
           foresight.furthest_finishes(sight, driver, route, at, current, chosen)
         }
 
@@ -198,14 +186,11 @@ pub fn drive(driver: Driver, route: Trace, tolerance_kmh: F64) -> Trip {
     }
 
     prove may_take(steps, driver, gear)
-
     prove if has_exact_plan(driver, route) { follows(driver, route, gear, at) }
-
     step = driver.follow(gear, speed, second)
       else return Trip { steps, shortfall: :stalled(route.time_after(at)) }
 
     prove if has_exact_plan(driver, route) { (second.speed - step.speed) * kmh_per_m_per_s <= 0.0 }
-
     steps.push(step)
     speed = step.speed
     if not ((second.speed - speed) * kmh_per_m_per_s <= tolerance_kmh) {
