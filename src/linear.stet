@@ -1,5 +1,7 @@
 // Straight lines between two measured values. Nothing here answers for a place beyond them.
 
+part proofs/linear
+
 // Far more than any speed, torque or fuel rate, and small enough to bound the rounding.
 pub type Value = F64 where -1e6 <= it <= 1e6
 
@@ -53,20 +55,17 @@ pub fn find_edge(inside: Value, outside: Value, holds: pure fn(Value) -> Bool) -
     invariant identical(good, inside) or holds(good)
     invariant if not holds(outside) { not holds(bad) }
     invariant 0.0 <= share_left <= 1.0
-    invariant share_left <= (1.0 + F64(halvings) * 1e-6) / F64(1 << halvings)
+    invariant is_halved(share_left, halvings)
     invariant (bad - good).abs() <= share_left * (outside - inside).abs() + 5e-8
 
     middle = blend(good, bad, 0.5)
     proof halving(good, bad, middle, (outside - inside).abs(), share_left)
     if holds(middle) { good = middle } else { bad = middle }
-    prove share_left / 2.0 <= (1.0 + F64(halvings + 1) * 1e-6) / F64(1 << (halvings + 1)) by {
-      cases halvings
-    }
-
+    proof share_halves(share_left, halvings)
     spec share_left /= 2.0
   }
 
-  prove share_left <= 1e-9
+  prove share_left <= 1e-9 by { thirty_halvings(share_left) }
   prove is_just_beyond(bad, good, inside, outside)
   good
 }
@@ -74,15 +73,6 @@ pub fn find_edge(inside: Value, outside: Value, holds: pure fn(Value) -> Bool) -
 pub spec fn is_just_beyond(beyond: Value, edge: Value, inside: Value, outside: Value) -> Bool {
   (inside <= edge <= beyond <= outside or outside <= beyond <= edge <= inside)
     and (beyond - edge).abs() <= 1e-9 * (outside - inside).abs() + 1e-7
-}
-
-proof fn halving(good: Value, bad: Value, middle: Value, whole: F64, share: F64) {
-  require 0.0 <= whole <= 3e6, 0.0 <= share <= 1.0
-  require (middle - (good + (bad - good) * 0.5)).abs() <= 1e-8
-  require (bad - good).abs() <= share * whole + 5e-8
-
-  claim (bad - middle).abs() <= share / 2.0 * whole + 5e-8
-  claim (middle - good).abs() <= share / 2.0 * whole + 5e-8
 }
 
 expect 0.299_999_999 < find_edge(0.0, 1.0, x => x <= 0.3) <= 0.3
