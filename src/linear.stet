@@ -15,8 +15,8 @@ pub fn blend(from: Value, to: Value, fraction: Fraction) -> Value {
   claim if fraction == 1.0 { result == to }
 
   // The formula gives the same, but the prover allows for rounding even in a product with 1.
-  if fraction == 0.0 { return from }
-  if fraction == 1.0 { return to }
+  if fraction <= 0.0 { return from }
+  if fraction >= 1.0 { return to }
 
   // This form is exact at both ends. The clamp only takes back rounding, as the second claim shows.
   (from * (1.0 - fraction) + to * fraction).clamp(min(from, to), max(from, to))
