@@ -33,6 +33,31 @@ test "the driver cruises in the highest gear that doesn't lug" {
   expect choice(each(none, 0, 2, 4), speed, level([speed; 3])) == gear
 }
 
+test "a gear lugs just below one and a half times idle" {
+  // Fifth turns 1200 rpm at 12.566 m/s.
+  expect choice(none, 12.56, level([12.56; 3])) == 3
+  expect choice(none, 12.57, level([12.57; 3])) == 4
+}
+
+test "the driver shifts to save more than 3%, and not for less" {
+  (top_ratio, least_saving, gear) = each((0.963, 0.025, 0), (0.956, 0.03, 1))
+  vehicle = samples.car_with(car.Specs { ..samples.specs, gear_ratios: [1.0, top_ratio] })
+  empty = Driver { car: vehicle, payload_kg: 0.0 }
+  cruise = level([20.0; 3])
+  [some(held), some(shifted)] = empty.car.gears()
+      .map(each_gear => empty.fuel_if_suited(each_gear, 20.0, cruise))
+    else panic("both gears suit")
+
+  expect least_saving < 1.0 - shifted / held < least_saving + 0.005
+  expect empty.choose_gear([0, 1], 0, 20.0, cruise) == gear
+}
+
+test "a driver who can't keep up doesn't take a gear that would stall" {
+  wall = Second { speed: 10.0, grade: 0.45 }
+  expect speed_reached(4, 1.0, wall) is none
+  expect choice(4, 1.0, [wall; 3]) == 0
+}
+
 test "the driver changes down for a hill" {
   expect choice(4, 25.0, [Second { speed: 25.0, grade: 0.19 }; 3]) == 3
 }

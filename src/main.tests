@@ -137,6 +137,7 @@ test "a flagged car's log ends where it fell behind, and says so" with scenarios
     found = run_command("fleet --log Heavy --on Hill")
     expect found.exit_code == 0 and found.stdout.lines().size == 62
     expect found.stdout.lines()[61].starts_with("61,80.00,76.")
+    expect found.stdout.lines()[61].split(',').get(3) == "12.00"
     expect found.stderr
       == "fleet-fuel: this car can't keep up: at 61 s it does 76.1 km/h, and the trace does 80.0\n"
   })
