@@ -112,6 +112,7 @@ pub spec fn Foresight.reach_of(self, at: Int, current: Size?, gear: Int) -> Int 
 // The gears for this second that let a car which is on the trace stay on it for longest. There's
 // always at least one. `current` is none at the start, where taking a gear isn't a shift.
 pub fn Foresight.safe_gears(self, at: Size, current: Size?) -> List<Size> {
+  claim @gear_count == 0 or not result.is_empty()
   claim every gear in result { gear < @gear_count }
   claim every gear in result {
     every other in 0..@gear_count {
@@ -121,6 +122,7 @@ pub fn Foresight.safe_gears(self, at: Size, current: Size?) -> List<Size> {
 
   var gears = List<Size>(), furthest: u32 = 0
   for gear, both in @reaches[at * @gear_count..(at + 1) * @gear_count] {
+    invariant if gears.is_empty() { gear == 0 and furthest == 0 }
     invariant every kept in gears { kept < gear and @reach_of(at, current, kept) == furthest }
     invariant every other in 0..gear { @reach_of(at, current, other) <= furthest }
 
