@@ -4,6 +4,11 @@
 - How far behind is "can't keep up"? The spec doesn't say. A car is flagged if it's ever more than
   3 km/h below the trace (a study can set another figure), if it stalls on a hill, or if it covers
   less than 99% of the trace's distance.
+- Should a car be flagged only if *no* driver could stay within the tolerance? Today that's certain
+  only for a trace that it can follow exactly. Otherwise one driver's trip decides, and that can flag
+  a car that's pushed to its redline. The tests' sample car, empty, on a level trace of 36, 36, 57,
+  57 and 61 km/h, is flagged at 2 s, though a later shift out of first would keep it within 1 km/h.
+  Closing this takes a search over shifts and speeds, in place of the driver's short look ahead.
 - Is "climbing" gross or net? Net climbing is nothing on a round trip, so the report gives all the
   energy spent going up, and shows beside it what the descents gave back.
 

@@ -58,23 +58,58 @@ The model leaves out wind, altitude, cold starts, stop-start systems, accessorie
 turning parts, tire grip and the time that a shift takes. Use it to compare cars, not to set a budget.
 
 ## What's proved
-For every car, table and trace, once they've been read:
+These hold for every car, table, payload and trace, once they've been read. They're about the figures
+that go into the report and the log, and they stop short of printing. The model that they refer to is
+written out in [src/physics.stet](src/physics.stet), apart from the code.
+
+**Gears**
 - Each second of a trip is driven in a gear that the car has.
 - No two shifts are closer together than the car's minimum time.
-- Each second's engine speed and torque lie inside the fuel table, and its fuel is within the range
-  that was measured at the two neighboring speeds. The exact figure in that range is only tested.
-- In any ranking that's made, a car is ranked, once, just when its trip drives every second within
-  the tolerance and covers 99% of the distance. Every other car is flagged, once. Adding up the
-  distance is only tested.
-- The ranked cars are in order of yearly cost. Working out that cost is only tested.
+
+**Fuel**
+- Each second's engine speed and torque lie inside the fuel table, and its fuel is interpolated from
+  the four measured points around it. At full load, it's never below the lower of the two
+  neighboring full-load figures.
+- Nothing inside the table is refused.
+
+**Driving**
+- Each second's engine speed and torque are what the model needs to take that car and its payload
+  from one speed to the next, in that gear and on that slope. The engine's power, less the
+  drivetrain's losses, always covers the motion, apart from rounding.
+- The car meets the trace whenever its gear can. Otherwise it's flat out: a speed within a millionth
+  of a m/s above its own is out of that gear's reach.
+- If any legal series of shifts follows the whole trace exactly, the car does so too, and is ranked.
+- A flag is about the first thing that went wrong, and its time, speeds or distances are the trip's.
+  A stall means that, in some gear that the car could legally be in, it can neither follow that
+  second nor slow to a stop in it. It isn't proved that every gear would stall.
+
+**Ranking**
+- A car is ranked, once, just when its trip drives every second within the tolerance and covers 99%
+  of the distance. Every other car is flagged, once.
+- A car's liters are the sum of its own trip's readings, at its own fuel's density. Its yearly cost is
+  those liters times the route's trips and that fuel's price. Its distance, shifts and fuel at stops
+  are that trip's too.
+- The ranked cars are in order of yearly cost, and ties are in the study's order.
+- A ranking is only refused if a car that keeps up costs too much to count.
+
+**Energy**
+- Each part is its force times the distance, added up over the trip. None but momentum is negative.
+- What's spent equals what's supplied, apart from rounding. Even on the longest trace, the gap is under
+  0.001% of all the energy that's spent or that comes from the engine and descents, plus a joule.
+
+The proofs are about runs that finish. They don't rule out a crash or running out of memory.
 
 ## What's only tested
-- The forces, torques, fuel totals and costs, against hand calculations.
-- That the energy adds up, and matches the engine's own work, on generated routes.
-- That a car isn't flagged if some legal series of shifts follows the trace exactly. Where none
-  does, the driver tries to lag least, but a cleverer one might stay within the tolerance for longer.
+- That the model is sound physics. The forces, torques, fuel and costs are checked against hand
+  calculations, and the energy against other formulas, on generated cars, payloads and routes.
+  Nothing has been compared with a real vehicle.
 - The choice of gear, which is thrifty but isn't the best possible.
-- Reading the files, and printing the report and the log. Each number's range is checked as it's read.
+- The gears of a car that can't follow the trace exactly. The driver tries to lag least, but can be
+  flagged where a cleverer one would have stayed within the tolerance. NOTES.md has an example.
+- Reading the files, filling the gaps in a trace, and giving each car the fuel and the table that it
+  names. Each number's range, and the order of the rows and the gears, are checked on every run.
+- Printing the report and the log, with the places, shares and other figures that are worked out
+  there. On generated fleets, each car's cost, liters, shifts and momentum are compared with its log.
 
 A week of driving, at a row a second, takes about a second for each car. The longest trace, a year,
 takes a minute and 3.4 GB.
