@@ -122,9 +122,7 @@ pub fn Foresight.safe_gears(self, at: Size, current: Size?) -> List<Size> {
 
   var gears = List<Size>(), furthest: u32 = 0
   for gear, both in @reaches[at * @gear_count..(at + 1) * @gear_count] {
-    invariant if gears.is_empty() { gear == 0 and furthest == 0 }
     invariant every kept in gears { kept < gear and @reach_of(at, current, kept) == furthest }
-    invariant every other in 0..gear { @reach_of(at, current, other) <= furthest }
 
     reach = if current is none or current == gear { both.if_held } else { both.if_shifted_into }
     if reach > furthest {

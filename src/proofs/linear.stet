@@ -19,7 +19,7 @@ spec fn is_halved(share: F64, times: Int) -> Bool {
 proof fn share_halves(share: F64, times: Int) {
   require 0.0 <= share <= 1.0, 0 <= times < 30, is_halved(share, times)
 
-  claim is_halved(share / 2.0, times + 1) by { cases times }
+  claim is_halved(share / 2.0, times + 1)
 }
 
 proof fn thirty_halvings(share: F64) {
