@@ -129,3 +129,23 @@ test "the driver changes down well before a burst that needs two gears" {
   expect trip.shortfall is none
   expect trip.steps[7..11].map(step => step.gear) == [2, 0, 0, 0]
 }
+
+// The speeds are in km/h, and a second apart.
+fn level_route(speeds: [Int]) -> Trace {
+  route_of(List.filled_by(speeds.size, at => (at, speeds[at], 0)))
+}
+
+// No gear meets these traces in every second, so it's the tolerance that decides.
+test "a car isn't flagged if other shifts would keep it within the tolerance" {
+  route = level_route(each([36, 36, 57, 57, 61], [23, 31, 50, 67, 67, 67]))
+  expect sample_trip(0.0, route).shortfall is none
+}
+
+test "nor if other shifts would cover enough of the distance" {
+  expect sample_trip(0.0, level_route([39, 58, 59, 59])).shortfall is none
+}
+
+test "a flag doesn't name a second that other shifts would get through" {
+  expect sample_trip(500.0, level_route([31, 31, 31, 49, 64, 69])).shortfall
+    is some(:too_slow(4, _, _))
+}
