@@ -1,3 +1,4 @@
+import random
 import ./samples { Leg, car_with, route_of, route_through, sample_car }
 import ./trace { Second }
 
@@ -148,4 +149,87 @@ test "nor if other shifts would cover enough of the distance" {
 test "a flag doesn't name a second that other shifts would get through" {
   expect sample_trip(500.0, level_route([31, 31, 31, 49, 64, 69])).shortfall
     is some(:too_slow(4, _, _))
+}
+
+// How many seconds the best of all legal shifts keep within the tolerance, and one more if they
+// also finish with enough of the distance. It tries every series that starts with these steps.
+fn furthest(driver: Driver, route: Trace, tolerance_kmh: F64, steps: [Step] = []) -> Int {
+  second = route.seconds.get(steps.size) else {
+    meters = trace.meters_covered(route.start_speed, steps, step => step.speed)
+    return steps.size + if meters >= 0.99 * route.meters() { 1 } else { 0 }
+  }
+
+  recent = steps.last_items(max(driver.car.specs.min_shift_seconds, 1))
+  may_shift = recent.all(step => step.gear == recent[0].gear)
+  var best = steps.size
+  for gear in driver.car.gears() {
+    if not may_shift and gear != steps[steps.size - 1].gear { continue }
+    step = driver.follow(gear, steps.last()?.speed else route.start_speed, second) else continue
+    if (second.speed - step.speed) * 3.6 > tolerance_kmh { continue }
+    best = max(best, furthest(driver, route, tolerance_kmh, steps + [step]))
+    if best > route.seconds.size { break }
+  }
+
+  best
+}
+
+// The same count, for a trip as it's reported.
+fn Trip.progress(self) -> Int {
+  match @shortfall {
+    none => @steps.size + 1
+    some(:too_slow(_, _, _)) => @steps.size - 1
+    some(:stalled(_) | :fell_short(_, _)) => @steps.size
+  }
+}
+
+// Six seconds that ask for about all that the sample car has.
+fn burst(edit rng: random.Rng) -> Trace {
+  var kmh = rng.below(50), grade = 0
+  var rows: List<(Int, Int, Int)> = [(0, kmh, grade)]
+  for time in 1..=6 {
+    if rng.below(4) > 0 { kmh = max(kmh + rng.below(26) - 6, 0) }
+    if rng.below(10) == 0 { grade = 10 * rng.below(6) }
+    rows.push((time, kmh, grade))
+  }
+
+  route_of(rows)
+}
+
+// These two draw their numbers from a seed, since generated ones are mostly too small to trouble a
+// car.
+test "a car gets as far as the best of all legal shifts, and no further" (seed: u64) {
+  var rng = random.new(seed)
+  vehicle = car_with(Specs { ..samples.specs, min_shift_seconds: rng.below(5) })
+  for _ in 0..10 {
+    loaded = Driver { car: vehicle, payload_kg: F64(100 * rng.below(6)) }
+    route = burst(edit rng)
+    tolerance_kmh = F64(rng.below(9))
+    expect drive(loaded, route, tolerance_kmh).progress() == furthest(loaded, route, tolerance_kmh)
+  }
+}
+
+// A test driver makes the trace. It's calm apart from two bursts, in which it asks for up to
+// 2.9 km/h more than their gear can do.
+test "a car keeps up with any long trace that some driver stayed close to" (seed: u64) {
+  var rng = random.new(seed)
+  pause = rng.below(9)
+  vehicle = car_with(Specs { ..samples.specs, min_shift_seconds: pause })
+  loaded = Driver { car: vehicle, payload_kg: F64(100 * rng.below(20)) }
+
+  var seconds = List<Second>(), steps = List<Step>(), gear: Size = 1, last_shift = -100
+  for at in 0..200 {
+    if at - last_shift >= pause and rng.below(3) == 0 { (gear, last_shift) = (rng.below(5), at) }
+    (push, excess) = if at % 100 < 20 { (rng.below(12) - 5, 0.8) } else { (rng.below(3) - 1, 0.0) }
+    speed = steps.last()?.speed else 10.0
+    wanted = Second { speed: max(speed + F64(push), 0.0), grade: 0.0 }
+    most = loaded.follow(gear, speed, wanted)?.speed else break
+    second = Second { ..wanted, speed: min(wanted.speed, most + excess) }
+    steps.push(loaded.follow(gear, speed, second) else break)
+    seconds.push(second)
+  }
+
+  route = Trace { start_time: 0, start_speed: 10.0, seconds }
+  is_far_enough = trace.meters_covered(10.0, steps, step => step.speed) >= 0.99 * route.meters()
+  shortfall = drive(loaded, route, 3.0).shortfall
+  expect shortfall is none or (shortfall is some(:fell_short(_, _)) and not is_far_enough)
 }
