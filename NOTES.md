@@ -4,11 +4,12 @@
 - How far behind is "can't keep up"? The spec doesn't say. A car is flagged if it's ever more than
   3 km/h below the trace (a study can set another figure), if it stalls on a hill, or if it covers
   less than 99% of the trace's distance.
-- Should a car be flagged only if *no* driver could stay within the tolerance? Today that's certain
-  only for a trace that it can follow exactly. Otherwise one driver's trip decides, and that can flag
-  a car that's pushed to its redline. The tests' sample car, empty, on a level trace of 36, 36, 57,
-  57 and 61 km/h, is flagged at 2 s, though a later shift out of first would keep it within 1 km/h.
-  Closing this takes a search over shifts and speeds, in place of the driver's short look ahead.
+- Is the search for better shifts thorough enough? It keeps only the two fastest attempts in each gear
+  and wait, since trying them all takes exponential time. So it can miss a way through for a car that
+  hovers at a redline. The tests' sample car, with 2800 kg and no minimum shift time, is flagged at 5 s
+  on 61, 61, 59, 59, 59 and 59 km/h (level in the first row, and then 15%), though other shifts get
+  through that second. On traces aimed at this, about 1 in 70,000 was missed. A larger `speeds_kept`
+  misses fewer, and is slower.
 - Is "climbing" gross or net? Net climbing is nothing on a round trip, so the report gives all the
   energy spent going up, and shows beside it what the descents gave back.
 
@@ -35,6 +36,8 @@
   stretch without pulling below 1.5 times idle, they take the thriftiest, but don't shift to save 3%
   or less. If there's none, they stay while the present gear suits, and then take the one that falls
   least behind. At a stop they take first.
+- If that driver doesn't keep up, the trip is driven again with the shifts that a search finds. They
+  put keeping up first, and are otherwise the driver's own. A flag, and the log, are about that trip.
 - One faulty file or an unknown field refuses the whole study. So do two cars or two routes whose
   names differ only in case, and a number far outside any road vehicle's, whose range the message
   gives.

@@ -22,7 +22,7 @@ Estate 1.6 diesel  0.94  15%  1.06  17%  2.32  37%  1.98  31%  =    3.66      2.
 SUV 2.0            1.39  19%  1.44  20%  2.57  35%  1.96  27%  =    4.43      2.94      0.00
 
 Can't keep up, so not ranked:
-  City 1.0: at 443 s it does 81.5 km/h, and the trace does 85.6
+  City 1.0: at 443 s it does 81.9 km/h, and the trace does 85.6
 ```
 
 - **Extra** is the cost above the cheapest car's, and **At stops** is the share of fuel burned idling.
@@ -30,7 +30,7 @@ Can't keep up, so not ranked:
   engine braking. It comes from the engine, from descents, and from momentum if the trip ends slower
   than it began.
 - A car can't keep up if it's ever more than 3 km/h below the trace, stalls, or covers less than 99%
-  of the distance.
+  of the distance. Before it's flagged, the program searches for other shifts that would keep it up.
 
 It exits with 0 even if cars are flagged, with 2 for faulty input, and with 3 if output was lost.
 
@@ -104,12 +104,14 @@ The proofs are about runs that finish. They don't rule out a crash or running ou
   calculations, and the energy against other formulas, on generated cars, payloads and routes.
   Nothing has been compared with a real vehicle.
 - The choice of gear, which is thrifty but isn't the best possible.
-- The gears of a car that can't follow the trace exactly. The driver tries to lag least, but can be
-  flagged where a cleverer one would have stayed within the tolerance. NOTES.md has an example.
+- That no other shifts would have saved a flagged car. The search for them is compared with every
+  legal series of shifts on short traces. It doesn't try them all itself, and NOTES.md has a rare
+  case that it misses.
 - Reading the files, filling the gaps in a trace, and giving each car the fuel and the table that it
   names. Each number's range, and the order of the rows and the gears, are checked on every run.
 - Printing the report and the log, with the places, shares and other figures that are worked out
   there. On generated fleets, each car's cost, liters, shifts and momentum are compared with its log.
 
 A week of driving, at a row a second, takes about a second for each car. The longest trace, a year,
-takes a minute and 3.4 GB.
+takes a minute and 3.4 GB. A car that needs the search takes two or three times as long. If the trace
+is beyond it every few seconds, that can be 20 times, or more with a long time between shifts.

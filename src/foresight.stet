@@ -5,7 +5,7 @@ part proofs/foresight
 import ./car { Motion }
 import ./driver { Driver }
 import ./physics
-import ./trace { Trace }
+import ./trace { Speed, Trace }
 
 // The index of the first second that can't be followed exactly, after the best of later shifts.
 // It's kept small, since there's one for each gear in each second.
@@ -134,4 +134,23 @@ pub fn Foresight.safe_gears(self, at: Size, current: Size?) -> List<Size> {
   }
 
   gears
+}
+
+// A car that's on the trace at this second, and is free to shift, can stay on it at least until
+// then.
+pub fn Foresight.reach_from(self, at: Size) -> Size { @best_shifts[at] }
+
+// The gear that a driver who's free to shift takes for this second.
+pub fn Foresight.choose_gear(
+  self,
+  driver: Driver,
+  route: Trace,
+  at: Size,
+  current: Size?,
+  speed: Speed,
+) -> Size {
+  // The foresight is about the trace's speeds, so it's no guide to a car that's behind.
+  is_on_trace = speed == route.speed_before(at)
+  gears = if is_on_trace { @safe_gears(at, current) } else { driver.car.gears() }
+  driver.choose_gear(gears, current, speed, route.seconds[at..])
 }

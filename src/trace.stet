@@ -22,6 +22,10 @@ pub type Grade = F64 where -1.0 <= it <= 1.0
 // `speed` is the one to reach by the second's end.
 pub data Second { speed: Speed, grade: Grade }
 
+pub fn Second.is_met_by(self, speed: Speed, tolerance_kmh: F64) -> Bool {
+  (@speed - speed) * kmh_per_m_per_s <= tolerance_kmh
+}
+
 // `start_time` is the file's first time, so that a message can name a place in the file.
 pub data Trace { start_time: Int, start_speed: Speed, seconds: List<Second> }
   where seconds.size <= longest_seconds

@@ -4,6 +4,7 @@ part proofs/trip
 import ./car { Specs }
 import ./driver { Driver, Step }
 import ./foresight { Foresight, can_finish, finishes_in, follows }
+import ./search
 import ./trace { Speed, Trace, kmh_per_m_per_s }
 
 // A car that's always a little slow burns less only because it does less of the job.
@@ -134,22 +135,53 @@ spec fn is_on_the_trace(steps: [Step], route: Trace) -> Bool {
     and every at, step in steps { identical(step.speed, route.seconds[at].speed) }
 }
 
+// The trip keeps every rule, and it's flagged just when it doesn't keep up.
+spec fn is_sound(driven: Trip, driver: Driver, route: Trace, tolerance_kmh: F64) -> Bool {
+  keeps_shift_rules(driven.steps, driver.car.specs)
+    and (every step in driven.steps { driver.car.table.backs(step.engine) })
+    and (driven.shortfall is none) == keeps_up(driven.steps, route, tolerance_kmh)
+    and is_driven(driven.steps, driver, route)
+    and if driven.shortfall is some(shortfall) {
+      is_true_of(shortfall, driven.steps, driver, route, tolerance_kmh)
+    }
+}
+
+// If the driver's own shifts don't keep up, the trip is driven again with the best that are found.
 pub fn drive(driver: Driver, route: Trace, tolerance_kmh: F64) -> Trip {
-  claim keeps_shift_rules(result.steps, driver.car.specs)
-  claim every step in result.steps { driver.car.table.backs(step.engine) }
-  claim (result.shortfall is none) == keeps_up(result.steps, route, tolerance_kmh)
-  claim is_driven(result.steps, driver, route)
-  claim if result.shortfall is some(shortfall) {
-    is_true_of(shortfall, result.steps, driver, route, tolerance_kmh)
-  }
+  claim is_sound(result, driver, route, tolerance_kmh)
 
   // A car isn't flagged for its driver's poor choice of gears.
   claim if has_exact_plan(driver, route) and tolerance_kmh >= 0.0 {
     result.shortfall is none and is_on_the_trace(result.steps, route)
   }
 
-  proof a_plan_has_a_start(driver, route)
   sight = Foresight(driver, route)
+  var usual = drive_with([], driver, route, sight, tolerance_kmh)
+  if usual.shortfall is none { return usual }
+
+  usual.steps = []  // On a long trace, they take up much of the memory.
+  plan = search.best_gears(driver, route, sight, tolerance_kmh)
+  drive_with(plan, driver, route, sight, tolerance_kmh)
+}
+
+// `plan` has gears for the first seconds, and the driver chooses the rest.
+fn drive_with(
+  plan: [Size],
+  driver: Driver,
+  route: Trace,
+  sight: Foresight,
+  tolerance_kmh: F64,
+) -> Trip {
+  require every gear in plan { gear < driver.car.gear_count() }
+  proved require sight.knows(driver, route)
+
+  spec is_exact = plan.is_empty() and has_exact_plan(driver, route)
+  claim is_sound(result, driver, route, tolerance_kmh)
+  claim if is_exact and tolerance_kmh >= 0.0 {
+    result.shortfall is none and is_on_the_trace(result.steps, route)
+  }
+
+  proof a_plan_has_a_start(driver, route)
   var steps = List<Step>(), speed = route.start_speed, next_shift = 0
   steps.reserve(route.seconds.size)
   for at, second in route.seconds {
@@ -163,17 +195,14 @@ pub fn drive(driver: Driver, route: Trace, tolerance_kmh: F64) -> Trip {
     }
 
     // A car that can finish exactly still can after each choice of gear.
-    invariant if has_exact_plan(driver, route) { is_on_course(steps, driver, route, next_shift) }
+    invariant if is_exact { is_on_course(steps, driver, route, next_shift) }
 
     current = steps.last()?.gear
     gear = match current {
       some(held) if at < next_shift => held
       else => {
-        // The foresight is about the trace's speeds, so it's no guide to a car that's behind.
-        is_on_trace = speed == route.speed_before(at)
-        gears = if is_on_trace { sight.safe_gears(at, current) } else { driver.car.gears() }
-        chosen = driver.choose_gear(gears, current, speed, route.seconds[at..])
-        proof if has_exact_plan(driver, route) {
+        chosen = plan.get(at) else sight.choose_gear(driver, route, at, current, speed)
+        proof if is_exact {
           foresight.furthest_finishes(sight, driver, route, at, current, chosen)
         }
 
@@ -186,23 +215,21 @@ pub fn drive(driver: Driver, route: Trace, tolerance_kmh: F64) -> Trip {
     }
 
     prove may_take(steps, driver, gear)
-    prove if has_exact_plan(driver, route) { follows(driver, route, gear, at) }
+    prove if is_exact { follows(driver, route, gear, at) }
     step = driver.follow(gear, speed, second)
       else return Trip { steps, shortfall: :stalled(route.time_after(at)) }
 
-    prove if has_exact_plan(driver, route) { (second.speed - step.speed) * kmh_per_m_per_s <= 0.0 }
+    prove if is_exact { (second.speed - step.speed) * kmh_per_m_per_s <= 0.0 }
     steps.push(step)
     speed = step.speed
-    if not ((second.speed - speed) * kmh_per_m_per_s <= tolerance_kmh) {
+    if not second.is_met_by(speed, tolerance_kmh) {
       return Trip { steps, shortfall: :too_slow(route.time_after(at), second.speed, speed) }
     }
   }
 
   reached = meters(steps, route)
   wanted = route.meters()
-  prove if has_exact_plan(driver, route) { reached >= 0.99 * wanted } by {
-    covers_the_distance(steps, route)
-  }
+  prove if is_exact { reached >= 0.99 * wanted } by { covers_the_distance(steps, route) }
 
   if reached >= least_share_of_distance * wanted { return Trip { steps, shortfall: none } }
   Trip { steps, shortfall: :fell_short(wanted, reached) }

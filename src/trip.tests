@@ -233,3 +233,24 @@ test "a car keeps up with any long trace that some driver stayed close to" (seed
   shortfall = drive(loaded, route, 3.0).shortfall
   expect shortfall is none or (shortfall is some(:fell_short(_, _)) and not is_far_enough)
 }
+
+// A car that's a little faster is past first gear's redline, and has to coast.
+test "the search keeps a slower attempt that can still pull in first" {
+  vehicle = car_with(Specs { ..samples.specs, min_shift_seconds: 1 })
+  route = route_of([(0, 59, 0), (1, 59, 19), (2, 59, 19), (3, 55, 19), (5, 55, 19)])
+  loaded = Driver { car: vehicle, payload_kg: 2700.0 }
+  expect drive(loaded, route, 3.0).progress() == furthest(loaded, route, 3.0)
+}
+
+// Otherwise its fuel couldn't be compared with that of the other cars.
+test "a car that needed the search is driven as usual, away from the trouble" {
+  before: List<(Int, Int, Int)> = [(0, 0, 0), (30, 90, 0), (60, 36, 0), (80, 36, 0)]
+  trouble: List<(Int, Int, Int)> = [(81, 57, 0), (82, 57, 0), (83, 61, 0)]
+  after: List<(Int, Int, Int)> = [(110, 100, 0), (130, 0, 0), (135, 0, 0), (160, 60, 0)]
+  route = route_of(before + trouble + after)
+
+  searched = sample_trip(0.0, route)
+  usual = sample_trip(0.0, route, tolerance_kmh: 1000.0).steps
+  expect searched.shortfall is none and searched.steps != usual
+  expect searched.steps[..75] == usual[..75] and searched.steps[90..] == usual[90..]
+}

@@ -42,3 +42,7 @@ liters=$("$PROGRAM" . | awk '$1 == 1 && $2 == "Car" { gsub(",", ""); print $3 }'
     slack = seconds * 0.00005 + 5
     if (grams - liters * 1000 > slack || liters * 1000 - grams > slack) fault("the report differs")
   }'
+
+# No car can do this last second, so the search for better shifts goes through the whole trace.
+echo "$((seconds + 1)),300,0" >> long.csv
+"$PROGRAM" . | grep -q "^  Car: at $((seconds + 1)) s it does "

@@ -1,0 +1,127 @@
+// Looks for shifts that keep a car up with a trace where its driver's own don't. It only proposes
+// gears: `trip.drive` drives them, and keeps the shift rules whatever they are.
+import ./driver { Driver }
+import ./foresight { Foresight }
+import ./trace { Speed, Trace }
+
+// Of the attempts that have the same gear and the same wait for a shift, this many go on. The
+// fastest isn't always enough, since a car that's just past a gear's redline can't pull in it.
+const speeds_kept = 2
+
+// A gear, and the second in which it was taken. Attempts share the history that they have in
+// common.
+data Shift { at: Size, gear: Size, before: Frozen<Shift>? }
+
+// One way to drive the seconds so far.
+data Attempt {
+  speed: Speed,
+  meters: F64 = 0.0,
+  wait: Size = 0,       // The seconds until it may shift.
+  overruled: Size = 0,  // How often it took a gear that the driver wouldn't have.
+  latest: Frozen<Shift>? = none,
+}
+
+data Search { driver: read Driver, route: read Trace, sight: read Foresight }
+
+// Returns a gear for each second of the attempt that gets furthest.
+pub fn best_gears(
+  driver: Driver,
+  route: Trace,
+  sight: Foresight,
+  tolerance_kmh: F64,
+) -> List<Size> {
+  search = Search { driver, route, sight }
+  var attempts: List<Attempt> = [Attempt { speed: route.start_speed }]
+  for at, second in route.seconds {
+    var next = search.advance(attempts, at)
+    if next.is_empty() { return leader(attempts).gears(at) }  // Every gear stalls.
+    if not second.is_met_by(leader(next).speed, tolerance_kmh) { return leader(next).gears(at + 1) }
+
+    next.retain(attempt => second.is_met_by(attempt.speed, tolerance_kmh))
+    attempts = thin_out(next)
+  }
+
+  longest = attempts.min_by(attempt => (-attempt.meters, attempt.overruled))
+    else panic("there's an attempt")
+  longest.gears(route.seconds.size)
+}
+
+// The ways to drive one more second.
+fn Search.advance(self, attempts: [Attempt], at: Size) -> List<Attempt> {
+  best = leader(attempts)
+  is_calm = @is_calm(best, at)
+  var next = List<Attempt>()
+  for attempt in if is_calm { [best] } else { attempts } {
+    own = @own_gear(attempt, at)
+    for gear in 0..@driver.car.gear_count() {
+      if gear != own and (is_calm or attempt.wait > 0) { continue }
+      var longer = @extend(attempt, at, gear) else continue
+      if gear != own { longer.overruled += 1 }
+      next.push(longer)
+    }
+  }
+
+  next
+}
+
+// The car is on the trace, and can stay on it for long enough to prepare for anything. The driver
+// is then left alone, which keeps the search quick on a long trace.
+fn Search.is_calm(self, attempt: Attempt, at: Size) -> Bool {
+  notice_seconds = 20 + 4 * @driver.car.specs.min_shift_seconds
+  attempt.wait == 0
+    and attempt.speed == @route.speed_before(at)
+    and @sight.reach_from(at) > at + notice_seconds
+}
+
+fn Search.own_gear(self, attempt: Attempt, at: Size) -> Size {
+  if attempt.wait > 0 and attempt.gear() is some(held) { return held }
+  @sight.choose_gear(@driver, @route, at, attempt.gear(), attempt.speed)
+}
+
+// Returns none for a stall.
+fn Search.extend(self, attempt: Attempt, at: Size, gear: Size) -> Attempt? {
+  speed = (try @driver.follow(gear, attempt.speed, @route.seconds[at])).speed
+  is_new = attempt.gear() != gear
+  hold_seconds = if is_new and at > 0 { @driver.car.specs.min_shift_seconds } else { attempt.wait }
+  Attempt {
+    speed,
+    meters: attempt.meters + (attempt.speed + speed) / 2.0,
+    wait: max(hold_seconds - 1, 0),
+    overruled: attempt.overruled,
+    latest: if is_new {
+      Frozen.of(Shift { at, gear, before: attempt.latest })
+    } else {
+      attempt.latest
+    },
+  }
+}
+
+// Lower is better. Keeping up comes first. After that the driver has their way, so that this car's
+// fuel can be compared with that of cars which needed no search.
+fn Attempt.standing(self) -> (F64, F64, Size) { (-@speed, -@meters, @overruled) }
+
+fn leader(attempts: [Attempt]) -> read Attempt {
+  attempts.min_by(attempt => attempt.standing()) else panic("there's an attempt")
+}
+
+fn thin_out(take attempts: List<Attempt>) -> List<Attempt> {
+  attempts.sort_by(attempt => (attempt.gear() else 0, attempt.wait, attempt.standing()))
+  attempts.dedup_by(attempt => (attempt.gear(), attempt.wait, attempt.speed))
+  attempts
+    .chunks_by(attempt => (attempt.gear(), attempt.wait))
+    .flat_map(alike => copy alike.first_items(speeds_kept))
+}
+
+// It's none before the first second.
+fn Attempt.gear(self) -> Size? { @latest?.gear }
+
+fn Attempt.gears(self, seconds: Size) -> List<Size> {
+  var gears = List.filled(seconds, Size(0)), until = seconds, latest = @latest
+  while latest is some(shift) {
+    for at in shift.at..until { gears[at] = shift.gear }
+    until = shift.at
+    latest = shift.before
+  }
+
+  gears
+}
