@@ -1,3 +1,4 @@
+import random
 import ./fuel_table
 import ./samples { sample_car }
 
@@ -97,4 +98,30 @@ test "flat out is the fastest that the gear can go, even past a flat spot" {
   // 300 Nm gives 7200 N in second. The tires take 98.1 N, and the air 17.1 N at 7.54 m/s.
   expect Driver { car: vehicle, payload_kg: 0.0 }.follow(1, 4.0, wanted) is some(step)
     and 11.084 < step.speed < 11.085
+}
+
+// An engine whose full load goes up and down at random, from one speed to the next.
+fn ragged_engine(edit rng: random.Rng) -> fuel_table.FuelTable {
+  var text = "rpm,torque_nm,fuel_g_per_s\n", rpm = 800
+  for _ in 0..2 + rng.below(12) {
+    text.add("{rpm},0,1\n{rpm},{10 + rng.below(400)},2\n")
+    rpm += 100 + rng.below(500)
+  }
+
+  fuel_table.parse(text)
+}
+
+test "no speed that the gear can reach is nearer to the trace, with any engine" (seed: u64) {
+  var rng = random.new(seed)
+  vehicle = car.Car(samples.specs, ragged_engine(edit rng))
+  loaded = Driver { car: vehicle, payload_kg: F64(rng.below(1000)) }
+  for _ in 0..40 {
+    (gear, speed) = (rng.below(5), rng.float() * 10.0)
+    wanted = Second { speed: speed + rng.float() * 12.0, grade: rng.float() * 0.3 - 0.1 }
+    reached = loaded.follow(gear, speed, wanted)?.speed else -1.0
+    for part in 0..100 {
+      other = Second { ..wanted, speed: wanted.speed * F64(part) / 100.0 }
+      if loaded.step_to(gear, speed, other) is not none { expect other.speed <= reached + 1e-6 }
+    }
+  }
 }
