@@ -103,6 +103,7 @@ The proofs are about runs that finish. They don't rule out a crash or running ou
 - That the model is sound physics. The forces, torques, fuel and costs are checked against hand
   calculations, and the energy against other formulas, on generated cars, payloads and routes.
   Nothing has been compared with a real vehicle.
+- That a car which is flat out couldn't reach some much higher speed, past a flat spot in its torque.
 - The choice of gear, which is thrifty but isn't the best possible.
 - That no other shifts would have saved a flagged car. The search for them is compared with every
   legal series of shifts on short traces. It doesn't try them all itself, and NOTES.md has a rare

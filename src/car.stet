@@ -93,6 +93,14 @@ pub fn Car.overrevs(self, gear: Size, speed: F64) -> Bool {
   @geared_rpm(gear, speed) > @table.highest_rpm()
 }
 
+// The speeds at which a second that starts at `from` would end, if the engine turned at each of the
+// table's own speeds. They rise, and stop a hair short of the redline, to allow for rounding.
+pub fn Car.measured_speeds(self, gear: Size, from: Speed) -> List<F64> {
+  speed_per_rpm = @meters_per_radian(gear) * tau / 60.0
+  redline = @table.highest_rpm() * speed_per_rpm * (1.0 - 1e-12)
+  @table.measured_rpms().map(rpm => min(2.0 * rpm * speed_per_rpm - from, redline))
+}
+
 // What the engine does to make this motion in this gear, or none if it can't.
 pub fn Car.engine_for(self, payload_kg: Payload, gear: Size, motion: Motion) -> Reading? {
   require gear < @gear_count()

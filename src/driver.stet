@@ -63,7 +63,8 @@ pub fn Driver.follow(self, gear: Size, speed: Speed, second: Second) -> Step? {
   }
 
   if @step_to(gear, speed, second) is some(step) { return step }
-  reachable = linear.find_edge(0.0, second.speed, slower => {
+  start = @past_flat_spots(gear, speed, second)
+  reachable = linear.find_edge(start, second.speed, slower => {
     @step_to(gear, speed, Second { ..second, speed: slower }) is not none
   })
 
@@ -73,12 +74,29 @@ pub fn Driver.follow(self, gear: Size, speed: Speed, second: Second) -> Step? {
   }
 
   prove every faster: linear.Value {
-    if linear.is_just_beyond(faster, reachable, 0.0, second.speed) {
+    if linear.is_just_beyond(faster, reachable, start, second.speed) {
       reachable <= faster <= second.speed and faster - reachable <= 1e-6
     }
   }
 
   @step_to(gear, speed, Second { ..second, speed: reachable })
+}
+
+// Where torque rises steeply, a gear can reach speeds above some that it can't. The table is
+// straight between its measured speeds, so the last edge is above the fastest of those that's in
+// reach.
+fn Driver.past_flat_spots(self, gear: Size, speed: Speed, second: Second) -> Speed {
+  require gear < @car.gear_count()
+
+  claim identical(result, 0.0)
+    or (result < second.speed and @can_reach(gear, speed, result, second.grade))
+
+  for end in reverse @car.measured_speeds(gear, speed) {
+    if not (0.0 < end < second.speed) { continue }
+    if @step_to(gear, speed, Second { ..second, speed: end }) is not none { return end }
+  }
+
+  0.0
 }
 
 fn Driver.step_to(self, gear: Size, speed: Speed, second: Second) -> Step? {

@@ -60,6 +60,7 @@ pub fn parse(text: Str) -> FuelTable {
 
 pub fn FuelTable.lowest_rpm(self) -> Rpm { @sweeps[0].rpm }
 pub fn FuelTable.highest_rpm(self) -> Rpm { @sweeps[@sweeps.size - 1].rpm }
+pub fn FuelTable.measured_rpms(self) -> List<Rpm> { @sweeps.map(sweep => sweep.rpm) }
 
 // Returns none at a speed that's outside the table.
 pub fn FuelTable.torque_range(self, rpm: F64) -> TorqueRange? {
