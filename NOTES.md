@@ -4,6 +4,16 @@
 - How far behind is "can't keep up"? The spec doesn't say. A car is flagged if it's ever more than
   3 km/h below the trace (a study can set another figure), if it stalls on a hill, or if it covers
   less than 99% of the trace's distance.
+- Should a long gap in a trace be refused? Today any gap is joined by a straight line, with no
+  warning. A logger that's off overnight, between rows at 4 and 12 km/h, turns a 17 km trip into
+  126 km and changes which car is cheapest. A limit on gaps would also refuse hand-written traces.
+- Should a car that lags pay for the distance that it skips? Today it's costed on what it drove, and
+  the report doesn't say that it lagged. At a steady 163.5 km/h, the example's City 1.0 ranks below a
+  copy of itself with more drag (0.335), which goes slower. The alternatives are to mark such a car,
+  or to scale its fuel up to the trace's distance.
+- Should cars that are within about 2% be called a tie? Today any difference ranks them. The driver
+  burns up to 2.2% more than the thriftiest legal shifts would, and typically 0.3%. On 2 of 2,400
+  generated routes, that changed the order of the example's cars.
 - Is the search for better shifts thorough enough? It keeps only the two fastest attempts in each gear
   and wait, since trying them all takes exponential time. So it can miss a way through for a car that
   hovers at a redline. The tests' sample car, with 2800 kg and no minimum shift time, is flagged at 5 s

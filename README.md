@@ -47,7 +47,8 @@ outside that folder. To start one, copy [example/](example/study.json).
 
 **A trace** has the columns `time_s`, `speed_kmh` and `grade_percent`. Times are whole seconds, and
 rows that are further apart are joined by straight lines. So cut out any time that the car spent
-parked, or it counts as idling. Smooth a GPS log first, since a false spike can flag every car.
+parked or the logger was off. It counts as idling if both rows are at 0 km/h, and otherwise as
+driving. Smooth a GPS log first, since a false spike can flag every car.
 
 **A fuel table** has the columns `rpm`, `torque_nm` and `fuel_g_per_s`, in order of rpm and then of
 torque. It needs two or more speeds, the lowest at idle or below. At each, the torques run from 0 or
