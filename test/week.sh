@@ -44,5 +44,6 @@ liters=$("$PROGRAM" . | awk '$1 == 1 && $2 == "Car" { gsub(",", ""); print $3 }'
   }'
 
 # No car can do this last second, so the search for better shifts goes through the whole trace.
-echo "$((seconds + 1)),300,0" >> long.csv
-"$PROGRAM" . | grep -q "^  Car: at $((seconds + 1)) s it does "
+sed "\$s/.*/$seconds,300,0/" long.csv > spiked.csv
+mv spiked.csv long.csv
+"$PROGRAM" . | grep -q "^  Car: at $seconds s it does "
