@@ -1,9 +1,6 @@
 # Notes
 
 ## Open questions
-- How far behind is "can't keep up"? The spec doesn't say. A car is flagged if it's ever more than
-  3 km/h below the trace (a study can set another figure), if it stalls on a hill, or if it covers
-  less than 99% of the trace's distance.
 - Should a long gap in a trace be refused? Today any gap is joined by a straight line, with no
   warning. A logger that's off overnight, between rows at 4 and 12 km/h, turns a 17 km trip into
   126 km and changes which car is cheapest. A limit on gaps would also refuse hand-written traces.
@@ -11,17 +8,6 @@
   the report doesn't say that it lagged. At a steady 163.5 km/h, the example's City 1.0 ranks below a
   copy of itself with more drag (0.335), which goes slower. The alternatives are to mark such a car,
   or to scale its fuel up to the trace's distance.
-- Should cars that are within about 2% be called a tie? Today any difference ranks them. The driver
-  burns up to 2.2% more than the thriftiest legal shifts would, and typically 0.3%. On 2 of 2,400
-  generated routes, that changed the order of the example's cars.
-- Is the search for better shifts thorough enough? It keeps only the two fastest attempts in each gear
-  and wait, since trying them all takes exponential time. So it can miss a way through for a car that
-  hovers at a redline. The tests' sample car, with 2800 kg and no minimum shift time, is flagged at 5 s
-  on 61, 61, 59, 59, 59 and 59 km/h (level in the first row, and then 15%), though other shifts get
-  through that second. On traces aimed at this, about 1 in 70,000 was missed. A larger `speeds_kept`
-  misses fewer, and is slower.
-- Is "climbing" gross or net? Net climbing is nothing on a round trip, so the report gives all the
-  energy spent going up, and shows beside it what the descents gave back.
 
 ## Rules that must always hold
 1. A car that can't keep up with a route is flagged, and is never ranked on that route.
@@ -33,11 +19,14 @@
    descents and the car's momentum supplied.
 
 ## Other rules
+- A car can't keep up if it's ever more than 3 km/h below the trace (a study can set another
+  figure), if it stalls, or if it covers less than 99% of the trace's distance.
+- Climbing is gross: all the energy spent going up. What the descents gave back is shown beside it.
 - A trace's times are whole seconds, and it lasts at most a year. Rows that are further apart are
   joined by straight lines, so a gap between two rows at 0 km/h counts as idling.
 - A car whose `idle_rpm` is outside its fuel table is refused, since idling would have no figure.
 - The clutch slips in first gear, and in any gear that would turn the engine below idle. The engine
-  then revs only as high as the torque needs.
+  then revs only as high as the torque needs. It may slip for any length of time.
 - While the car slows in gear, the engine drags as hard as its table goes. So fuel is cut off only
   if the table has negative torques that say so.
 - The driver knows the route. If any legal series of shifts follows the trace exactly, the driver
@@ -48,10 +37,15 @@
   least behind. At a stop they take first.
 - If that driver doesn't keep up, the trip is driven again with the shifts that a search finds. They
   put keeping up first, and are otherwise the driver's own. A flag, and the log, are about that trip.
+- The search keeps only the two fastest attempts in each gear and wait, so it may miss a way through
+  for a car that hovers at a redline. The tests' sample car, with 2800 kg and no minimum shift time,
+  is flagged at 5 s on 61, 61, 59, 59, 59 and 59 km/h (level in the first row, and then 15%), though
+  other shifts get through that second.
 - One faulty file or an unknown field refuses the whole study. So do two cars or two routes whose
   names differ only in case, and a number far outside any road vehicle's, whose range the message
   gives.
-- Yearly costs are rounded to two places. Cars that then tie share a place, in the study's order.
+- Yearly costs are rounded to two places, and then any difference ranks two cars. Cars that tie
+  share a place, in the study's order.
 - A trip of less than a meter has no figure for L/100 km.
 - A yearly cost that's too large to count ends the run with exit code 2, and no report.
 - `--log` ignores case in names. A flagged car's log ends where it fell behind.

@@ -26,6 +26,8 @@ Can't keep up, so not ranked:
 ```
 
 - **Extra** is the cost above the cheapest car's, and **At stops** is the share of fuel burned idling.
+- Any difference in cost ranks two cars, but the choice of gears can account for about 2%. So don't
+  read much into a smaller lead.
 - The energy is measured at the wheels. It's spent on air, tires, climbing and brakes, which include
   engine braking. It comes from the engine, from descents, and from momentum if the trip ends slower
   than it began.
@@ -56,7 +58,8 @@ less up to full load. The table's edges are the engine's limits. To give an engi
 when it coasts, start each speed with its drag, as a negative torque that burns 0.
 
 The model leaves out wind, altitude, cold starts, stop-start systems, accessories, the inertia of
-turning parts, tire grip and the time that a shift takes. Use it to compare cars, not to set a budget.
+turning parts, tire grip, clutch heat and the time that a shift takes. Use it to compare cars, not to
+set a budget.
 
 ## What's proved
 These hold for every car, table, payload and trace, once they've been read. They're about the figures
@@ -107,8 +110,8 @@ The proofs are about runs that finish. They don't rule out a crash or running ou
 - That a car which is flat out couldn't reach some much higher speed, past a flat spot in its torque.
 - The choice of gear, which is thrifty but isn't the best possible.
 - That no other shifts would have saved a flagged car. The search for them is compared with every
-  legal series of shifts on short traces. It doesn't try them all itself, and NOTES.md has a rare
-  case that it misses.
+  legal series of shifts on short traces. It doesn't try them all itself, and missed a way through
+  on about 1 in 70,000 traces that were aimed at a redline. NOTES.md has such a case.
 - Reading the files, filling the gaps in a trace, and giving each car the fuel and the table that it
   names. Each number's range, and the order of the rows and the gears, are checked on every run.
 - Printing the report and the log, with the places, shares and other figures that are worked out
