@@ -153,6 +153,149 @@ test "a log needs a car and a route from the study" with scenarios {
   })
 }
 
+const petrol_engine: [u8] = embed "../example/engines/petrol-1.0.csv"
+const diesel_engine: [u8] = embed "../example/engines/diesel-1.6.csv"
+
+// Two of the example's cars.
+const city = car.Specs {
+  name: "City 1.0",
+  mass_kg: 1020.0,
+  drag_coefficient: 0.33,
+  frontal_area_m2: 2.1,
+  rolling_resistance: 0.01,
+  wheel_radius_m: 0.28,
+  gear_ratios: [3.55, 1.91, 1.31, 1.03, 0.85],
+  final_drive: 4.1,
+  drivetrain_efficiency: 0.92,
+  min_shift_seconds: 2,
+  idle_rpm: 800.0,
+  fuel: "petrol",
+  fuel_table: "petrol.csv",
+}
+
+const estate = car.Specs {
+  ..city,
+  name: "Estate 1.6 diesel",
+  mass_kg: 1450.0,
+  drag_coefficient: 0.28,
+  frontal_area_m2: 2.25,
+  rolling_resistance: 0.009,
+  wheel_radius_m: 0.31,
+  gear_ratios: [3.77, 1.96, 1.26, 0.88, 0.7, 0.58],
+  final_drive: 3.65,
+  fuel: "diesel",
+  fuel_table: "diesel.csv",
+}
+
+fn write_example_study(cars: List<car.Specs>, routes: List<Text>) {
+  write_file("fleet/petrol.csv", petrol_engine)
+  write_file("fleet/diesel.csv", diesel_engine)
+  write_file(
+    "fleet/study.json",
+    """
+      \{
+        "fuels": \{
+          "petrol": \{"price_per_liter": 1.72, "kg_per_liter": 0.745},
+          "diesel": \{"price_per_liter": 1.79, "kg_per_liter": 0.835}
+        },
+        "cars": {json.encode(cars)},
+        "routes": [{routes.join(",")}]
+      }
+      """,
+  )
+}
+
+// One of a study's routes, as JSON. It's driven empty.
+fn route(name: Str, file: Str, trips: Int = 200, longest_gap: Int? = none) -> Text {
+  limit = if longest_gap is some(seconds) { `, "longest_gap_seconds": ` + "{seconds}" } else { "" }
+  `{"name": `
+    + json.quote(name)
+    + `, "trace": `
+    + json.quote(file)
+    + `, "payload_kg": 0, "trips_per_year": `
+    + "{trips}{limit}}"
+}
+
+// Each row is a time and a speed in km/h.
+fn write_level_trace(file: Str, rows: [(Int, F64)]) {
+  lines = rows.map(((time, kmh)) => "{time},{kmh},0\n").join("")
+  write_file("fleet/{file}", "time_s,speed_kmh,grade_percent\n{lines}")
+}
+
+fn gap_refusal(file: Str, gap: Int, limit: Int, line: Int) -> CommandResult {
+  refusal(
+    "{file}: time_s: a gap of {gap} seconds is more than the route's longest_gap_seconds ({limit}),"
+      + " on line {line}"
+  )
+}
+
+test "a logger that was off overnight isn't counted as driving" with scenarios {
+  with_study(() => {
+    write_example_study([city, estate], [route("Calls", "calls.csv")])
+    evening: List<(Int, F64)> = [(0, 0.0), (40, 100.0), (340, 100.0), (370, 4.0)]
+    morning: List<(Int, F64)> = [(50_770, 12.0), (50_810, 100.0), (51_110, 100.0), (51_140, 0.0)]
+    write_level_trace("calls.csv", evening + morning)
+    expect run_command("fleet") == gap_refusal("calls.csv", 50_400, limit: 600, line: 6)
+  })
+}
+
+test "a gap at a stop is refused too, even for the log of another route" with scenarios {
+  with_study(() => {
+    write_example_study([city], [route("Town", "town.csv"), route("Lunch", "lunch.csv")])
+    write_level_trace("town.csv", [(0, 0.0), (10, 30.0), (20, 0.0)])
+    write_level_trace("lunch.csv", [(0, 0.0), (10, 30.0), (20, 0.0), (621, 0.0), (631, 30.0)])
+    expect run_command(`fleet --log "City 1.0" --on Town`)
+      == gap_refusal("lunch.csv", 601, limit: 600, line: 5)
+  })
+}
+
+test "two routes that share a trace each apply their own limit" with scenarios {
+  with_study(() => {
+    write_example_study([city], [route("Loose", "t.csv"), route("Strict", "t.csv", longest_gap: 5)])
+    write_level_trace("t.csv", [(0, 0.0), (5, 15.0), (10, 30.0), (16, 30.0)])
+    expect run_command("fleet") == gap_refusal("t.csv", 6, limit: 5, line: 5)
+  })
+}
+
+const joined_report = """
+  == Hour ==
+  90.0 km in 60.0 min, carrying 0 kg, 200 trips a year
+
+  Rank  Car                Cost/year    Extra  L/year  L/100 km  At stops  Shifts
+     1  Estate 1.6 diesel   1,207.65    +0.00   674.7      3.75        0%       0
+     2  City 1.0            1,603.21  +395.56   932.1      5.18        0%       0
+
+  kWh/trip                 Air      Tires   Climbing     Brakes  =  Engine  Descents  Momentum
+  Estate 1.6 diesel  5.91  65%  3.20  35%  0.00   0%  0.00   0%  =    9.11      0.00      0.00
+  City 1.0           6.50  72%  2.50  28%  0.00   0%  0.00   0%  =    9.00      0.00      0.00
+
+
+  == Waiting ==
+  0.0 km in 10.0 min, carrying 0 kg, 200 trips a year
+
+  Rank  Car                Cost/year  Extra  L/year  L/100 km  At stops  Shifts
+     1  City 1.0               16.90  +0.00     9.8         -      100%       0
+     2  Estate 1.6 diesel      23.15  +6.25    12.9         -      100%       0
+
+  kWh/trip                 Air      Tires   Climbing     Brakes  =  Engine  Descents  Momentum
+  City 1.0           0.00    -  0.00    -  0.00    -  0.00    -  =    0.00      0.00      0.00
+  Estate 1.6 diesel  0.00    -  0.00    -  0.00    -  0.00    -  =    0.00      0.00      0.00
+
+  """
+
+test "a gap of exactly the limit is joined, and a route can raise its limit" with scenarios {
+  with_study(() => {
+    routes: List<Text> = [
+      route("Hour", "hour.csv", longest_gap: 3600),
+      route("Waiting", "wait.csv"),
+    ]
+    write_example_study([city, estate], routes)
+    write_level_trace("hour.csv", [(0, 90.0), (3600, 90.0)])
+    write_level_trace("wait.csv", [(0, 0.0), (600, 0.0)])
+    expect run_command("fleet") == CommandResult { stdout: joined_report }
+  })
+}
+
 type Fleet = List<Design> where 1 <= it.size <= 3
 type Legs = List<Leg> where it.size <= 5
 type StartKmh = Int where 0 <= it <= 60

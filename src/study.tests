@@ -80,3 +80,10 @@ expect load_from(samples.study_json.replace("level.csv", "engine.csv")) fails Ba
 expect load_from(`{"fuels": {}, "cars": [], "routes": []}`) fails BadInput {
   message: "study.json: there are no cars",
 }
+
+test "a limit on gaps is a whole number, 1 or more" {
+  limit = each("0", "-1", "1.5", "null", "true", `"600"`, "[600]")
+  index = samples.study_json.replace(`"Level",`, `"Level", "longest_gap_seconds": ` + "{limit},")
+  expect load_from(index) fails BadInput { message: found }
+    and found.starts_with(`study.json: "routes[0].longest_gap_seconds": `)
+}
