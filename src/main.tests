@@ -296,6 +296,66 @@ test "a gap of exactly the limit is joined, and a route can raise its limit" wit
   })
 }
 
+type FewSeconds = Int where 1 <= it <= 5
+type AboutTenMinutes = Int where 599 <= it <= 602
+type SlowKmh = Int where 0 <= it <= 3
+
+// Gaps and limits are drawn from the same few lengths, so that they often meet.
+type Span = brief(FewSeconds) | long(AboutTenMinutes)
+data LoggedRow { after: Span, kmh: SlowKmh }
+type LoggedRows = List<LoggedRow> where 1 <= it.size <= 4
+data GapRoute { uses_second_file: Bool, limit: Span? }
+type GapRoutes = List<GapRoute> where 1 <= it.size <= 3
+
+fn Span.seconds(self) -> Int {
+  match self {
+    :brief(seconds) => seconds
+    :long(seconds) => seconds
+  }
+}
+
+test "a study gives figures just when every route allows every gap in its trace" (
+  files: [LoggedRows; 2],
+  routes: GapRoutes,
+  start_time: u32,
+) with scenarios {
+  with_study(() => {
+    for file, logged in files {
+      var time = Int(start_time), rows: List<(Int, F64)> = [(time, 0.0)]
+      for row in logged {
+        time += row.after.seconds()
+        rows.push((time, F64(row.kmh)))
+      }
+
+      write_level_trace("{file}.csv", rows)
+    }
+
+    var entries = List<Text>(), refusals = List<CommandResult>()
+    for at, drawn in routes {
+      file = if drawn.uses_second_file { 1 } else { 0 }
+      own_limit = drawn.limit.map(span => span.seconds())
+      entries.push(route("r{at}", "{file}.csv", longest_gap: own_limit))
+
+      limit = own_limit else 600
+      for index, row in files[file] {
+        gap = row.after.seconds()
+        if gap > limit {
+          refusals.push(gap_refusal("{file}.csv", gap, limit, line: index + 3))
+        }
+      }
+    }
+
+    write_example_study([city], entries)
+    for command in ["fleet", `fleet --log "City 1.0" --on r0`] {
+      found = run_command(command)
+      match refusals.first() {
+        some(first) => expect found == first
+        none => expect found.exit_code == 0 and not found.stdout.is_empty()
+      }
+    }
+  })
+}
+
 type Fleet = List<Design> where 1 <= it.size <= 3
 type Legs = List<Leg> where it.size <= 5
 type StartKmh = Int where 0 <= it <= 60
