@@ -1,9 +1,6 @@
 # Notes
 
 ## Open questions
-- Should a long gap in a trace be refused? Today any gap is joined by a straight line, with no
-  warning. A logger that's off overnight, between rows at 4 and 12 km/h, turns a 17 km trip into
-  126 km and changes which car is cheapest. A limit on gaps would also refuse hand-written traces.
 - Should a car that lags pay for the distance that it skips? Today it's costed on what it drove, and
   the report doesn't say that it lagged. At a steady 163.5 km/h, the example's City 1.0 ranks below a
   copy of itself with more drag (0.335), which goes slower. The alternatives are to mark such a car,
@@ -17,13 +14,13 @@
 5. No fuel figure comes from outside the engine's table.
 6. The energy adds up: what goes to air, tires, climbing and brakes is what the engine, the
    descents and the car's momentum supplied.
+7. No figure ever comes from a trace with a gap longer than its route allows.
 
 ## Other rules
 - A car can't keep up if it's ever more than 3 km/h below the trace (a study can set another
   figure), if it stalls, or if it covers less than 99% of the trace's distance.
 - Climbing is gross: all the energy spent going up. What the descents gave back is shown beside it.
-- A trace's times are whole seconds, and it lasts at most a year. Rows that are further apart are
-  joined by straight lines, so a gap between two rows at 0 km/h counts as idling.
+- A trace's times are whole seconds, and it lasts at most a year.
 - A car whose `idle_rpm` is outside its fuel table is refused, since idling would have no figure.
 - The clutch slips in first gear, and in any gear that would turn the engine below idle. The engine
   then revs only as high as the torque needs. It may slip for any length of time.

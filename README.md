@@ -44,13 +44,17 @@ outside that folder. To start one, copy [example/](example/study.json).
 |-|-|
 | `fuels`, by name | `price_per_liter`, in any currency, and `kg_per_liter` |
 | `cars` | `name`, `mass_kg` with the driver, `drag_coefficient`, `frontal_area_m2`, `rolling_resistance`, `wheel_radius_m`, `gear_ratios` from first gear up, `final_drive`, `drivetrain_efficiency`, `min_shift_seconds` (a whole number, up to 60), `idle_rpm`, `fuel` and `fuel_table` |
-| `routes` | `name`, `trace`, `payload_kg` and `trips_per_year`. To compare payloads, list a trace twice |
+| `routes` | `name`, `trace`, `payload_kg`, `trips_per_year` and, optionally, `longest_gap_seconds`. To compare payloads, list a trace twice |
 | `speed_tolerance_kmh` | Optional, in place of the 3 km/h |
 
-**A trace** has the columns `time_s`, `speed_kmh` and `grade_percent`. Times are whole seconds, and
-rows that are further apart are joined by straight lines. So cut out any time that the car spent
-parked or the logger was off. It counts as idling if both rows are at 0 km/h, and otherwise as
-driving. Smooth a GPS log first, since a false spike can flag every car.
+**A trace** has the columns `time_s`, `speed_kmh` and `grade_percent`. Times are whole seconds. If two
+neighboring rows are more than 600 seconds apart, the study is refused, also under `--log`. A route
+can set its own limit in `longest_gap_seconds`, a whole number, 1 or more. Raise it for a hand-written
+trace, and lower it for a logger's.
+
+A gap within the limit is joined by a straight line, with no warning. It counts as idling if both rows
+are at 0 km/h, and otherwise as driving. So cut out any time that the car spent parked or the logger
+was off. Smooth a GPS log first, since a false spike can flag every car.
 
 **A fuel table** has the columns `rpm`, `torque_nm` and `fuel_g_per_s`, in order of rpm and then of
 torque. It needs two or more speeds, the lowest at idle or below. At each, the torques run from 0 or
@@ -113,7 +117,8 @@ The proofs are about runs that finish. They don't rule out a crash or running ou
   legal series of shifts on short traces. It doesn't try them all itself, and missed a way through
   on about 1 in 70,000 traces that were aimed at a redline. NOTES.md has such a case.
 - Reading the files, filling the gaps in a trace, and giving each car the fuel and the table that it
-  names. Each number's range, and the order of the rows and the gears, are checked on every run.
+  names. Each number's range, the length of each gap, and the order of the rows and the gears, are
+  checked on every run.
 - Printing the report and the log, with the places, shares and other figures that are worked out
   there. On generated fleets, each car's cost, liters, shifts and momentum are compared with its log.
 

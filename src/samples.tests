@@ -86,7 +86,7 @@ pub fn Design.car(self) -> Car {
 // Each row is a time, a speed in km/h and a grade in percent.
 pub fn route_of(samples: [(Int, Int, Int)]) -> Trace {
   lines = samples.map(((time, speed, grade)) => "{time},{speed},{grade}\n").join("")
-  trace.parse("time_s,speed_kmh,grade_percent\n{lines}") catch e {
+  trace.parse("time_s,speed_kmh,grade_percent\n{lines}", longest_gap_seconds: 600) catch e {
     panic("it's valid: {e.message}")
   }
 }

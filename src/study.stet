@@ -13,9 +13,17 @@ type Price = F64 where 0.0 <= it <= 1e9, "must be 0 to 1000000000"
 type Density = F64 where 0.01 <= it <= 10.0, "must be 0.01 to 10"
 type Tolerance = F64 where 0.0 <= it <= 1000.0, "must be 0 to 1000"
 type Trips = Int where it >= 1, "must be 1 or more"
+type GapSeconds = Int where it >= 1, "must be 1 or more"
 
 pub data Fuel is Json { price_per_liter: Price, kg_per_liter: Density }
-data RouteEntry is Json { name: Name, trace: Text, payload_kg: Payload, trips_per_year: Trips }
+
+data RouteEntry is Json {
+  name: Name,
+  trace: Text,
+  payload_kg: Payload,
+  trips_per_year: Trips,
+  longest_gap_seconds: GapSeconds = 600,
+}
 
 data Index is Json {
   fuels: Map<Text, Fuel>,
@@ -44,7 +52,7 @@ pub fn load(read_file: fn(Str) -> Text fails BadInput) -> Study fails BadInput {
 
   routes = index.routes.map(entry => Route {
     name: entry.name,
-    trace: parse_file(entry.trace, read_file, trace.parse),
+    trace: parse_file(entry.trace, read_file, text => trace.parse(text, entry.longest_gap_seconds)),
     payload_kg: entry.payload_kg,
     trips_per_year: entry.trips_per_year,
   })

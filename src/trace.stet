@@ -30,13 +30,20 @@ pub fn Second.is_met_by(self, speed: Speed, tolerance_kmh: F64) -> Bool {
 pub data Trace { start_time: Int, start_speed: Speed, seconds: List<Second> }
   where seconds.size <= longest_seconds
 
-// Rows that are more than a second apart are joined by straight lines.
-pub fn parse(text: Str) -> Trace {
+// Rows that are more than a second apart are joined by straight lines. The file can't say what
+// happened between them, so a gap of more than `longest_gap_seconds` is refused.
+pub fn parse(text: Str, longest_gap_seconds: Int) -> Trace {
   var samples = List<Sample>()
   rows.each_row<Sample>(text, sample => {
     if samples.last() is some(last) {
       if sample.time_s <= last.time_s {
         fail BadInput { message: "time_s: must be later than in the row before" }
+      }
+
+      gap = sample.time_s - last.time_s
+      if gap > longest_gap_seconds {
+        limit = "the route's longest_gap_seconds ({longest_gap_seconds})"
+        fail BadInput { message: "time_s: a gap of {gap} seconds is more than {limit}" }
       }
 
       if sample.time_s - samples[0].time_s > longest_seconds {

@@ -12,7 +12,10 @@ cat > fleet/study.json <<'END'
     "drivetrain_efficiency": 0.9, "min_shift_seconds": 2, "idle_rpm": 800,
     "fuel": "diesel", "fuel_table": "engine.csv"
   }],
-  "routes": [{"name": "Level", "trace": "level.csv", "payload_kg": 500, "trips_per_year": 100}]
+  "routes": [{
+    "name": "Level", "trace": "level.csv", "payload_kg": 500, "trips_per_year": 100,
+    "longest_gap_seconds": 3600
+  }]
 }
 END
 printf 'rpm,torque_nm,fuel_g_per_s\n800,0,0\n800,200,0.8\n5000,0,0\n5000,200,5\n' > fleet/engine.csv
