@@ -7,8 +7,16 @@ import ./trip { Shortfall, Trip }
 
 pub type Money = Decimal(2)
 
-// `candidate` is an index into the study's candidates. `liters` is for one trip.
-pub data Ranked { candidate: Size, totals: Totals, liters: F64, yearly_cost: Money }
+// `candidate` is an index into the study's candidates. `totals` and `liters` are for one trip, as
+// it was driven. The yearly figures are for the trace's whole distance.
+pub data Ranked {
+  candidate: Size,
+  totals: Totals,
+  liters: F64,
+  yearly_liters: F64,
+  yearly_cost: Money,
+}
+
 pub data Flagged { candidate: Size, shortfall: Shortfall }
 pub data Ranking { ranked: List<Ranked>, flagged: List<Flagged> }
 
@@ -30,6 +38,11 @@ pub fn rank(candidates: [Candidate], route: Route, tolerance_kmh: F64) -> Rankin
   claim if succeeds {
     (every entry in result.ranked { is_priced(entry, candidates, route, tolerance_kmh) })
       and every entry in result.flagged { is_explained(entry, candidates, route, tolerance_kmh) }
+  }
+
+  // No car gains by doing less of the route.
+  claim if succeeds {
+    every entry in result.ranked { pays_for_the_trace(entry, route) }
   }
 
   // No car loses its place to poor driving, if some legal series of shifts follows the trace.
@@ -88,8 +101,25 @@ spec fn liters_of(candidate: Candidate, steps: [Step]) -> F64 {
   totals.grams_burned(steps) / 1000.0 / candidate.fuel.kg_per_liter
 }
 
+spec fn yearly_liters_of(candidate: Candidate, route: Route, steps: [Step]) -> F64 {
+  burned = liters_of(candidate, steps) * F64(route.trips_per_year)
+  driven = trip.meters_driven(steps, route.trace)
+  wanted = trip.meters_wanted(route.trace)
+  if driven < wanted { burned * (wanted / driven) } else { burned }
+}
+
+// A year's liters for each meter of the trace are what the car burns for each meter that it drives,
+// apart from rounding. So all the cars on a route are costed for the same distance.
+spec fn pays_for_the_trace(entry: Ranked, route: Route) -> Bool {
+  wanted = trip.meters_wanted(route.trace)
+  due = entry.liters * F64(route.trips_per_year) * wanted
+  if wanted >= 1.0 {
+    (entry.yearly_liters * entry.totals.meters - due).abs() <= 1e-12 * due.abs() + 1e-9
+  }
+}
+
 spec fn cost_of(candidate: Candidate, route: Route, steps: [Step]) -> Money? {
-  yearly_liters = liters_of(candidate, steps) * F64(route.trips_per_year)
+  yearly_liters = yearly_liters_of(candidate, route, steps)
   Money.from_float(yearly_liters * candidate.fuel.price_per_liter, :half_even)
 }
 
@@ -104,6 +134,7 @@ spec fn is_priced(
   entry.totals.are_of(steps, loaded(candidate, route), route.trace)
     and entry.totals.energy.adds_up(steps.size)
     and identical(entry.liters, liters_of(candidate, steps))
+    and identical(entry.yearly_liters, yearly_liters_of(candidate, route, steps))
     and cost_of(candidate, route, steps) == entry.yearly_cost
 }
 
@@ -147,15 +178,17 @@ fn price(index: Size, candidate: Candidate, route: Route, driven: Trip) -> Ranke
       and result.totals.are_of(driven.steps, loaded(candidate, route), route.trace)
       and result.totals.energy.adds_up(driven.steps.size)
       and identical(result.liters, liters_of(candidate, driven.steps))
+      and identical(result.yearly_liters, yearly_liters_of(candidate, route, driven.steps))
       and cost_of(candidate, route, driven.steps) == result.yearly_cost
   }
 
   sums = totals.add_up(driver_for(candidate, route), route.trace, driven.steps)
   liters = sums.fuel_grams / 1000.0 / candidate.fuel.kg_per_liter
-  cost = liters * F64(route.trips_per_year) * candidate.fuel.price_per_liter
+  yearly_liters = liters * F64(route.trips_per_year)
+  cost = yearly_liters * candidate.fuel.price_per_liter
   yearly_cost = Money.from_float(cost, :half_even) else fail BadInput {
     message: "the yearly cost of {candidate.car.specs.name} on {route.name} is too large to count",
   }
 
-  Ranked { candidate: index, totals: sums, liters, yearly_cost }
+  Ranked { candidate: index, totals: sums, liters, yearly_liters, yearly_cost }
 }

@@ -21,7 +21,7 @@ fn for_route(plan: Study, route: Route, outcome: Ranking) -> Text {
   if outcome.ranked.is_empty() {
     parts.push("No car keeps up with this route.\n")
   } else {
-    parts.push(cost_table(plan, route, outcome))
+    parts.push(cost_table(plan, outcome))
     parts.push(energy_table(plan, outcome))
   }
 
@@ -37,7 +37,7 @@ fn heading(route: Route) -> Text {
     + "{km} km in {minutes} min, carrying {route.payload_kg} kg, {trips} a year\n"
 }
 
-fn cost_table(plan: Study, route: Route, outcome: Ranking) -> Text {
+fn cost_table(plan: Study, outcome: Ranking) -> Text {
   var rows: List<List<Text>> = [
     ["Rank", "Car", "Cost/year", "Extra", "L/year", "L/100 km", "At stops", "Shifts"],
   ]
@@ -50,7 +50,7 @@ fn cost_table(plan: Study, route: Route, outcome: Ranking) -> Text {
       name_of(plan, entry.candidate),
       entry.yearly_cost.text().with_commas(),
       "+{extra.text().with_commas()}",
-      fixed(entry.liters * F64(route.trips_per_year), 1).with_commas(),
+      fixed(entry.yearly_liters, 1).with_commas(),
       if sums.meters < 1.0 { "-" } else { fixed(entry.liters / sums.meters * 100_000.0, 2) },
       percent(sums.idle_grams, sums.fuel_grams),
       "{sums.shifts}",

@@ -52,7 +52,7 @@ pub spec fn meters_driven(steps: [Step], route: Trace) -> F64 {
   trace.distance(route.start_speed, steps.map(step => step.speed))
 }
 
-spec fn meters_wanted(route: Trace) -> F64 {
+pub spec fn meters_wanted(route: Trace) -> F64 {
   trace.distance(route.start_speed, route.seconds.map(second => second.speed))
 }
 
