@@ -1,20 +1,18 @@
 # Notes
 
 ## Open questions
-- Should a car that lags pay for the distance that it skips? Today it's costed on what it drove, and
-  the report doesn't say that it lagged. At a steady 163.5 km/h, the example's City 1.0 ranks below a
-  copy of itself with more drag (0.335), which goes slower. The alternatives are to mark such a car,
-  or to scale its fuel up to the trace's distance.
+None.
 
 ## Rules that must always hold
 1. A car that can't keep up with a route is flagged, and is never ranked on that route.
 2. Every car that keeps up is ranked, and never below one that costs more a year.
 3. A car is only ever in a gear that it has.
 4. Two shifts are never closer together than the car's minimum time.
-5. No fuel figure comes from outside the engine's table.
+5. No second's fuel comes from outside the engine's table.
 6. The energy adds up: what goes to air, tires, climbing and brakes is what the engine, the
    descents and the car's momentum supplied.
 7. No figure ever comes from a trace with a gap longer than its route allows.
+8. Every ranked car on a route is costed for the same distance, the trace's.
 
 ## Other rules
 - A car can't keep up if it's ever more than 3 km/h below the trace (a study can set another

@@ -33,6 +33,16 @@ Can't keep up, so not ranked:
   than it began.
 - A car can't keep up if it's ever more than 3 km/h below the trace, stalls, or covers less than 99%
   of the distance. Before it's flagged, the program searches for other shifts that would keep it up.
+- A ranked car that covers less than the trace, however little less, is costed for the whole
+  distance. Its yearly liters are multiplied by the trace's distance over its own, and then priced.
+  L/100 km, At stops, Shifts, the energy and the log are those of the trip as it was driven.
+
+Ranked cars that are a meter or more short are listed after the energy, in the ranking's order:
+
+```
+Lags a little, so costed for the whole distance:
+  City 0.34: it covers 26110.2 m, and the trace covers 26341.7
+```
 
 It exits with 0 even if cars are flagged, with 2 for faulty input, and with 3 if output was lost.
 
@@ -94,9 +104,12 @@ written out in [src/physics.stet](src/physics.stet), apart from the code.
 **Ranking**
 - A car is ranked, once, just when its trip drives every second within the tolerance and covers 99%
   of the distance. Every other car is flagged, once.
-- A car's liters are the sum of its own trip's readings, at its own fuel's density. Its yearly cost is
-  those liters times the route's trips and that fuel's price. Its distance, shifts and fuel at stops
-  are that trip's too.
+- A car's liters are the sum of its own trip's readings, at its own fuel's density. Its distance,
+  shifts and fuel at stops are that trip's too.
+- Its yearly liters are those liters times the route's trips and, if it covers less than the trace,
+  times the trace's distance over its own. Its yearly cost is that times its fuel's price, rounded.
+- On a trace of a meter or more, every ranked car is costed for the trace's distance, at the liters
+  per meter that it really burned, apart from rounding.
 - The ranked cars are in order of yearly cost, and ties are in the study's order.
 - A ranking is only refused if a car that keeps up costs too much to count.
 
@@ -119,8 +132,9 @@ The proofs are about runs that finish. They don't rule out a crash or running ou
 - Reading the files, filling the gaps in a trace, and giving each car the fuel and the table that it
   names. Each number's range, the length of each gap, and the order of the rows and the gears, are
   checked on every run.
-- Printing the report and the log, with the places, shares and other figures that are worked out
-  there. On generated fleets, each car's cost, liters, shifts and momentum are compared with its log.
+- Printing the report and the log, with the places, the shares, the list of cars that lag and the
+  other figures that are worked out there. On generated fleets, each car's cost, liters, shifts, lag
+  and momentum are compared with its log.
 
 A week of driving, at a row a second, takes about a second for each car. The longest trace, a year,
 takes a minute and 3.4 GB. A car that needs the search takes two or three times as long. If the trace

@@ -1,4 +1,6 @@
 // Drives every candidate along a route, and ranks those that keep up by their yearly fuel cost.
+part proofs/ranking
+
 import ./driver { Driver, Step }
 import ./rows { BadInput }
 import ./study { Candidate, Route }
@@ -75,7 +77,11 @@ pub fn rank(candidates: [Candidate], route: Route, tolerance_kmh: F64) -> Rankin
     driven = drive(candidate, route, tolerance_kmh)
     match driven.shortfall {
       some(shortfall) => flagged.push(Flagged { candidate: index, shortfall })
-      none => ranked.push(price(index, candidate, route, driven))
+      none => {
+        entry = price(index, candidate, route, driven)
+        proof scaling_pays_for_the_trace(entry, candidate, route, driven.steps, tolerance_kmh)
+        ranked.push(entry)
+      }
     }
   }
 
@@ -184,11 +190,16 @@ fn price(index: Size, candidate: Candidate, route: Route, driven: Trip) -> Ranke
 
   sums = totals.add_up(driver_for(candidate, route), route.trace, driven.steps)
   liters = sums.fuel_grams / 1000.0 / candidate.fuel.kg_per_liter
-  yearly_liters = liters * F64(route.trips_per_year)
+  yearly_liters = scale_up(liters * F64(route.trips_per_year), sums.meters, route.trace.meters())
   cost = yearly_liters * candidate.fuel.price_per_liter
   yearly_cost = Money.from_float(cost, :half_even) else fail BadInput {
     message: "the yearly cost of {candidate.car.specs.name} on {route.name} is too large to count",
   }
 
   Ranked { candidate: index, totals: sums, liters, yearly_liters, yearly_cost }
+}
+
+// A car that lags would otherwise save the fuel for the part of the route that it leaves out.
+fn scale_up(liters: F64, driven_meters: F64, wanted_meters: F64) -> F64 {
+  if driven_meters < wanted_meters { liters * (wanted_meters / driven_meters) } else { liters }
 }

@@ -25,6 +25,7 @@ fn for_route(plan: Study, route: Route, outcome: Ranking) -> Text {
     parts.push(energy_table(plan, outcome))
   }
 
+  if lagging_list(plan, route, outcome) is some(list) { parts.push(list) }
   if not outcome.flagged.is_empty() { parts.push(flagged_list(plan, outcome)) }
   parts.join("\n")
 }
@@ -83,6 +84,20 @@ fn energy_table(plan: Study, outcome: Ranking) -> Text {
   unicode.format_table(rows, List.filled_by(9, column => align(is_name: column == 0)))
 }
 
+// It's none if no ranked car is a meter or more short.
+fn lagging_list(plan: Study, route: Route, outcome: Ranking) -> Text? {
+  wanted = route.trace.meters()
+  lagging = outcome.ranked.filter(entry => wanted - entry.totals.meters >= 1.0)
+  if lagging.is_empty() { return none }
+
+  var text = "Lags a little, so costed for the whole distance:\n"
+  for entry in lagging {
+    text.add("  {name_of(plan, entry.candidate)}: {distances(entry.totals.meters, wanted)}\n")
+  }
+
+  text
+}
+
 fn flagged_list(plan: Study, outcome: Ranking) -> Text {
   var text = "Can't keep up, so not ranked:\n"
   for entry in outcome.flagged {
@@ -97,9 +112,12 @@ pub fn describe(shortfall: Shortfall) -> Text {
     :too_slow(time, wanted, reached) =>
       "at {time} s it does {kmh(reached)} km/h, and the trace does {kmh(wanted)}"
     :stalled(time) => "at {time} s it stalls"
-    :fell_short(wanted, reached) =>
-      "it covers {fixed(reached, 1)} m, and the trace covers {fixed(wanted, 1)}"
+    :fell_short(wanted, reached) => distances(reached, wanted)
   }
+}
+
+fn distances(reached: F64, wanted: F64) -> Text {
+  "it covers {fixed(reached, 1)} m, and the trace covers {fixed(wanted, 1)}"
 }
 
 fn name_of(plan: Study, candidate: Size) -> Text {

@@ -65,3 +65,28 @@ proof fn distance_is_in_range(start: Speed, speeds: [F64]) {
 
   if speeds.size > 0 { distance_is_in_range(start, speeds[..speeds.size - 1]) }
 }
+
+pub proof fn goes_no_further(steps: [Step], driver: Driver, route: Trace) {
+  require steps.size == route.seconds.size, is_driven(steps, driver, route)
+
+  claim meters_driven(steps, route) <= meters_wanted(route) <= 1e11
+
+  prove every at in 0..steps.size { steps[at].speed <= route.seconds[at].speed }
+
+  wanted = route.seconds.map(second => second.speed)
+  slower_is_shorter(route.start_speed, steps.map(step => step.speed), wanted)
+  distance_is_in_range(route.start_speed, wanted)
+}
+
+proof fn slower_is_shorter(start: Speed, slow: [F64], fast: [F64]) {
+  require slow.size == fast.size <= 40_000_000
+  require every at in 0..slow.size { 0.0 <= slow[at] <= fast[at] <= 280.0 }
+
+  claim trace.distance(start, slow) <= trace.distance(start, fast)
+
+  if slow.size > 0 {
+    slower_is_shorter(start, slow[..slow.size - 1], fast[..fast.size - 1])
+    distance_is_in_range(start, slow[..slow.size - 1])
+    distance_is_in_range(start, fast[..fast.size - 1])
+  }
+}
