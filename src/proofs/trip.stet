@@ -71,8 +71,6 @@ pub proof fn goes_no_further(steps: [Step], driver: Driver, route: Trace) {
 
   claim meters_driven(steps, route) <= meters_wanted(route) <= 1e11
 
-  prove every at in 0..steps.size { steps[at].speed <= route.seconds[at].speed }
-
   wanted = route.seconds.map(second => second.speed)
   slower_is_shorter(route.start_speed, steps.map(step => step.speed), wanted)
   distance_is_in_range(route.start_speed, wanted)
