@@ -44,6 +44,9 @@ Lags a little, so costed for the whole distance:
   City 0.34: it covers 26110.2 m, and the trace covers 26341.7
 ```
 
+Such a car pays for the distance that it skips, but not for the speed. It meets less air, so one that
+its redline holds back can still come out 1 or 2% cheaper than it would at the trace's speed.
+
 It exits with 0 even if cars are flagged, with 2 for faulty input, and with 3 if output was lost.
 
 ## A study
