@@ -11,14 +11,22 @@ None.
 5. No second's fuel comes from outside the engine's table.
 6. The energy adds up: what goes to air, tires, climbing and brakes is what the engine, the
    descents and the car's momentum supplied.
-7. No figure ever comes from a trace with a gap longer than its route allows.
+7. No figure ever comes from a trace or a recording with a gap longer than its route allows. A
+   recording may have a longer one only where it's parked.
 8. Every ranked car on a route is costed for the same distance, the trace's.
+9. Saved and used as a `trace`, the cleaned CSV gives the same costs, energy and flagged cars as its
+   recording.
+10. No parked second is ever driven or costed, and cleaning drops no other second.
 
 ## Other rules
 - A car can't keep up if it's ever more than 3 km/h below the trace (a study can set another
   figure), if it stalls, or if it covers less than 99% of the trace's distance.
 - Climbing is gross: all the energy spent going up. What the descents gave back is shown beside it.
-- A trace's times are whole seconds, and it lasts at most a year.
+- A trace's times are whole seconds, and it lasts at most a year. So does a recording, with its
+  parked time.
+- A recording's speeds and grades are rounded with ties away from zero. The limit of 100% is on the
+  grade before it's rounded, and the refusal gives the recording's time at the first such row.
+- A route's `trace`, `recording` or `parked_after_seconds` can be left out, but can't be `null`.
 - A car whose `idle_rpm` is outside its fuel table is refused, since idling would have no figure.
 - The clutch slips in first gear, and in any gear that would turn the engine below idle. The engine
   then revs only as high as the torque needs. It may slip for any length of time.
@@ -43,4 +51,4 @@ None.
   share a place, in the study's order.
 - A trip of less than a meter has no figure for L/100 km.
 - A yearly cost that's too large to count ends the run with exit code 2, and no report.
-- `--log` ignores case in names. A flagged car's log ends where it fell behind.
+- `--log` and `--cleaned` ignore case in names. A flagged car's log ends where it fell behind.
