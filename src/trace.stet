@@ -8,8 +8,8 @@ pub const kmh_per_m_per_s = 3.6
 // A route is driven some number of times a year, so one trip can't take longer than that.
 const longest_seconds = 366 * 24 * 60 * 60
 
-type Time = Int where it >= 0, "must be 0 or more"
-type Kmh = F64 where 0.0 <= it <= 1000.0, "must be 0 to 1000"
+pub type Time = Int where it >= 0, "must be 0 or more"
+pub type Kmh = F64 where 0.0 <= it <= 1000.0, "must be 0 to 1000"
 type Percent = F64 where -100.0 <= it <= 100.0, "must be -100 to 100"
 data Sample is csv.Csv { time_s: Time, speed_kmh: Kmh, grade_percent: Percent }
 
@@ -30,36 +30,47 @@ pub fn Second.is_met_by(self, speed: Speed, tolerance_kmh: F64) -> Bool {
 pub data Trace { start_time: Int, start_speed: Speed, seconds: List<Second> }
   where seconds.size <= longest_seconds
 
-// Rows that are more than a second apart are joined by straight lines. The file can't say what
-// happened between them, so a gap of more than `longest_gap_seconds` is refused.
+// Rows that are more than a second apart are joined by straight lines.
 pub fn parse(text: Str, longest_gap_seconds: Int) -> Trace {
-  var samples = List<Sample>()
-  rows.each_row<Sample>(text, sample => {
-    if samples.last() is some(last) {
-      if sample.time_s <= last.time_s {
-        fail BadInput { message: "time_s: must be later than in the row before" }
-      }
-
-      gap = sample.time_s - last.time_s
-      if gap > longest_gap_seconds {
-        limit = "the route's longest_gap_seconds ({longest_gap_seconds})"
-        fail BadInput { message: "time_s: a gap of {gap} seconds is more than {limit}" }
-      }
-
-      if sample.time_s - samples[0].time_s > longest_seconds {
-        fail BadInput { message: "time_s: must be within a year of the first row" }
-      }
-    }
-
-    samples.push(sample)
-  })
-
-  if samples.size < 2 { fail BadInput { message: "a trace needs at least two rows" } }
+  samples = read_rows<Sample>(text, longest_gap_seconds, sample => sample.time_s, (_, _) => false)
 
   var seconds = List<Second>()
   for at in 1..samples.size { add_seconds(edit seconds, samples[at - 1], samples[at]) }
   first = samples[0]
   Trace { start_time: first.time_s, start_speed: first.speed_kmh / kmh_per_m_per_s, seconds }
+}
+
+// The file can't say what happened between two rows, so a gap of more than `longest_gap_seconds` is
+// refused, unless `is_excused` accepts the rows before and after it.
+pub fn read_rows<T: csv.Csv + Owned + Copy>(
+  text: Str,
+  longest_gap_seconds: Int,
+  time_of: fn(T) -> Time,
+  is_excused: fn(T, T) -> Bool,
+) -> List<T> fails BadInput {
+  var found = List<T>()
+  rows.each_row<T>(text, row => {
+    if found.last() is some(last) {
+      gap = time_of(row) - time_of(last)
+      if gap <= 0 {
+        fail BadInput { message: "time_s: must be later than in the row before" }
+      }
+
+      if gap > longest_gap_seconds and not is_excused(last, row) {
+        limit = "the route's longest_gap_seconds ({longest_gap_seconds})"
+        fail BadInput { message: "time_s: a gap of {gap} seconds is more than {limit}" }
+      }
+
+      if time_of(row) - time_of(found[0]) > longest_seconds {
+        fail BadInput { message: "time_s: must be within a year of the first row" }
+      }
+    }
+
+    found.push(row)
+  })
+
+  if found.size < 2 { fail BadInput { message: "a trace needs at least two rows" } }
+  found
 }
 
 fn add_seconds(edit seconds: List<Second>, from: Sample, to: Sample) {
