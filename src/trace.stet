@@ -11,7 +11,7 @@ const longest_seconds = 366 * 24 * 60 * 60
 pub type Time = Int where it >= 0, "must be 0 or more"
 pub type Kmh = F64 where 0.0 <= it <= 1000.0, "must be 0 to 1000"
 type Percent = F64 where -100.0 <= it <= 100.0, "must be -100 to 100"
-data Sample is csv.Csv { time_s: Time, speed_kmh: Kmh, grade_percent: Percent }
+pub data Sample is csv.Csv { time_s: Time, speed_kmh: Kmh, grade_percent: Percent }
 
 // In m/s, with room for the fastest row.
 pub type Speed = F64 where 0.0 <= it <= 280.0
@@ -26,8 +26,11 @@ pub fn Second.is_met_by(self, speed: Speed, tolerance_kmh: F64) -> Bool {
   (@speed - speed) * kmh_per_m_per_s <= tolerance_kmh
 }
 
-// `start_time` is the file's first time, so that a message can name a place in the file.
-pub data Trace { start_time: Int, start_speed: Speed, seconds: List<Second> }
+// The time of each row in the route's file, so that a message can name a place there. A recording's
+// are listed, since they jump at each parked stop.
+pub type Times = counted_from(Int) | recorded(List<Int>)
+
+pub data Trace { times: Times, start_speed: Speed, seconds: List<Second> }
   where seconds.size <= longest_seconds
 
 // Rows that are more than a second apart are joined by straight lines.
@@ -35,9 +38,28 @@ pub fn parse(text: Str, longest_gap_seconds: Int) -> Trace {
   samples = read_rows<Sample>(text, longest_gap_seconds, sample => sample.time_s, (_, _) => false)
 
   var seconds = List<Second>()
-  for at in 1..samples.size { add_seconds(edit seconds, samples[at - 1], samples[at]) }
+  for at in 1..samples.size {
+    (from, to) = (samples[at - 1], samples[at])
+    add_seconds(edit seconds, from, to, gap: to.time_s - from.time_s)
+  }
+
   first = samples[0]
-  Trace { start_time: first.time_s, start_speed: first.speed_kmh / kmh_per_m_per_s, seconds }
+  Trace {
+    times: :counted_from(first.time_s),
+    start_speed: first.speed_kmh / kmh_per_m_per_s,
+    seconds,
+  }
+}
+
+// Each row is driven one second after the row before it, whatever time it was recorded at.
+pub fn close_up(samples: [Sample]) -> Trace {
+  var seconds = List<Second>()
+  for at in 1..samples.size {
+    add_seconds(edit seconds, samples[at - 1], samples[at], gap: 1)
+  }
+
+  times = samples.map(sample => Int(sample.time_s))
+  Trace { times: :recorded(times), start_speed: samples[0].speed_kmh / kmh_per_m_per_s, seconds }
 }
 
 // The file can't say what happened between two rows, so a gap of more than `longest_gap_seconds` is
@@ -73,8 +95,7 @@ pub fn read_rows<T: csv.Csv + Owned + Copy>(
   found
 }
 
-fn add_seconds(edit seconds: List<Second>, from: Sample, to: Sample) {
-  gap = to.time_s - from.time_s
+fn add_seconds(edit seconds: List<Second>, from: Sample, to: Sample, gap: Int) {
   for elapsed in 1..=gap {
     end = F64(elapsed) / F64(gap)
     middle = (F64(elapsed) - 0.5) / F64(gap)
@@ -89,8 +110,21 @@ pub fn Trace.speed_before(self, index: Size) -> Speed {
   if index == 0 { @start_speed } else { @seconds[index - 1].speed }
 }
 
-// The time in the trace's file at which `seconds[index]` ends.
-pub fn Trace.time_after(self, index: Size) -> Int { @start_time + index + 1 }
+// The time in the route's file at which `seconds[index]` ends.
+pub fn Trace.time_after(self, index: Size) -> Int {
+  match @times {
+    :counted_from(start) => start + index + 1
+    :recorded(times) => times[index + 1]
+  }
+}
+
+// For claims: the file has this time for the row that comes after `elapsed` seconds of driving.
+pub spec fn Trace.is_time_of_row(self, time: Int, elapsed: Int) -> Bool {
+  match @times {
+    :counted_from(start) => time == start + elapsed
+    :recorded(times) => 0 <= elapsed < times.size and time == times[elapsed]
+  }
+}
 
 // For claims: the meters covered from `start` through these speeds, which are a second apart.
 pub spec fn distance(start: F64, speeds: [F64]) -> F64 {

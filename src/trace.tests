@@ -2,7 +2,7 @@ const header = "time_s,speed_kmh,grade_percent\n"
 
 test "each second ends at its row's speed, on the grade halfway between its rows" {
   expect parse(header + "7,36,0\n8,72,10\n9,0,-20\n", 1) == Trace {
-    start_time: 7,
+    times: :counted_from(7),
     start_speed: 10.0,
     seconds: [Second { speed: 20.0, grade: 0.05 }, Second { speed: 0.0, grade: -0.05 }],
   }
@@ -14,6 +14,18 @@ test "a gap is filled by a straight line" {
   expect found.seconds.map(second => second.grade) == [0.01, 0.03, 0.05, 0.07]
   expect found.meters() == 40.0
   expect found.time_after(3) == 1_700_000_004
+}
+
+test "rows that are closed up are a second apart, and keep their times" {
+  found = close_up([
+    Sample { time_s: 7, speed_kmh: 36.0, grade_percent: 0.0 },
+    Sample { time_s: 8, speed_kmh: 0.0, grade_percent: 10.0 },
+    Sample { time_s: 500, speed_kmh: 72.0, grade_percent: -20.0 },
+  ])
+
+  expect found.start_speed == 10.0
+  expect found.seconds == [Second { speed: 0.0, grade: 0.05 }, Second { speed: 20.0, grade: -0.05 }]
+  expect found.time_after(0) == 8 and found.time_after(1) == 500
 }
 
 test "a spreadsheet's export is read, whatever other columns it has" {

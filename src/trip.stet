@@ -10,7 +10,7 @@ import ./trace { Speed, Trace, kmh_per_m_per_s }
 // A car that's always a little slow burns less only because it does less of the job.
 const least_share_of_distance = 0.99
 
-// Why a car couldn't keep up. Times are those of the trace's file, and speeds are in m/s.
+// Why a car couldn't keep up. Times are those of the route's file, and speeds are in m/s.
 pub type Shortfall =
   | too_slow(time: Int, wanted: F64, reached: F64)
   | stalled(time: Int)
@@ -90,13 +90,13 @@ pub spec fn is_true_of(
   match shortfall {
     :too_slow(time, wanted, reached) => 0 < done <= route.seconds.size
       and stays_within(steps[..done - 1], route, tolerance_kmh)
-      and time == route.start_time + done
+      and route.is_time_of_row(time, done)
       and wanted == route.seconds[done - 1].speed
       and reached == steps[done - 1].speed
       and not ((wanted - reached) * 3.6 <= tolerance_kmh)
     :stalled(time) => done < route.seconds.size
       and stays_within(steps, route, tolerance_kmh)
-      and time == route.start_time + done + 1
+      and route.is_time_of_row(time, done + 1)
       and any gear: Size {
         may_take(steps, driver, gear)
           and driver.stalls(gear, speed_before(steps, route, done), route.seconds[done])

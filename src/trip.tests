@@ -108,7 +108,7 @@ fn follows_own_trace(whims: [Whim], pause: Pause) -> Bool {
     seconds.push(Second { speed, grade })
   }
 
-  drive(empty, Trace { start_time: 0, start_speed: 10.0, seconds }, 0.0).shortfall is none
+  drive(empty, Trace { times: :counted_from(0), start_speed: 10.0, seconds }, 0.0).shortfall is none
 }
 
 test "a car keeps up with any trace that it could have made" (whims: List<Whim>, pause: Pause) {
@@ -228,7 +228,7 @@ test "a car keeps up with any long trace that some driver stayed close to" (seed
     seconds.push(second)
   }
 
-  route = Trace { start_time: 0, start_speed: 10.0, seconds }
+  route = Trace { times: :counted_from(0), start_speed: 10.0, seconds }
   is_far_enough = trace.meters_covered(10.0, steps, step => step.speed) >= 0.99 * route.meters()
   shortfall = drive(loaded, route, 3.0).shortfall
   expect shortfall is none or (shortfall is some(:fell_short(_, _)) and not is_far_enough)
