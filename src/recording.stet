@@ -1,7 +1,11 @@
 // Cleans a GPS logger's file of speeds and heights into a trace.
 import csv
 import ./linear { Fraction, blend }
-import ./trace { Kmh, Time }
+import ./parking
+import ./road { Road }
+import ./rows { BadInput }
+import ./smoothing
+import ./trace { Kmh, Sample, Time }
 
 // A logger that stands still reports speeds below this.
 const slowest_kmh = 3.0
@@ -11,6 +15,47 @@ data Fix is csv.Csv { time_s: Time, speed_kmh: Kmh, height_m: Height }
 
 // The speeds, in km/h, and the heights each have a row for every second from `start_time`.
 data Track { start_time: Time, speeds: List<F64>, heights: List<F64> }
+
+// Each sample is driven a second after the one before it, and has the recording's own time.
+pub data Cleaned { samples: List<Sample>, parked_stops: Size, parked_seconds: Size }
+
+pub fn parse(text: Str, longest_gap_seconds: Int, parked_after_seconds: Int) -> Cleaned {
+  var track = read_track(text, longest_gap_seconds, parked_after_seconds)
+  track.speeds = smoothing.without_spikes(track.speeds)
+  track.speeds = smoothing.without_jitter(track.speeds)
+  track.heights = smoothing.without_spikes(track.heights)
+  without_parking(track, parked_after_seconds)
+}
+
+fn without_parking(track: Track, parked_after_seconds: Int) -> Cleaned {
+  parked = parking.find(track.speeds, parked_after_seconds)
+  if parked.kept.size < 2 {
+    fail BadInput { message: "it's parked from start to end, so there's nothing to drive" }
+  }
+
+  // A row that's dropped is at the same place as one that's kept, so it has no grade of its own.
+  road = Road(track.speeds, track.heights)
+  var samples = List<Sample>()
+  for row in parked.kept {
+    samples.push(rounded_sample(track.start_time + row, track.speeds[row], road.grade_percent(row)))
+  }
+
+  Cleaned { samples, parked_stops: parked.stops, parked_seconds: parked.seconds }
+}
+
+fn rounded_sample(time_s: Time, kmh: F64, percent: F64) -> Sample {
+  if hundredths(percent).abs() > 10_000.0 {
+    fail BadInput { message: "at {time_s} s, the heights give a grade beyond ±100%" }
+  }
+
+  Sample { time_s, speed_kmh: two_places(kmh), grade_percent: two_places(percent) }
+}
+
+// The rounding takes off a float's error, which would otherwise decide a tie, or a grade of 100%.
+fn hundredths(figure: F64) -> F64 { (figure * 100.0).round_to(7) }
+
+// This is the very float that the printed figure reads back as. Adding zero turns -0 into 0.
+fn two_places(figure: F64) -> F64 { hundredths(figure).round() / 100.0 + 0.0 }
 
 fn read_track(text: Str, longest_gap_seconds: Int, parked_after_seconds: Int) -> Track {
   fixes = trace.read_rows<Fix>(
