@@ -32,10 +32,16 @@ fn for_route(plan: Study, route: Route, outcome: Ranking) -> Text {
 
 fn heading(route: Route) -> Text {
   km = fixed(route.trace.meters() / 1000.0, 1)
-  minutes = fixed(F64(route.trace.seconds.size) / 60.0, 1)
+  duration = minutes(route.trace.seconds.size)
   trips = route.trips_per_year.with_noun("trip", "trips")
-  "== {replace_control_chars(route.name)} ==\n"
-    + "{km} km in {minutes} min, carrying {route.payload_kg} kg, {trips} a year\n"
+  var text = "== {replace_control_chars(route.name)} ==\n"
+    + "{km} km in {duration} min, carrying {route.payload_kg} kg, {trips} a year\n"
+  if route.cleaned is some(cleaned) {
+    parked = "{cleaned.parked_stops}, for {minutes(cleaned.parked_seconds)} min"
+    text.add("Cleaned from a recording. Parked stops: {parked}\n")
+  }
+
+  text
 }
 
 fn cost_table(plan: Study, outcome: Ranking) -> Text {
@@ -129,6 +135,7 @@ fn align(is_name: Bool) -> Align {
 }
 
 fn kmh(speed: F64) -> Text { fixed(speed * kmh_per_m_per_s, 1) }
+fn minutes(seconds: Int) -> Text { fixed(F64(seconds) / 60.0, 1) }
 fn kwh(joules: F64) -> Text { fixed(joules / joules_per_kwh, 2) }
 
 fn percent(part: F64, whole: F64) -> Text {

@@ -4,26 +4,32 @@ import json { Json }
 import unicode
 import ./car { Car, Name, Payload }
 import ./fuel_table
+import ./recording { Cleaned }
 import ./rows { BadInput }
 import ./trace { Trace }
 
 const index_file = "study.json"
+const usual_parked_after_seconds = 180
 
 type Price = F64 where 0.0 <= it <= 1e9, "must be 0 to 1000000000"
 type Density = F64 where 0.01 <= it <= 10.0, "must be 0.01 to 10"
 type Tolerance = F64 where 0.0 <= it <= 1000.0, "must be 0 to 1000"
 type Trips = Int where it >= 1, "must be 1 or more"
-type GapSeconds = Int where it >= 1, "must be 1 or more"
+type Seconds = Int where it >= 1, "must be 1 or more"
 
 pub data Fuel is Json { price_per_liter: Price, kg_per_liter: Density }
 
-data RouteEntry is Json {
+data RouteEntry {
   name: Name,
-  trace: Text,
+  trace: Text?,
+  recording: Text?,
   payload_kg: Payload,
   trips_per_year: Trips,
-  longest_gap_seconds: GapSeconds = 600,
+  longest_gap_seconds: Seconds = 600,
+  parked_after_seconds: Seconds?,
 }
+
+RouteEntry is Json { null_is_none = false }
 
 data Index is Json {
   fuels: Map<Text, Fuel>,
@@ -33,7 +39,15 @@ data Index is Json {
 }
 
 pub data Candidate { car: Car, fuel: Fuel }
-pub data Route { name: Name, trace: Trace, payload_kg: Payload, trips_per_year: Trips }
+
+pub data Route {
+  name: Name,
+  trace: Trace,
+  cleaned: Cleaned?,  // what the trace was made from, if the route has a recording
+  payload_kg: Payload,
+  trips_per_year: Trips,
+}
+
 pub data Study { candidates: List<Candidate>, routes: List<Route>, tolerance_kmh: Tolerance }
 
 // `read_file` gives the text of one of the study's files, by its name.
@@ -50,14 +64,37 @@ pub fn load(read_file: fn(Str) -> Text fails BadInput) -> Study fails BadInput {
     candidates.push(Candidate { car: built, fuel })
   }
 
-  routes = index.routes.map(entry => Route {
-    name: entry.name,
-    trace: parse_file(entry.trace, read_file, text => trace.parse(text, entry.longest_gap_seconds)),
-    payload_kg: entry.payload_kg,
-    trips_per_year: entry.trips_per_year,
-  })
-
+  routes = index.routes.map(entry => load_route(entry, read_file))
   Study { candidates, routes, tolerance_kmh: index.speed_tolerance_kmh }
+}
+
+fn load_route(entry: RouteEntry, read_file: fn(Str) -> Text fails BadInput) -> Route
+    fails BadInput {
+  RouteEntry { name, payload_kg, trips_per_year, longest_gap_seconds, .. } = entry
+  match (entry.trace, entry.recording) {
+    (some(file), none) => {
+      if entry.parked_after_seconds is not none {
+        fail BadInput {
+          message: "{index_file}: {name} has a trace, but parked_after_seconds is for a recording",
+        }
+      }
+
+      found = parse_file(file, read_file, text => trace.parse(text, longest_gap_seconds))
+      Route { name, trace: found, cleaned: none, payload_kg, trips_per_year }
+    }
+    (none, some(file)) => {
+      parked_after = entry.parked_after_seconds else usual_parked_after_seconds
+      cleaned = parse_file(
+        file,
+        read_file,
+        text => recording.parse(text, longest_gap_seconds, parked_after),
+      )
+      Route { name, trace: trace.close_up(cleaned.samples), cleaned, payload_kg, trips_per_year }
+    }
+    else => fail BadInput {
+      message: "{index_file}: {name} needs a trace or a recording, but not both",
+    }
+  }
 }
 
 fn parse_file<T: Owned>(

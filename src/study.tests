@@ -87,3 +87,34 @@ test "a limit on gaps is a whole number, 1 or more" {
   expect load_from(index) fails BadInput { message: found }
     and found.starts_with(`study.json: "routes[0].longest_gap_seconds": `)
 }
+
+test "a route has a trace or a recording, and only a recording can be parked" {
+  (fields, message) = each(
+    ("", "Level needs a trace or a recording, but not both"),
+    (`"parked_after_seconds": 5,`, "Level needs a trace or a recording, but not both"),
+    (
+      `"trace": "level.csv", "recording": "level.csv",`,
+      "Level needs a trace or a recording, but not both",
+    ),
+    (
+      `"trace": "level.csv", "parked_after_seconds": 180,`,
+      "Level has a trace, but parked_after_seconds is for a recording",
+    ),
+  )
+
+  expect load_from(samples.study_json.replace(`"trace": "level.csv",`, fields)) fails BadInput {
+    message: found,
+  } and found == "study.json: {message}"
+}
+
+test "the time after which a stop is parked is a whole number, 1 or more" {
+  limit = each("0", "-1", "1.5", "null", "true", `"180"`)
+  fields = `"recording": "level.csv", "parked_after_seconds": ` + limit
+  expect load_from(samples.study_json.replace(`"trace": "level.csv"`, fields)) fails BadInput {
+    message: found,
+  } and found.starts_with(`study.json: "routes[0].parked_after_seconds": `)
+}
+
+expect load_from(samples.study_json.replace(`"trace"`, `"recording"`)) fails BadInput {
+  message: found,
+} and found.starts_with("level.csv: height_m: there's no column with this name")
