@@ -1,13 +1,16 @@
-// One trip as CSV, a row for each second, to show what's behind a figure or a flag in the report.
+// One trip or one cleaned recording as CSV, a row for each second, to show what's behind a figure
+// or a flag in the report.
 import unicode
 import ./ranking
+import ./recording { Cleaned }
 import ./report { fixed }
 import ./rows { BadInput }
-import ./study { Study }
+import ./study { Route, Study }
 import ./trace { Trace, kmh_per_m_per_s }
 import ./trip { Trip }
 
 const header = "time_s,trace_kmh,speed_kmh,grade_percent,gear,rpm,torque_nm,fuel_g\n"
+const cleaned_header = "time_s,speed_kmh,grade_percent,recorded_s\n"
 
 pub data Logbook { trace: read Trace, trip: Trip }
 
@@ -16,9 +19,22 @@ pub fn record(plan: Study, car_name: Str, route_name: Str) -> Logbook {
 
   candidate = plan.candidates.first_where(entry => is_named(entry.car.specs.name, car_name))
     else fail BadInput { message: "no car is named {car_name}" }
-  route = plan.routes.first_where(entry => is_named(entry.name, route_name))
-    else fail BadInput { message: "no route is named {route_name}" }
+  route = find_route(plan, route_name)
   Logbook { trace: route.trace, trip: ranking.drive(candidate, route, plan.tolerance_kmh) }
+}
+
+pub fn find_cleaned(plan: Study, route_name: Str) -> read Cleaned {
+  from plan
+
+  route = find_route(plan, route_name)
+  route.cleaned else fail BadInput { message: "{route.name} has no recording" }
+}
+
+fn find_route(plan: Study, name: Str) -> read Route {
+  from plan
+
+  plan.routes.first_where(route => is_named(route.name, name))
+    else fail BadInput { message: "no route is named {name}" }
 }
 
 fn is_named(name: Str, typed: Str) -> Bool { unicode.name_key(name) == unicode.name_key(typed) }
@@ -39,5 +55,12 @@ pub fn Logbook.write<E>(self, add: fn([u8]) fails E) {
     ]
 
     add(cells.join(",") + "\n")
+  }
+}
+
+pub fn write_cleaned<E>(cleaned: Cleaned, add: fn([u8]) fails E) {
+  add(cleaned_header)
+  for time, row in cleaned.samples {
+    add("{time},{fixed(row.speed_kmh, 2)},{fixed(row.grade_percent, 2)},{row.time_s}\n")
   }
 }

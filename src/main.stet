@@ -1,6 +1,7 @@
-// fleet-fuel FOLDER [--log CAR --on ROUTE]
+// fleet-fuel FOLDER [--log CAR --on ROUTE | --cleaned ROUTE]
 //
-// Reads the study in FOLDER, and prints the report or one trip's log. Only this module uses ports.
+// Reads the study in FOLDER, and prints the report, one trip's log or one route's cleaned trace.
+// Only this module uses ports.
 import cli
 import io
 import system
@@ -14,9 +15,14 @@ data Options {
   folder: cli.File,  // the folder with study.json and the CSV files that it names
   log: Text?,        // print this car's trip as CSV, second by second, in place of the report
   on: Text?,         // the route for --log
-} where (log is none) == (on is none), "--log and --on go together"
+  cleaned: Text?,    // print the trace made from this route's recording, in place of the report
+}
+  where (log is none) == (on is none), "--log and --on go together",
+    log is none or cleaned is none, "--log and --cleaned can't go together"
 
-Options is cli.Cli { folder as "FOLDER", log as "--log CAR", on as "--on ROUTE" }
+Options is cli.Cli {
+  folder as "FOLDER", log as "--log CAR", on as "--on ROUTE", cleaned as "--cleaned ROUTE"
+}
 
 fn read_file(folder: Path, name: Str) -> Text {
   path = folder.resolve_inside(name) catch e {
@@ -36,6 +42,11 @@ fn run(options: Options) {
   plan = load_study(options.folder.path())
   if options.log is some(car_name) and options.on is some(route_name) {
     return print_log(logbook.record(plan, car_name, route_name))
+  }
+
+  if options.cleaned is some(route_name) {
+    cleaned = logbook.find_cleaned(plan, route_name)
+    return io.with_stdout(add => logbook.write_cleaned(cleaned, add))
   }
 
   text = report.for_study(plan)
