@@ -134,3 +134,32 @@ pub const level_csv = "time_s,speed_kmh,grade_percent\n0,72,0\n100,72,0\n"
 
 pub const hill_csv = "time_s,speed_kmh,grade_percent\n"
   + "0,0,0\n10,0,0\n50,80,0\n60,80,12\n90,80,12\n100,60,-8\n130,0,-8\n"
+
+type FixSeconds = Int where 1 <= it <= 6
+type CrawlTenths = Int where 0 <= it <= 32
+type DriveTenths = Int where 0 <= it <= 900
+type Decimeters = Int where -30 <= it <= 30
+
+// In tenths of a km/h. Half of these are about a stop.
+pub type Pace = crawl(CrawlTenths) | drive(DriveTenths)
+
+// A row of a generated recording, which comes `seconds` after the row before it.
+pub data DrawnFix { seconds: FixSeconds, pace: Pace, height: Decimeters }
+pub type DrawnFixes = List<DrawnFix> where 2 <= it.size <= 16
+
+pub fn Pace.tenths(self) -> Int {
+  match self {
+    :crawl(tenths) => tenths
+    :drive(tenths) => tenths
+  }
+}
+
+pub fn recording_csv(start_time: Int, fixes: DrawnFixes) -> Text {
+  var text = "time_s,speed_kmh,height_m\n", time = start_time
+  for at, fix in fixes {
+    if at > 0 { time += fix.seconds }
+    text.add("{time},{F64(fix.pace.tenths()) / 10.0},{F64(fix.height) / 10.0}\n")
+  }
+
+  text
+}
