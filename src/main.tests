@@ -2,7 +2,7 @@
 import json
 import server/scenarios { CommandResult, run_command, start_command, write_file }
 import ./car
-import ./samples { Design, Leg }
+import ./samples { Design, DrawnFixes, Leg }
 
 fn with_study(scene: fn()) {
   files: List<(Str, [u8])> = [
@@ -446,7 +446,7 @@ type Legs = List<Leg> where it.size <= 5
 type StartKmh = Int where 0 <= it <= 60
 type LoadKg = Int where 0 <= it <= 1000
 
-fn write_study(fleet: Fleet, load: LoadKg, tolerance_kmh: Int) {
+fn write_study(fleet: Fleet, load: LoadKg, tolerance_kmh: Int, source: Str = `"trace": "r.csv"`) {
   var cars = List<Text>()
   for at, design in fleet {
     cars.push(json.encode(car.Specs { ..design.specs(), name: "car{at}" }))
@@ -462,7 +462,7 @@ fn write_study(fleet: Fleet, load: LoadKg, tolerance_kmh: Int) {
           "diesel": \{"price_per_liter": 1.5, "kg_per_liter": 0.85}
         },
         "cars": [{cars.join(",")}],
-        "routes": [\{"name": "r", "trace": "r.csv", "payload_kg": {load}, "trips_per_year": 1000}],
+        "routes": [\{"name": "r", {source}, "payload_kg": {load}, "trips_per_year": 1000}],
         "speed_tolerance_kmh": {tolerance_kmh}
       }
       """,
@@ -913,5 +913,58 @@ test "a cleaned trace needs a route with a recording, a sound study and no log" 
     write_recording("jump.csv", "0,36,10\n20,36,10\n21,36,260\n40,36,260\n")
     expect run_command(each("fleet --cleaned Jump", "fleet --cleaned Errand"))
       == refusal("jump.csv: at 11 s, the heights give a grade beyond ±100%")
+  })
+}
+
+// What the report or a log would say of a trace, if its rows had these times.
+fn with_times(printed: Str, times: [Text]) -> Text {
+  lines = printed.lines().map(line => {
+    if line.cut(',') is (time, some(rest)) and time.to_int() is some(row) {
+      return "{times[row]},{rest}"
+    }
+
+    (car_name, some(flag)) = line.cut_text(": at ") else return copy line
+    (elapsed, some(reason)) = flag.cut(' ') else panic("a flag has a reason")
+    "{car_name}: at {times[elapsed.to_int() else panic("a flag has a time")]} {reason}"
+  })
+
+  lines.join("\n")
+}
+
+type LooseKmh = Int where 0 <= it <= 90
+
+// The saved trace has no parked time, so this also shows that none counts between shifts.
+test "the cleaned CSV gives its recording's report and logs, apart from the times" (
+  fleet: Fleet,
+  load: LoadKg,
+  fixes: DrawnFixes,
+  tolerance_kmh: LooseKmh,
+) with scenarios {
+  with_study(() => {
+    write_study(fleet, load, tolerance_kmh, `"recording": "gps.csv", "parked_after_seconds": 2`)
+    write_file("fleet/gps.csv", samples.recording_csv(7000, fixes))
+    commands: List<Text> =
+      ["fleet"] + List.filled_by(fleet.size, at => "fleet --log car{at} --on r")
+    recorded = commands.map(command => run_command(command))
+    cleaned = run_command("fleet --cleaned r")
+    if cleaned.exit_code != 0 {
+      expect cleaned.stderr.contains("grade") or cleaned.stderr.contains("parked")
+      expect recorded.all(found => found == cleaned)
+      return
+    }
+
+    expect not cleaned.stdout.contains("-0.00")
+    times = cleaned.stdout.lines()[1..].map(line => copy line.split(',').list()[3])
+    write_study(fleet, load, tolerance_kmh)
+    write_file("fleet/r.csv", cleaned.stdout)
+    for at, command in commands {
+      saved = run_command(command)
+      expect saved.exit_code == 0 and recorded[at].exit_code == 0
+      expect with_times(saved.stdout, times)
+        == recorded[at].stdout.lines()
+          .filter(line => not line.starts_with("Cleaned from "))
+          .join("\n")
+      expect with_times(saved.stderr, times) == recorded[at].stderr.trim_end()
+    }
   })
 }
