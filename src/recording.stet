@@ -28,6 +28,28 @@ pub fn parse(text: Str, longest_gap_seconds: Int, parked_after_seconds: Int) -> 
 }
 
 fn without_parking(track: Track, parked_after_seconds: Int) -> Cleaned {
+  // No parked second is left, and each other one is there once, in order and at its own speed.
+  claim if succeeds {
+    every row in 0..track.speeds.size {
+      result.samples.any(sample => sample.time_s == track.start_time + row)
+        == not parking.is_parked(track.speeds, row, parked_after_seconds)
+    }
+  }
+
+  claim if succeeds {
+    (every at in 1..result.samples.size {
+      result.samples[at - 1].time_s < result.samples[at].time_s
+    })
+      and every sample in result.samples {
+        track.speeds.get(sample.time_s - track.start_time) is some(kmh)
+          and sample.speed_kmh == two_places(kmh)
+      }
+  }
+
+  claim if succeeds {
+    result.samples.size + result.parked_seconds == track.speeds.size
+  }
+
   parked = parking.find(track.speeds, parked_after_seconds)
   if parked.kept.size < 2 {
     fail BadInput { message: "it's parked from start to end, so there's nothing to drive" }
@@ -36,7 +58,13 @@ fn without_parking(track: Track, parked_after_seconds: Int) -> Cleaned {
   // A row that's dropped is at the same place as one that's kept, so it has no grade of its own.
   road = Road(track.speeds, track.heights)
   var samples = List<Sample>()
-  for row in parked.kept {
+  for at, row in parked.kept {
+    invariant samples.size == at
+    invariant every done in 0..at {
+      samples[done].time_s == track.start_time + parked.kept[done]
+        and samples[done].speed_kmh == two_places(track.speeds[parked.kept[done]])
+    }
+
     samples.push(rounded_sample(track.start_time + row, track.speeds[row], road.grade_percent(row)))
   }
 

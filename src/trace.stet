@@ -53,8 +53,15 @@ pub fn parse(text: Str, longest_gap_seconds: Int) -> Trace {
 
 // Each row is driven one second after the row before it, whatever time it was recorded at.
 pub fn close_up(samples: [Sample]) -> Trace {
+  claim result.seconds.size == samples.size - 1
+  claim every at, sample in samples { result.is_time_of_row(sample.time_s, at) }
+  claim every at, second in result.seconds { second.speed == samples[at + 1].speed_kmh / 3.6 }
+
   var seconds = List<Second>()
   for at in 1..samples.size {
+    invariant seconds.size == at - 1
+    invariant every done, second in seconds { second.speed == samples[done + 1].speed_kmh / 3.6 }
+
     add_seconds(edit seconds, samples[at - 1], samples[at], gap: 1)
   }
 
