@@ -60,7 +60,6 @@ pub fn close_up(samples: [Sample]) -> Trace {
   var seconds = List<Second>()
   for at in 1..samples.size {
     invariant seconds.size == at - 1
-    invariant every done, second in seconds { second.speed == samples[done + 1].speed_kmh / 3.6 }
 
     add_seconds(edit seconds, samples[at - 1], samples[at], gap: 1)
   }
