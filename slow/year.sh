@@ -1,5 +1,7 @@
 #!/bin/sh
-# Runs test/week.sh on the longest trace that's allowed. It takes a few minutes and about 4 GB.
+# Runs test/week.sh and test/recording.sh on the longest files that are allowed. It takes several
+# minutes and about 4 GB.
 # Start it in an empty folder, with the built program's path in PROGRAM.
 set -eu
 DAYS=366 sh "$(dirname "$0")/../test/week.sh"
+DAYS=366 sh "$(dirname "$0")/../test/recording.sh"
