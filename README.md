@@ -57,7 +57,7 @@ outside that folder. To start one, copy [example/](example/study.json).
 |-|-|
 | `fuels`, by name | `price_per_liter`, in any currency, and `kg_per_liter` |
 | `cars` | `name`, `mass_kg` with the driver, `drag_coefficient`, `frontal_area_m2`, `rolling_resistance`, `wheel_radius_m`, `gear_ratios` from first gear up, `final_drive`, `drivetrain_efficiency`, `min_shift_seconds` (a whole number, up to 60), `idle_rpm`, `fuel` and `fuel_table` |
-| `routes` | `name`, `trace`, `payload_kg`, `trips_per_year` and, optionally, `longest_gap_seconds`. To compare payloads, list a trace twice |
+| `routes` | `name`, either `trace` or `recording`, `payload_kg`, `trips_per_year` and, optionally, `longest_gap_seconds` and, for a recording, `parked_after_seconds`. To compare payloads, list a trace twice |
 | `speed_tolerance_kmh` | Optional, in place of the 3 km/h |
 
 **A trace** has the columns `time_s`, `speed_kmh` and `grade_percent`. Times are whole seconds. If two
@@ -67,7 +67,8 @@ trace, and lower it for a logger's.
 
 A gap within the limit is joined by a straight line, with no warning. It counts as idling if both rows
 are at 0 km/h, and otherwise as driving. So cut out any time that the car spent parked or the logger
-was off. Smooth a GPS log first, since a false spike can flag every car.
+was off. Give a GPS log as [a recording](#a-recording), since in a trace a false spike can flag every
+car.
 
 **A fuel table** has the columns `rpm`, `torque_nm` and `fuel_g_per_s`, in order of rpm and then of
 torque. It needs two or more speeds, the lowest at idle or below. At each, the torques run from 0 or
@@ -77,6 +78,53 @@ when it coasts, start each speed with its drag, as a negative torque that burns 
 The model leaves out wind, altitude, cold starts, stop-start systems, accessories, the inertia of
 turning parts, tire grip, clutch heat and the time that a shift takes. Use it to compare cars, not to
 set a budget.
+
+## A recording
+To take a route straight from a GPS logger, give its file as `recording`, in place of `trace`:
+
+    {"name": "Van 7", "recording": "van.csv", "payload_kg": 350, "trips_per_year": 440}
+
+The file has the columns `time_s`, `speed_kmh` and `height_m` (-1000 to 10000), and is otherwise read
+and checked as a trace is. The route can set `parked_after_seconds`, a whole number, 1 or more, which
+is 180 by default. The file is cleaned in this order:
+
+1. The rows are joined by straight lines, to give one each second. `longest_gap_seconds` applies,
+   except to a gap that's longer than `parked_after_seconds` and has both rows under 3 km/h.
+2. A speed under 3 km/h becomes 0.
+3. Each speed and height, but for the first and last, becomes the median of itself and its two
+   neighbors. A row that's now at 0 km/h is stopped.
+4. Each speed becomes the mean of the five centered on it. Stopped rows and the first and last rows
+   stay, and a row next to one of those takes the mean of three.
+5. A row's grade is the rise from 100 m behind it to 100 m ahead, over that length, which is cut
+   short at the road's ends. A change in height between two stopped rows is drift, and is left out.
+   With no distance at all, the grade is 0. One beyond ±100% refuses the study.
+6. A stop that lasts longer than `parked_after_seconds` is parked. Only its first row is kept, and
+   what follows closes up. Other stops idle. If it's all parked, the study is refused.
+7. Speeds and grades are rounded to two places.
+
+The result is the route's trace. The heading gives that trace's distance and minutes, and adds a line:
+
+```
+Cleaned from a recording. Parked stops: 2, for 845.3 min
+```
+
+A flag's time and the log's `time_s` are the recording's own, and name the row that ends the second.
+Parked time doesn't count toward the time between shifts. To see the trace, in place of the report:
+
+    tmp/main FOLDER --cleaned "Van 7" > cleaned.csv
+
+Its columns are `time_s`, which counts from 0, `speed_kmh`, `grade_percent` and `recorded_s`, the
+row's time in the recording. Used as a `trace`, it gives the same costs, energy and flagged cars.
+`--cleaned` can't go with `--log`.
+
+The cleaning has its limits:
+- A long traffic jam counts as parked, if it stays under 3 km/h for longer than
+  `parked_after_seconds`. Its fuel is left out.
+- A short call counts as idling, even if the engine was off.
+- Short hills and sharp bursts are softened, so they cost less, and a car may keep up that couldn't
+  on the road.
+- Only a spike of one second is removed. If the rows are further apart than that, one false row is
+  joined to its neighbors first, and much of it stays.
 
 ## What's proved
 These hold for every car, table, payload and trace, once they've been read. They're about the figures
@@ -121,6 +169,12 @@ written out in [src/physics.stet](src/physics.stet), apart from the code.
 - What's spent equals what's supplied, apart from rounding. Even on the longest trace, the gap is under
   0.001% of all the energy that's spent or that comes from the engine and descents, plus a joule.
 
+**Parking**
+- Given a recording's smoothed speeds, no second of a parked stop is in its trace. Every other second
+  is there once, in order, with its recorded time and its rounded speed. A second that's dropped
+  begins and ends at 0 km/h, and the parked time is that of the dropped seconds. Getting those speeds
+  from the file, the rounding, and when a recording is refused, are only tested.
+
 The proofs are about runs that finish. They don't rule out a crash or running out of memory.
 
 ## What's only tested
@@ -135,6 +189,10 @@ The proofs are about runs that finish. They don't rule out a crash or running ou
 - Reading the files, filling the gaps in a trace, and giving each car the fuel and the table that it
   names. Each number's range, the length of each gap, and the order of the rows and the gears, are
   checked on every run.
+- Joining, smoothing, grading and rounding a recording, and counting its parked stops. On generated
+  recordings, these are compared with a slow model.
+- That the cleaned CSV gives the same figures as its recording. Their reports and logs are compared on
+  generated fleets and recordings, and their reports on a week of driving.
 - Printing the report and the log, with the places, the shares, the list of cars that lag and the
   other figures that are worked out there. On generated fleets, each car's cost, liters, shifts, lag
   and momentum are compared with its log.
@@ -142,3 +200,4 @@ The proofs are about runs that finish. They don't rule out a crash or running ou
 A week of driving, at a row a second, takes about a second for each car. The longest trace, a year,
 takes a minute and 3.4 GB. A car that needs the search takes two or three times as long. If the trace
 is beyond it every few seconds, that can be 20 times, or more with a long time between shifts.
+Cleaning a year's recording adds about 10 seconds and up to 1 GB.
