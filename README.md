@@ -173,7 +173,8 @@ written out in [src/physics.stet](src/physics.stet), apart from the code.
 - Given a recording's smoothed speeds, no second of a parked stop is in its trace. Every other second
   is there once, in order, with its recorded time and its rounded speed. A second that's dropped
   begins and ends at 0 km/h, and the parked time is that of the dropped seconds. Getting those speeds
-  from the file, the rounding, and when a recording is refused, are only tested.
+  from the file, the rounding, when a recording is refused, and handing its rows on to the route, are
+  only tested.
 
 The proofs are about runs that finish. They don't rule out a crash or running out of memory.
 
