@@ -17,6 +17,8 @@ None.
 9. Saved and used as a `trace`, the cleaned CSV gives the same costs, energy and flagged cars as its
    recording.
 10. No parked second is ever driven or costed, and cleaning drops no other second.
+11. With no accessory load, or a load of 0, every answer is what it would be without that feature.
+12. A ranked car supplies the whole accessory load in every second of its trip.
 
 ## Other rules
 - A car can't keep up if it's ever more than 3 km/h below the trace (a study can set another
@@ -26,18 +28,24 @@ None.
   parked time.
 - A recording's speeds and grades are rounded with ties away from zero. The limit of 100% is on the
   grade before it's rounded, and the refusal gives the recording's time at the first such row.
-- A route's `trace`, `recording` or `parked_after_seconds` can be left out, but can't be `null`.
+- A route's `trace`, `recording`, `parked_after_seconds` or `accessory_kw` can be left out, but can't
+  be `null`.
 - A car whose `idle_rpm` is outside its fuel table is refused, since idling would have no figure.
 - The clutch slips in first gear, and in any gear that would turn the engine below idle. The engine
-  then revs only as high as the torque needs. It may slip for any length of time.
+  then revs only as high as the torque needs. It may slip for any length of time, but only while the
+  car pulls. The accessories' torque stays what it was before the engine revved up.
 - While the car slows in gear, the engine drags as hard as its table goes. So fuel is cut off only
-  if the table has negative torques that say so.
+  if the table has negative torques that say so. If the engine and the wheels together can't turn the
+  accessories, the car slows harder than the trace, until the wheels make up the rest.
+- An engine doesn't idle faster to carry the accessories. If they take more than it has at
+  `idle_rpm`, the car stalls where it has to stop or open the clutch. The study isn't refused.
 - The driver knows the route. If any legal series of shifts follows the trace exactly, the driver
   does so too.
 - Within that, the driver looks ahead by the car's minimum shift time. Of the gears that follow that
   stretch without pulling below 1.5 times idle, they take the thriftiest, but don't shift to save 3%
   or less. If there's none, they stay while the present gear suits, and then take the one that falls
-  least behind. At a stop they take first.
+  least behind. At a stop they take first. Pulling means driving the wheels, and not just the
+  accessories.
 - If that driver doesn't keep up, the trip is driven again with the shifts that a search finds. They
   put keeping up first, and are otherwise the driver's own. A flag, and the log, are about that trip.
 - The search keeps only the two fastest attempts in each gear and wait, so it may miss a way through
