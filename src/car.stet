@@ -1,6 +1,6 @@
 // A car's physics: the forces against it, and what its engine has to do to overcome them.
 import json { Json }
-import math { tau }
+import math { pi, tau }
 import ./fuel_table { FuelTable, Reading }
 import ./physics
 import ./rows { BadInput }
@@ -19,6 +19,7 @@ type Ratio = F64 where 0.01 <= it <= 1000.0, "must be 0.01 to 1000"
 type ShiftSeconds = Int where 0 <= it <= 60
 type Ratios = List<Ratio> where is_gearbox(it), "must list the ratios from the largest down"
 pub type Payload = F64 where 0.0 <= it <= 1e6, "must be 0 to 1000000"
+pub type Kilowatts = F64 where 0.0 <= it <= 100.0, "must be 0 to 100"
 pub type Name = Text where not it.is_blank(), "can't be blank"
 
 fn is_gearbox(ratios: [Ratio]) -> Bool {
@@ -101,21 +102,33 @@ pub fn Car.measured_speeds(self, gear: Size, from: Speed) -> List<F64> {
   @table.measured_rpms().map(rpm => min(2.0 * rpm * speed_per_rpm - from, redline))
 }
 
-// What the engine does to make this motion in this gear, or none if it can't.
-pub fn Car.engine_for(self, payload_kg: Payload, gear: Size, motion: Motion) -> Reading? {
+// What the engine does to make this motion in this gear and run the accessories, or none if it
+// can't do both.
+pub fn Car.engine_for(
+  self,
+  payload_kg: Payload,
+  accessory_kw: Kilowatts,
+  gear: Size,
+  motion: Motion,
+) -> Reading? {
   require gear < @gear_count()
 
   claim never panics
   claim terminates
-  claim if result is some(reading) { physics.drives(self, payload_kg, gear, motion, reading) }
-  claim (result is not none) == physics.is_within_reach(self, payload_kg, gear, motion)
+  claim if result is some(reading) {
+    physics.drives(self, payload_kg, accessory_kw, gear, motion, reading)
+  }
 
-  if motion.mean_speed() == 0.0 { return @idle }
+  claim (result is not none)
+    == physics.is_within_reach(self, payload_kg, accessory_kw, gear, motion)
+
+  if motion.mean_speed() == 0.0 { return @idling(accessory_kw) }
 
   force = @forces(payload_kg, motion).total()
   lossless_torque = force * @meters_per_radian(gear)
   rpm = @geared_rpm(gear, motion.mean_speed())
   is_too_slow = rpm < @idle.rpm
+  extra = accessory_torque(accessory_kw, max(rpm, @idle.rpm))
 
   // The second test only differs if the mean is rounded up, which the prover can't rule out.
   is_too_fast = @overrevs(gear, max(motion.from, motion.to)) or rpm > @table.highest_rpm()
@@ -132,19 +145,28 @@ pub fn Car.engine_for(self, payload_kg: Payload, gear: Size, motion: Motion) -> 
   prove if force <= 0.0 { lossless_torque * @specs.drivetrain_efficiency <= 0.0 }
 
   if force <= 0.0 {
-    if is_too_slow or is_too_fast { return @idle }  // The clutch is open.
+    if is_too_slow or is_too_fast { return @idling(accessory_kw) }  // The clutch is open.
 
     // The engine drags as hard as its table goes, and the brakes do the rest.
     range = @table.torque_range(rpm) else panic("the speed is between idle and the table's top")
-    return @table.read(rpm, max(lossless_torque * @specs.drivetrain_efficiency, range.least))
+    torque = lossless_torque * @specs.drivetrain_efficiency + extra
+    return @table.read(rpm, max(torque, range.least))
   }
 
   if is_too_fast { return none }
-  torque = lossless_torque / @specs.drivetrain_efficiency
+  torque = lossless_torque / @specs.drivetrain_efficiency + extra
   may_slip_clutch = gear == 0 or is_too_slow
   if may_slip_clutch { return @table.read_revving_up(max(rpm, @idle.rpm), torque) }
   @table.read(rpm, torque)
 }
+
+// It's none if the accessories take more than the engine has at idle.
+fn Car.idling(self, accessory_kw: Kilowatts) -> Reading? {
+  if accessory_kw == 0.0 { return @idle }
+  @table.read(@idle.rpm, accessory_torque(accessory_kw, @idle.rpm))
+}
+
+fn accessory_torque(accessory_kw: Kilowatts, rpm: F64) -> F64 { accessory_kw * 30_000.0 / pi / rpm }
 
 // How far the car moves for each radian that the engine turns.
 fn Car.meters_per_radian(self, gear: Size) -> F64 {

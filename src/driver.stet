@@ -1,5 +1,5 @@
 // What a driver does in one second: which gear they'd like, and how fast they get in it.
-import ./car { Car, Motion, Payload }
+import ./car { Car, Kilowatts, Motion, Payload }
 import ./fuel_table { Reading }
 import ./linear
 import ./physics
@@ -11,7 +11,7 @@ const lugging_factor = 1.5
 // The driver leaves a gear that suits only for one that burns less than this share of its fuel.
 const shift_threshold = 0.97
 
-pub data Driver { car: read Car, payload_kg: Payload }
+pub data Driver { car: read Car, payload_kg: Payload, accessory_kw: Kilowatts = 0.0 }
 
 // One second as it was driven. `speed` is the one at its end. Gears are counted from 0.
 pub data Step { gear: Size, speed: Speed, engine: Reading }
@@ -19,14 +19,14 @@ pub data Step { gear: Size, speed: Speed, engine: Reading }
 // The engine can take the car from one speed to the other in a second.
 pub spec fn Driver.can_reach(self, gear: Size, from: Speed, to: Speed, grade: Grade) -> Bool {
   opaque
-  physics.is_within_reach(@car, @payload_kg, gear, Motion { from, to, grade })
+  physics.is_within_reach(@car, @payload_kg, @accessory_kw, gear, Motion { from, to, grade })
 }
 
 // The step's gear and reading are what take the car from `speed` to the step's own.
 pub spec fn Driver.makes(self, step: Step, speed: Speed, grade: Grade) -> Bool {
   opaque
   motion = Motion { from: speed, to: step.speed, grade }
-  physics.drives(@car, @payload_kg, step.gear, motion, step.engine)
+  physics.drives(@car, @payload_kg, @accessory_kw, step.gear, motion, step.engine)
 }
 
 // The step meets the trace if its gear can. If not, it's slower, and a hair faster is out of reach.
@@ -113,7 +113,8 @@ fn Driver.step_to(self, gear: Size, speed: Speed, second: Second) -> Step? {
   }
 
   motion = Motion { from: speed, to: second.speed, grade: second.grade }
-  Step { gear, speed: second.speed, engine: try @car.engine_for(@payload_kg, gear, motion) }
+  engine = try @car.engine_for(@payload_kg, @accessory_kw, gear, motion)
+  Step { gear, speed: second.speed, engine }
 }
 
 // Picks one of `gears` for `ahead[0]`. `current` is none at the start of a trip.

@@ -1,7 +1,7 @@
 // The model that the claims hold a car to. It's never built, and it shares no formula or constant
 // with the code that it checks, so keep the two apart.
-import math { tau }
-import ./car { Car, Forces, Motion, Payload, Specs }
+import math { pi, tau }
+import ./car { Car, Forces, Kilowatts, Motion, Payload, Specs }
 import ./fuel_table { Reading }
 
 pub spec fn mean_speed(motion: Motion) -> F64 { (motion.from + motion.to) / 2.0 }
@@ -39,10 +39,16 @@ pub spec fn overrevs(vehicle: Car, gear: Size, motion: Motion) -> Bool {
     or rpm_at(vehicle.specs, gear, mean_speed(motion)) > top
 }
 
+// The torque that the accessories take from an engine that's turned at this speed, or else idles.
+pub spec fn extra_torque(specs: Specs, accessory_kw: Kilowatts, rpm: F64) -> F64 {
+  accessory_kw * 30_000.0 / pi / max(rpm, specs.idle_rpm)
+}
+
 // This reading is from the car's table, and it's what the engine does in this gear and motion.
 pub spec fn drives(
   vehicle: Car,
   payload_kg: Payload,
+  accessory_kw: Kilowatts,
   gear: Size,
   motion: Motion,
   engine: Reading,
@@ -50,33 +56,49 @@ pub spec fn drives(
   specs = vehicle.specs
   if not vehicle.table.backs(engine) { return false }
 
-  idles = engine.rpm == specs.idle_rpm and engine.torque == 0.0
+  idles = engine.rpm == specs.idle_rpm
+    and engine.torque == extra_torque(specs, accessory_kw, specs.idle_rpm)
   if mean_speed(motion) == 0.0 { return idles }
 
   force = pull(specs, payload_kg, motion)
   rpm = rpm_at(specs, gear, mean_speed(motion))
+  extra = extra_torque(specs, accessory_kw, rpm)
   if force <= 0.0 {
     if rpm < specs.idle_rpm or overrevs(vehicle, gear, motion) { return idles }
     limits = vehicle.table.torque_range(rpm) else return false
     drag = force * lever(specs, gear) * specs.drivetrain_efficiency
-    return engine.rpm == rpm and engine.torque == max(drag, limits.least)
+    return engine.rpm == rpm and engine.torque == max(drag + extra, limits.least)
   }
 
-  torque = force * lever(specs, gear) / specs.drivetrain_efficiency
+  torque = force * lever(specs, gear) / specs.drivetrain_efficiency + extra
   if engine.torque != torque or overrevs(vehicle, gear, motion) { return false }
   if gear > 0 and not (rpm < specs.idle_rpm) { return engine.rpm == rpm }
   vehicle.table.revs_up_to(max(rpm, specs.idle_rpm), torque, engine.rpm)
 }
 
-// The engine can make this motion in this gear. Any car can stand, coast or brake.
-pub spec fn is_within_reach(vehicle: Car, payload_kg: Payload, gear: Size, motion: Motion) -> Bool {
+// The engine can make this motion in this gear, and run the accessories too.
+pub spec fn is_within_reach(
+  vehicle: Car,
+  payload_kg: Payload,
+  accessory_kw: Kilowatts,
+  gear: Size,
+  motion: Motion,
+) -> Bool {
   specs = vehicle.specs
-  force = pull(specs, payload_kg, motion)
-  if mean_speed(motion) == 0.0 or force <= 0.0 { return true }
-  if overrevs(vehicle, gear, motion) { return false }
+  can_idle = vehicle.table.covers(specs.idle_rpm, extra_torque(specs, accessory_kw, specs.idle_rpm))
+  if mean_speed(motion) == 0.0 { return can_idle }
 
+  force = pull(specs, payload_kg, motion)
   rpm = rpm_at(specs, gear, mean_speed(motion))
-  torque = force * lever(specs, gear) / specs.drivetrain_efficiency
+  extra = extra_torque(specs, accessory_kw, rpm)
+  if force <= 0.0 {
+    if rpm < specs.idle_rpm or overrevs(vehicle, gear, motion) { return can_idle }
+    limits = vehicle.table.torque_range(rpm) else return false
+    return force * lever(specs, gear) * specs.drivetrain_efficiency + extra <= limits.most
+  }
+
+  if overrevs(vehicle, gear, motion) { return false }
+  torque = force * lever(specs, gear) / specs.drivetrain_efficiency + extra
   if gear > 0 and not (rpm < specs.idle_rpm) { return vehicle.table.covers(rpm, torque) }
   slipping = max(rpm, specs.idle_rpm)
   vehicle.table.covers(slipping, torque) or vehicle.table.reaches_above(slipping, torque)
@@ -87,12 +109,13 @@ pub spec fn is_within_reach(vehicle: Car, payload_kg: Payload, gear: Size, motio
 pub proof fn engine_pays_for_motion(
   vehicle: Car,
   payload_kg: Payload,
+  accessory_kw: Kilowatts,
   gear: Size,
   motion: Motion,
   engine: Reading,
 ) {
   require gear < vehicle.specs.gear_ratios.size
-  require drives(vehicle, payload_kg, gear, motion, engine)
+  require drives(vehicle, payload_kg, accessory_kw, gear, motion, engine)
   require pull(vehicle.specs, payload_kg, motion) > 0.0, mean_speed(motion) > 0.0
 
   claim engine.torque * engine.rpm * tau / 60.0 * vehicle.specs.drivetrain_efficiency
