@@ -85,6 +85,11 @@ pub fn Car.forces(self, payload_kg: Payload, motion: Motion) -> Forces {
   }
 }
 
+// The engine drives the wheels. With accessories, it can make torque and not do so.
+pub fn Car.pulls(self, payload_kg: Payload, motion: Motion) -> Bool {
+  motion.mean_speed() > 0.0 and @forces(payload_kg, motion).total() > 0.0
+}
+
 // The engine's speed with the clutch closed. Gears are counted from 0.
 pub fn Car.geared_rpm(self, gear: Size, speed: F64) -> F64 {
   speed / @meters_per_radian(gear) * 60.0 / tau

@@ -174,8 +174,9 @@ fn Driver.fuel_if_suited(self, gear: Size, start_speed: Speed, seconds: [Second]
   var speed = start_speed, grams = 0.0
   for second in seconds {
     engine = (try @step_to(gear, speed, second)).engine
-    rpm = @car.geared_rpm(gear, (speed + second.speed) / 2.0)
-    lugs = gear > 0 and engine.torque > 0.0 and rpm < lugging_factor * @car.specs.idle_rpm
+    motion = Motion { from: speed, to: second.speed, grade: second.grade }
+    is_slow = @car.geared_rpm(gear, motion.mean_speed()) < lugging_factor * @car.specs.idle_rpm
+    lugs = gear > 0 and is_slow and engine.torque > 0.0 and @car.pulls(@payload_kg, motion)
     if lugs or @car.overrevs(gear, max(speed, second.speed)) { return none }
     grams += engine.grams_per_second
     speed = second.speed

@@ -4,9 +4,10 @@ import ./samples { sample_car }
 
 fn level(speeds: [F64]) -> List<Second> { speeds.map(speed => Second { speed, grade: 0.0 }) }
 
-fn choice(current: Size?, speed: F64, ahead: [Second]) -> Size {
+fn choice(current: Size?, speed: F64, ahead: [Second], accessory_kw: Kilowatts = 0.0) -> Size {
   vehicle = sample_car()
-  Driver { car: vehicle, payload_kg: 0.0 }.choose_gear([0, 1, 2, 3, 4], current, speed, ahead)
+  empty = Driver { car: vehicle, payload_kg: 0.0, accessory_kw }
+  empty.choose_gear([0, 1, 2, 3, 4], current, speed, ahead)
 }
 
 fn speed_reached(gear: Size, speed: F64, second: Second) -> F64? {
@@ -76,6 +77,21 @@ test "the driver stays in gear if a shift would save nothing" {
 
 test "the driver doesn't drop into first to brake for a stop" {
   expect choice(2, 12.0, level([8.0, 4.0, 0.0])) == 2
+}
+
+test "an engine that only turns the accessories doesn't lug" {
+  // Third is below 1200 rpm in the second second, and the clutch is open in the third.
+  expect choice(2, 12.0, level([8.0, 4.0, 0.0]), accessory_kw: 2.0) == 2
+
+  // Fifth stays closed at 1051 rpm, where the engine makes most of the accessories' torque.
+  expect choice(4, 11.3, level([11.1, 10.9, 10.7]), accessory_kw: 5.0) == 4
+  expect choice(4, 11.0, level([11.0; 3]), accessory_kw: 5.0) == 3
+}
+
+test "the driver changes down if the accessories leave a gear too weak" {
+  hill = [Second { speed: 25.0, grade: 0.14 }; 3]
+  expect choice(4, 25.0, hill) == 4
+  expect choice(4, 25.0, hill, accessory_kw: 10.0) == 3
 }
 
 test "a driver who can't keep up takes the gear that pulls hardest" {
