@@ -968,3 +968,196 @@ test "the cleaned CSV gives its recording's report and logs, apart from the time
     }
   })
 }
+
+// With one gear each, these leave the driver no choice.
+const petrol_van = car.Specs { ..city, name: "Petrol van", gear_ratios: [1.91] }
+const diesel_van = car.Specs { ..estate, name: "Diesel van", gear_ratios: [1.96] }
+
+// One of a study's routes, as JSON. Its trace is r.csv.
+fn powered_route(name: Str, accessory_kw: F64?, load: Int = 100, trips: Int = 1) -> Text {
+  field = if accessory_kw is some(kw) { `, "accessory_kw": ` + "{kw}" } else { "" }
+  `{"name": `
+    + json.quote(name)
+    + `, "trace": "r.csv", "payload_kg": `
+    + "{load}"
+    + `, "trips_per_year": `
+    + "{trips}{field}}"
+}
+
+fn write_slow_round() {
+  rows = "0,0,0\n20,0,0\n50,40,0\n170,40,1\n200,0,0\n260,0,0\n"
+  write_file("fleet/r.csv", "time_s,speed_kmh,grade_percent\n{rows}")
+}
+
+const chilled_report = """
+  == Chilled ==
+  1.7 km in 4.3 min, carrying 200 kg, 1.5 kW of accessories, 2,000 trips a year
+
+  Rank  Car         Cost/year   Extra  L/year  L/100 km  At stops  Shifts
+     1  Diesel van     472.63   +0.00   264.0      7.92       13%       0
+     2  Petrol van     484.14  +11.51   281.5      8.44       12%       0
+
+  kWh/trip          Air      Tires   Climbing     Brakes  =  Engine  Descents  Momentum
+  Diesel van  0.02  14%  0.07  49%  0.03  25%  0.02  11%  =    0.14      0.00      0.00
+  Petrol van  0.02  19%  0.06  49%  0.03  23%  0.01   9%  =    0.11      0.00      0.00
+
+
+  == Dry ==
+  1.7 km in 4.3 min, carrying 200 kg, 2,000 trips a year
+
+  Rank  Car         Cost/year   Extra  L/year  L/100 km  At stops  Shifts
+     1  Petrol van     363.87   +0.00   211.6      6.35        6%       0
+     2  Diesel van     377.53  +13.66   210.9      6.33        8%       0
+
+  kWh/trip          Air      Tires   Climbing     Brakes  =  Engine  Descents  Momentum
+  Petrol van  0.02  19%  0.06  49%  0.03  23%  0.01   9%  =    0.11      0.00      0.00
+  Diesel van  0.02  14%  0.07  49%  0.03  25%  0.02  11%  =    0.14      0.00      0.00
+
+  """
+
+test "a fridge can change which van is cheapest, and a load of 0 is no load" with scenarios {
+  with_study(() => {
+    routes: List<Text> = [
+      powered_route("Chilled", 1.5, load: 200, trips: 2000),
+      powered_route("Dry", each(0.0, -0.0, none), load: 200, trips: 2000),
+    ]
+    write_example_study([petrol_van, diesel_van], routes)
+    write_slow_round()
+    expect run_command("fleet") == CommandResult { stdout: chilled_report }
+  })
+}
+
+const pulling_log = """
+  time_s,trace_kmh,speed_kmh,grade_percent,gear,rpm,torque_nm,fuel_g
+  1,0.00,0.00,0.00,1,800,23.9,0.1940
+  2,0.00,0.00,0.00,1,800,23.9,0.1940
+  3,2.00,2.00,0.00,1,800,52.3,0.3707
+  4,4.00,4.00,0.00,1,800,52.3,0.3708
+  5,6.00,6.00,0.00,1,800,52.4,0.3710
+  6,8.00,8.00,0.00,1,800,52.4,0.3712
+  7,10.00,10.00,0.00,1,800,52.4,0.3715
+  8,12.00,12.00,0.00,1,816,52.0,0.3773
+  9,14.00,14.00,0.00,1,964,48.5,0.4212
+  10,16.00,16.00,0.00,1,1113,45.9,0.4604
+  11,16.00,16.00,0.00,1,1187,20.7,0.2750
+  12,16.00,16.00,0.00,1,1187,20.7,0.2750
+
+  """
+
+test "the log includes the accessories, at a stop and while the car pulls" with scenarios {
+  with_study(() => {
+    write_example_study([petrol_van], [powered_route("Away", 2.0)])
+    write_level_trace("r.csv", [(0, 0.0), (2, 0.0), (10, 16.0), (12, 16.0)])
+    expect run_command(`fleet --log "Petrol van" --on Away`)
+      == CommandResult { stdout: pulling_log }
+  })
+}
+
+const slowing_log = """
+  time_s,trace_kmh,speed_kmh,grade_percent,gear,rpm,torque_nm,fuel_g
+  1,40.00,40.00,0.00,1,2967,12.7,0.5742
+  2,39.30,39.30,0.00,1,2942,4.6,0.4014
+  3,37.70,37.70,0.00,1,2856,-4.5,0.2042
+  4,35.40,35.40,0.00,1,2712,-11.5,0.0560
+  5,26.00,26.00,0.00,1,2278,-13.6,0.0000
+  6,14.00,14.00,0.00,1,1484,-12.0,0.0000
+  7,5.00,5.00,0.00,1,800,23.9,0.1940
+  8,0.00,0.00,0.00,1,800,23.9,0.1940
+  9,0.00,0.00,0.00,1,800,23.9,0.1940
+
+  """
+
+test "and while it slows, in gear and then with the clutch open" with scenarios {
+  with_study(() => {
+    write_example_study([petrol_van], [powered_route("Down", 2.0)])
+    speeds = [40.0, 40.0, 39.3, 37.7, 35.4, 26.0, 14.0, 5.0, 0.0, 0.0]
+    write_level_trace("r.csv", List.filled_by(speeds.size, time => (time, speeds[time])))
+    expect run_command(`fleet --log "Petrol van" --on Down`)
+      == CommandResult { stdout: slowing_log }
+  })
+}
+
+const seasons_report = """
+  == Spring ==
+  11.3 km in 10.0 min, carrying 60 kg, 1,000 trips a year
+
+  Rank  Car                Cost/year    Extra  L/year  L/100 km  At stops  Shifts
+     1  Estate 1.6 diesel     592.65    +0.00   331.1      2.92        0%       0
+     2  City 1.0              780.60  +187.95   453.8      4.00        0%       0
+
+  kWh/trip                 Air      Tires   Climbing     Brakes  =  Engine  Descents  Momentum
+  Estate 1.6 diesel  0.42  50%  0.42  50%  0.00   0%  0.00   0%  =    0.84      0.00      0.00
+  City 1.0           0.47  58%  0.33  42%  0.00   0%  0.00   0%  =    0.80      0.00      0.00
+
+
+  == Summer ==
+  11.3 km in 10.0 min, carrying 60 kg, 3 kW of accessories, 1,000 trips a year
+
+  Rank  Car                Cost/year    Extra  L/year  L/100 km  At stops  Shifts
+     1  Estate 1.6 diesel     812.93    +0.00   454.2      4.01        0%       0
+     2  City 1.0            1,059.45  +246.52   616.0      5.43        0%       0
+
+  kWh/trip                 Air      Tires   Climbing     Brakes  =  Engine  Descents  Momentum
+  Estate 1.6 diesel  0.42  50%  0.42  50%  0.00   0%  0.00   0%  =    0.84      0.00      0.00
+  City 1.0           0.47  58%  0.33  42%  0.00   0%  0.00   0%  =    0.80      0.00      0.00
+
+  """
+
+test "air conditioning costs fuel, but no energy at the wheels" with scenarios {
+  with_study(() => {
+    routes: List<Text> = [
+      powered_route("Spring", none, load: 60, trips: 1000),
+      powered_route("Summer", 3.0, load: 60, trips: 1000),
+    ]
+    write_example_study([city, estate], routes)
+    write_level_trace("r.csv", [(0, 68.0), (600, 68.0)])
+    expect run_command("fleet") == CommandResult { stdout: seasons_report }
+  })
+}
+
+const chilled_calls_report = """
+  == Calls ==
+  1.6 km in 3.9 min, carrying 300 kg, 2.5 kW of accessories, 1,500 trips a year
+  Cleaned from a recording. Parked stops: 1, for 60.0 min
+
+  Rank  Car         Cost/year  Extra  L/year  L/100 km  At stops  Shifts
+     1  Diesel van     347.22  +0.00   194.0      8.01        7%       0
+
+  kWh/trip          Air      Tires   Climbing     Brakes  =  Engine  Descents  Momentum
+  Diesel van  0.01  12%  0.07  57%  0.00   0%  0.04  31%  =    0.12      0.00      0.00
+
+  """
+
+test "a recording's accessories cost nothing while it's parked" with scenarios {
+  with_study(() => {
+    calls = recorded_route("Calls", "calls.csv", `, "accessory_kw": 2.5`, load: 300, trips: 1500)
+    write_example_study([diesel_van], [calls])
+    write_recording(
+      "calls.csv",
+      "0,0,50\n30,0,50\n54,36,50\n114,36,50\n132,0,50\n3732,0,50\n3756,36,50\n3816,36,50\n"
+        + "3834,0,50\n",
+    )
+    expect run_command("fleet") == CommandResult { stdout: chilled_calls_report }
+  })
+}
+
+test "an accessory load that's out of range is refused" with scenarios {
+  with_study(() => {
+    chilled = powered_route("Chilled", each(-0.5, 100.5), load: 200, trips: 2000)
+    write_example_study([petrol_van], [chilled])
+    write_slow_round()
+    expect run_command("fleet") == refusal(`study.json: "routes[0].accessory_kw": must be 0 to 100`)
+  })
+}
+
+// At idle, the petrol engine has 5.03 kW and the diesel 9.22.
+test "a van that can't run the accessories at a stop is flagged, and the rest ranked"
+    with scenarios {
+  with_study(() => {
+    write_example_study([petrol_van, diesel_van], [powered_route("Frozen", 5.1)])
+    write_slow_round()
+    found = run_command("fleet")
+    expect found.exit_code == 0 and found.stdout.contains("\n   1  Diesel van ")
+    expect found.stdout.ends_with("Can't keep up, so not ranked:\n  Petrol van: at 1 s it stalls\n")
+  })
+}

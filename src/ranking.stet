@@ -98,9 +98,9 @@ spec fn goes_before(a: Ranked, b: Ranked) -> Bool {
   a.yearly_cost < b.yearly_cost or (a.yearly_cost == b.yearly_cost and a.candidate < b.candidate)
 }
 
-// The candidate's own car, with the route's payload.
+// The candidate's own car, with the route's payload and accessories.
 spec fn loaded(candidate: Candidate, route: Route) -> Driver {
-  Driver { car: candidate.car, payload_kg: route.payload_kg }
+  Driver { car: candidate.car, payload_kg: route.payload_kg, accessory_kw: route.accessory_kw }
 }
 
 spec fn liters_of(candidate: Candidate, steps: [Step]) -> F64 {
@@ -174,7 +174,7 @@ pub fn drive(candidate: Candidate, route: Route, tolerance_kmh: F64) -> Trip {
 }
 
 fn driver_for(candidate: Candidate, route: Route) -> Driver {
-  Driver { car: candidate.car, payload_kg: route.payload_kg }
+  Driver { car: candidate.car, payload_kg: route.payload_kg, accessory_kw: route.accessory_kw }
 }
 
 fn price(index: Size, candidate: Candidate, route: Route, driven: Trip) -> Ranked {

@@ -11,7 +11,14 @@ fn weighing(mass_kg: F64, price_per_liter: F64 = 2.0) -> Candidate {
 
 fn steady(kmh: Int, grade: Int, trips_per_year: Int = 1000) -> Route {
   seconds = route_of([(0, kmh, grade), (100, kmh, grade)])
-  Route { name: "Steady", trace: seconds, cleaned: none, payload_kg: 500.0, trips_per_year }
+  Route {
+    name: "Steady",
+    trace: seconds,
+    cleaned: none,
+    payload_kg: 500.0,
+    accessory_kw: 0.0,
+    trips_per_year,
+  }
 }
 
 fn order(ranking: Ranking) -> List<Size> { ranking.ranked.map(entry => entry.candidate) }

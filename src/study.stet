@@ -2,7 +2,7 @@
 // files that it names.
 import json { Json }
 import unicode
-import ./car { Car, Name, Payload }
+import ./car { Car, Kilowatts, Name, Payload }
 import ./fuel_table
 import ./recording { Cleaned }
 import ./rows { BadInput }
@@ -24,6 +24,7 @@ data RouteEntry {
   trace: Text?,
   recording: Text?,
   payload_kg: Payload,
+  accessory_kw: Kilowatts = 0.0,
   trips_per_year: Trips,
   longest_gap_seconds: Seconds = 600,
   parked_after_seconds: Seconds?,
@@ -45,6 +46,7 @@ pub data Route {
   trace: Trace,
   cleaned: Cleaned?,  // what the trace was made from, if the route has a recording
   payload_kg: Payload,
+  accessory_kw: Kilowatts,
   trips_per_year: Trips,
 }
 
@@ -70,7 +72,7 @@ pub fn load(read_file: fn(Str) -> Text fails BadInput) -> Study fails BadInput {
 
 fn load_route(entry: RouteEntry, read_file: fn(Str) -> Text fails BadInput) -> Route
     fails BadInput {
-  RouteEntry { name, payload_kg, trips_per_year, longest_gap_seconds, .. } = entry
+  RouteEntry { name, payload_kg, accessory_kw, trips_per_year, longest_gap_seconds, .. } = entry
   match (entry.trace, entry.recording) {
     (some(file), none) => {
       if entry.parked_after_seconds is not none {
@@ -80,7 +82,7 @@ fn load_route(entry: RouteEntry, read_file: fn(Str) -> Text fails BadInput) -> R
       }
 
       found = parse_file(file, read_file, text => trace.parse(text, longest_gap_seconds))
-      Route { name, trace: found, cleaned: none, payload_kg, trips_per_year }
+      Route { name, trace: found, cleaned: none, payload_kg, accessory_kw, trips_per_year }
     }
     (none, some(file)) => {
       parked_after = entry.parked_after_seconds else usual_parked_after_seconds
@@ -89,7 +91,8 @@ fn load_route(entry: RouteEntry, read_file: fn(Str) -> Text fails BadInput) -> R
         read_file,
         text => recording.parse(text, longest_gap_seconds, parked_after),
       )
-      Route { name, trace: trace.close_up(cleaned.samples), cleaned, payload_kg, trips_per_year }
+      driven = trace.close_up(cleaned.samples)
+      Route { name, trace: driven, cleaned, payload_kg, accessory_kw, trips_per_year }
     }
     else => fail BadInput {
       message: "{index_file}: {name} needs a trace or a recording, but not both",

@@ -88,6 +88,22 @@ test "a limit on gaps is a whole number, 1 or more" {
     and found.starts_with(`study.json: "routes[0].longest_gap_seconds": `)
 }
 
+fn level_with_accessories(kw: Str) -> Text {
+  samples.study_json.replace(`"Level",`, `"Level", "accessory_kw": ` + "{kw},")
+}
+
+test "a route's accessory load is its own, and 0 by default" {
+  (written, kw) = each(("0", 0.0), ("1.5", 1.5), ("100", 100.0))
+  expect load_from(level_with_accessories(written)).routes.map(route => route.accessory_kw)
+    == [kw, 0.0]
+}
+
+test "an accessory load is a number from 0 to 100" {
+  kw = each("-0.5", "100.5", "1e999", "null", "true", `"1.5"`, "[1.5]")
+  expect load_from(level_with_accessories(kw)) fails BadInput { message: found }
+    and found.starts_with(`study.json: "routes[0].accessory_kw": `)
+}
+
 test "a route has a trace or a recording, and only a recording can be parked" {
   (fields, message) = each(
     ("", "Level needs a trace or a recording, but not both"),
