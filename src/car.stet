@@ -2,6 +2,7 @@
 import json { Json }
 import math { pi, tau }
 import ./fuel_table { FuelTable, Reading }
+import ./linear
 import ./physics
 import ./rows { BadInput }
 import ./trace { Grade, Speed }
@@ -105,6 +106,37 @@ pub fn Car.measured_speeds(self, gear: Size, from: Speed) -> List<F64> {
   speed_per_rpm = @meters_per_radian(gear) * tau / 60.0
   redline = @table.highest_rpm() * speed_per_rpm * (1.0 - 1e-12)
   @table.measured_rpms().map(rpm => min(2.0 * rpm * speed_per_rpm - from, redline))
+}
+
+// Accessories can leave a gear able to reach a speed, but neither a slower one nor the measured
+// speeds around it. Each stretch of such speeds, up to the motion's own, has one of these in it.
+pub fn Car.easiest_speeds(
+  self,
+  payload_kg: Payload,
+  accessory_kw: Kilowatts,
+  gear: Size,
+  motion: Motion,
+) -> List<F64> {
+  speed_per_rpm = @meters_per_radian(gear) * tau / 60.0
+  inertia_per_rpm = 2.0 * (@specs.mass_kg + payload_kg) * speed_per_rpm * @meters_per_radian(gear)
+
+  // The accessories' torque falls as the revs rise, and the wheels' grows. So the most is to spare
+  // where the two balance the slope of full load, which is level for a clutch that slips. The air
+  // changes too little to matter.
+  var rpms: List<F64> = [@idle.rpm * (1.0 + 1e-12)]
+  for losses in [@specs.drivetrain_efficiency, 1.0 / @specs.drivetrain_efficiency] {
+    for slope in @table.full_load_slopes() + [0.0] {
+      rise = inertia_per_rpm * losses - slope
+      if rise > 0.0 {
+        rpms.push((accessory_torque(accessory_kw, rpm: 1.0) / rise).sqrt())
+      }
+    }
+  }
+
+  // Besides closing at idle, the clutch opens past the redline, and may slip once the car pulls.
+  past_redline = @table.highest_rpm() * speed_per_rpm * (1.0 + 1e-12)
+  pulling = linear.find_edge(motion.to, 0.0, to => @pulls(payload_kg, Motion { ..motion, to }))
+  rpms.map(rpm => 2.0 * rpm * speed_per_rpm - motion.from) + [past_redline, pulling]
 }
 
 // What the engine does to make this motion in this gear and run the accessories, or none if it

@@ -84,14 +84,21 @@ pub fn Driver.follow(self, gear: Size, speed: Speed, second: Second) -> Step? {
 
 // Where torque rises steeply, a gear can reach speeds above some that it can't. The table is
 // straight between its measured speeds, so the last edge is above the fastest of those that's in
-// reach.
+// reach. Accessories make flat spots of their own, which add more speeds to try.
 fn Driver.past_flat_spots(self, gear: Size, speed: Speed, second: Second) -> Speed {
   require gear < @car.gear_count()
 
   claim identical(result, 0.0)
     or (result < second.speed and @can_reach(gear, speed, result, second.grade))
 
-  for end in reverse @car.measured_speeds(gear, speed) {
+  var ends = @car.measured_speeds(gear, speed)
+  if @accessory_kw > 0.0 {
+    motion = Motion { from: speed, to: second.speed, grade: second.grade }
+    ends.append(@car.easiest_speeds(@payload_kg, @accessory_kw, gear, motion))
+    ends.sort_by(end => end)
+  }
+
+  for end in reverse ends {
     if not (0.0 < end < second.speed) { continue }
     if @step_to(gear, speed, Second { ..second, speed: end }) is not none { return end }
   }

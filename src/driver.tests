@@ -10,9 +10,9 @@ fn choice(current: Size?, speed: F64, ahead: [Second], accessory_kw: Kilowatts =
   empty.choose_gear([0, 1, 2, 3, 4], current, speed, ahead)
 }
 
-fn speed_reached(gear: Size, speed: F64, second: Second) -> F64? {
+fn speed_reached(gear: Size, speed: F64, second: Second, accessory_kw: Kilowatts = 0.0) -> F64? {
   vehicle = sample_car()
-  Driver { car: vehicle, payload_kg: 0.0 }.follow(gear, speed, second)?.speed
+  Driver { car: vehicle, payload_kg: 0.0, accessory_kw }.follow(gear, speed, second)?.speed
 }
 
 test "the driver follows the trace exactly if the engine can" {
@@ -116,6 +116,29 @@ test "flat out is the fastest that the gear can go, even past a flat spot" {
     and 11.084 < step.speed < 11.085
 }
 
+// At idle, the engine has only 8.38 kW.
+test "a car that can't idle with its accessories goes flat out, and doesn't stall" {
+  // 9 kW is 107.43 Nm at idle. Revved up to 200 Nm, the rest gives 833.1 N in fifth, of which the
+  // tires take 98.1 N and the air 3.4 N.
+  expect speed_reached(4, 3.0, Second { speed: 4.0, grade: 0.0 }, accessory_kw: 9.0) is some(speed)
+    and 3.731 < speed < 3.732
+}
+
+test "flat out can be a speed that's only in reach since the accessories' torque falls" {
+  // In first, 17 kW and the wheels take over 200 Nm at 3 m/s and at 4, but less between them.
+  expect speed_reached(0, 2.0, Second { speed: 3.0, grade: 0.0 }, accessory_kw: 17.0) is none
+  expect speed_reached(0, 2.0, Second { speed: 9.0, grade: 0.0 }, accessory_kw: 17.0) is some(speed)
+    and 3.99 < speed < 4.0
+}
+
+test "a car slows harder than the trace, if the wheels have to help turn the accessories" {
+  // 60 kW is 228.65 Nm at 2506 rpm. What the engine lacks takes 424.5 N from the wheels, besides
+  // the 98.1 N of the tires and the 116.2 N of the air.
+  expect speed_reached(3, 20.0, Second { speed: 19.8, grade: 0.0 }, accessory_kw: 60.0)
+      is some(speed)
+    and 19.361 < speed < 19.362
+}
+
 // An engine whose full load goes up and down at random, from one speed to the next.
 fn ragged_engine(edit rng: random.Rng) -> fuel_table.FuelTable {
   var text = "rpm,torque_nm,fuel_g_per_s\n", rpm = 800
@@ -130,7 +153,17 @@ fn ragged_engine(edit rng: random.Rng) -> fuel_table.FuelTable {
 test "no speed that the gear can reach is nearer to the trace, with any engine" (seed: u64) {
   var rng = random.new(seed)
   vehicle = car.Car(samples.specs, ragged_engine(edit rng))
-  loaded = Driver { car: vehicle, payload_kg: F64(rng.below(1000)) }
+  expect_flat_out(Driver { car: vehicle, payload_kg: F64(rng.below(1000)) }, edit rng)
+}
+
+test "nor with any accessories" (seed: u64) {
+  var rng = random.new(seed)
+  vehicle = car.Car(samples.specs, ragged_engine(edit rng))
+  accessory_kw = 100.0 * rng.float().powi(2)
+  expect_flat_out(Driver { car: vehicle, payload_kg: F64(rng.below(1000)), accessory_kw }, edit rng)
+}
+
+fn expect_flat_out(loaded: Driver, edit rng: random.Rng) {
   for _ in 0..40 {
     (gear, speed) = (rng.below(5), rng.float() * 10.0)
     wanted = Second { speed: speed + rng.float() * 12.0, grade: rng.float() * 0.3 - 0.1 }

@@ -62,6 +62,15 @@ pub fn FuelTable.lowest_rpm(self) -> Rpm { @sweeps[0].rpm }
 pub fn FuelTable.highest_rpm(self) -> Rpm { @sweeps[@sweeps.size - 1].rpm }
 pub fn FuelTable.measured_rpms(self) -> List<Rpm> { @sweeps.map(sweep => sweep.rpm) }
 
+// How much full load rises for each rpm, from each measured speed to the next.
+pub fn FuelTable.full_load_slopes(self) -> List<F64> {
+  List.filled_by(@sweeps.size - 1, at => {
+    slow = @sweeps[at]
+    fast = @sweeps[at + 1]
+    (fast.most_torque() - slow.most_torque()) / (fast.rpm - slow.rpm)
+  })
+}
+
 // Returns none at a speed that's outside the table.
 pub fn FuelTable.torque_range(self, rpm: F64) -> TorqueRange? {
   claim (result is not none) == (@lowest_rpm() <= rpm <= @highest_rpm())
