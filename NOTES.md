@@ -51,7 +51,8 @@ None.
 - The search keeps only the two fastest attempts in each gear and wait, so it may miss a way through
   for a car that hovers at a redline. The tests' sample car, with 2800 kg and no minimum shift time,
   is flagged at 5 s on 61, 61, 59, 59, 59 and 59 km/h (level in the first row, and then 15%), though
-  other shifts get through that second.
+  other shifts get through that second. For a car that can't idle with its accessories, it keeps the
+  slowest attempt too.
 - One faulty file or an unknown field refuses the whole study. So do two cars or two routes whose
   names differ only in case, and a number far outside any road vehicle's, whose range the message
   gives.

@@ -198,7 +198,7 @@ pub fn Car.engine_for(
 }
 
 // It's none if the accessories take more than the engine has at idle.
-fn Car.idling(self, accessory_kw: Kilowatts) -> Reading? {
+pub fn Car.idling(self, accessory_kw: Kilowatts) -> Reading? {
   if accessory_kw == 0.0 { return @idle }
   @table.read(@idle.rpm, accessory_torque(accessory_kw, @idle.rpm))
 }

@@ -532,8 +532,9 @@ fn expect_report_agrees_with_logs(
   load: LoadKg,
   start_kmh: StartKmh,
   tolerance_kmh: Int,
+  fields: Str = "",
 ) {
-  write_study(fleet, load, tolerance_kmh)
+  write_study(fleet, load, tolerance_kmh, `"trace": "r.csv"` + fields)
   printed = run_command("fleet")
   expect printed.exit_code == 0 and printed.stderr.is_empty()
 
@@ -597,6 +598,23 @@ test "each car's rows in the report agree with its own log" (
   with_study(() => {
     write_legs(start_kmh, legs)
     expect_report_agrees_with_logs(fleet, load, start_kmh, tolerance_kmh: 5)
+  })
+}
+
+type TenthsOfKw = Int where 1 <= it <= 150
+
+// The generated cars can idle with 8 to 15 kW.
+test "so do those of cars with accessories" (
+  fleet: Fleet,
+  load: LoadKg,
+  tenths: TenthsOfKw,
+  start_kmh: StartKmh,
+  legs: Legs,
+) with scenarios {
+  with_study(() => {
+    write_legs(start_kmh, legs)
+    fields = `, "accessory_kw": ` + "{F64(tenths) / 10.0}"
+    expect_report_agrees_with_logs(fleet, load, start_kmh, tolerance_kmh: 5, fields: fields)
   })
 }
 

@@ -31,6 +31,10 @@ pub fn best_gears(
   tolerance_kmh: F64,
 ) -> List<Size> {
   search = Search { driver, route, sight }
+
+  // A car that can't idle with its accessories gets through a crawl only while it pulls, which a
+  // slower attempt has more room to do.
+  keeps_slowest = driver.car.idling(driver.accessory_kw) is none
   var attempts: List<Attempt> = [Attempt { speed: route.start_speed }]
   for at, second in route.seconds {
     var next = search.advance(attempts, at)
@@ -38,7 +42,7 @@ pub fn best_gears(
     if not second.is_met_by(leader(next).speed, tolerance_kmh) { return leader(next).gears(at + 1) }
 
     next.retain(attempt => second.is_met_by(attempt.speed, tolerance_kmh))
-    attempts = thin_out(next)
+    attempts = thin_out(next, keeps_slowest)
   }
 
   longest = attempts.min_by(attempt => (-attempt.meters, attempt.overruled))
@@ -104,12 +108,14 @@ fn leader(attempts: [Attempt]) -> read Attempt {
   attempts.min_by(attempt => attempt.standing()) else panic("there's an attempt")
 }
 
-fn thin_out(take attempts: List<Attempt>) -> List<Attempt> {
+fn thin_out(take attempts: List<Attempt>, keeps_slowest: Bool) -> List<Attempt> {
   attempts.sort_by(attempt => (attempt.gear() else 0, attempt.wait, attempt.standing()))
   attempts.dedup_by(attempt => (attempt.gear(), attempt.wait, attempt.speed))
-  attempts
-    .chunks_by(attempt => (attempt.gear(), attempt.wait))
-    .flat_map(alike => copy alike.first_items(speeds_kept))
+  attempts.chunks_by(attempt => (attempt.gear(), attempt.wait)).flat_map(alike => {
+    var kept = copy alike.first_items(speeds_kept)
+    if keeps_slowest and alike.size > speeds_kept { kept.push(alike[alike.size - 1]) }
+    kept
+  })
 }
 
 // It's none before the first second.

@@ -1,5 +1,6 @@
+import math { tau }
 import random
-import ./samples { Leg, car_with, route_of, route_through, sample_car }
+import ./samples { Design, Leg, car_with, route_of, route_through, sample_car }
 import ./trace { Second }
 
 type Pause = Int where 0 <= it <= 8
@@ -195,13 +196,23 @@ fn burst(edit rng: random.Rng) -> Trace {
   route_of(rows)
 }
 
-// These two draw their numbers from a seed, since generated ones are mostly too small to trouble a
-// car.
+// These tests draw their numbers from a seed, since generated ones are mostly too small to trouble
+// a car.
 test "a car gets as far as the best of all legal shifts, and no further" (seed: u64) {
   var rng = random.new(seed)
+  expect_best_of_all_shifts(edit rng, accessory_kw: 0.0)
+}
+
+test "so does one with accessories, whether or not it can idle with them" (seed: u64) {
+  var rng = random.new(seed)
+  accessory_kw = 16.0 * rng.float()
+  expect_best_of_all_shifts(edit rng, accessory_kw)
+}
+
+fn expect_best_of_all_shifts(edit rng: random.Rng, accessory_kw: F64) {
   vehicle = car_with(Specs { ..samples.specs, min_shift_seconds: rng.below(5) })
   for _ in 0..10 {
-    loaded = Driver { car: vehicle, payload_kg: F64(100 * rng.below(6)) }
+    loaded = Driver { car: vehicle, payload_kg: F64(100 * rng.below(6)), accessory_kw }
     route = burst(edit rng)
     tolerance_kmh = F64(rng.below(9))
     expect drive(loaded, route, tolerance_kmh).progress() == furthest(loaded, route, tolerance_kmh)
@@ -253,4 +264,74 @@ test "a car that needed the search is driven as usual, away from the trouble" {
   usual = sample_trip(0.0, route, tolerance_kmh: 1000.0).steps
   expect searched.shortfall is none and searched.steps != usual
   expect searched.steps[..75] == usual[..75] and searched.steps[90..] == usual[90..]
+}
+
+test "a car that can't idle with its accessories keeps up until it has to" {
+  vehicle = sample_car()
+  chilled = Driver { car: vehicle, payload_kg: 0.0, accessory_kw: 9.0 }
+  expect drive(chilled, route_of([(0, 72, 0), (60, 72, 0)]), 3.0).shortfall is none
+
+  // In the last second before the stop, even first gear is below idle.
+  stop = route_of([(0, 72, 0), (60, 72, 0), (66, 0, 0), (70, 0, 0)])
+  expect drive(chilled, stop, 3.0).shortfall == :stalled(66)
+}
+
+test "the search keeps the slowest attempt of a car that can't idle" {
+  vehicle = car_with(Specs { ..samples.specs, min_shift_seconds: 1 })
+  chilled = Driver { car: vehicle, payload_kg: 100.0, accessory_kw: 12.35 }
+  route = level_route([0, 6, 6, 3, 3, 3, 16])
+  expect drive(chilled, route, 5.0).progress() == 5 and furthest(chilled, route, 5.0) == 5
+}
+
+type StartKmh = Int where 0 <= it <= 100
+type TenthsOfKw = Int where 1 <= it <= 1000
+
+// This is worked out in watts, and from the car's speeds, where the code goes by torque.
+test "what the engine makes beyond the wheels' share is the accessories' load, in every second" (
+  design: Design,
+  tenths: TenthsOfKw,
+  start_kmh: StartKmh,
+  legs: List<Leg>,
+) {
+  vehicle = design.car()
+  specs = vehicle.specs
+  route = route_through(start_kmh, legs)
+  loaded = Driver { car: vehicle, payload_kg: 300.0, accessory_kw: F64(tenths) / 10.0 }
+  load_watts = F64(tenths) * 100.0
+
+  var speed = route.start_speed
+  for at, step in drive(loaded, route, 1000.0).steps {
+    motion = car.Motion { from: speed, to: step.speed, grade: route.seconds[at].grade }
+    wheel_watts = vehicle.forces(300.0, motion).total() * motion.mean_speed()
+    geared_rpm = vehicle.geared_rpm(step.gear, motion.mean_speed())
+    is_closed = step.engine.rpm == geared_rpm
+    watts = step.engine.torque * step.engine.rpm * tau / 60.0
+    if wheel_watts > 0.0 {
+      spare = watts - wheel_watts / specs.drivetrain_efficiency
+      expect spare >= load_watts - 1e-3 and (spare <= load_watts + 1e-3 or not is_closed)
+    } else if is_closed {
+      spare = watts - wheel_watts * specs.drivetrain_efficiency
+      drags_fully = step.engine.torque == vehicle.table.torque_range(geared_rpm)?.least
+      expect spare >= load_watts - 1e-3 and (spare <= load_watts + 1e-3 or drags_fully)
+    } else {
+      expect step.engine.rpm == specs.idle_rpm and watts.is_near(load_watts, 1e-3)
+    }
+
+    speed = step.speed
+  }
+}
+
+test "a load that's next to nothing changes no gear" {
+  vehicle = sample_car()
+  town = route_of([
+    (0, 0, 0),
+    (20, 50, 0),
+    (40, 50, 3),
+    (70, 0, -2),
+    (80, 0, 0),
+    (95, 30, 0),
+    (99, 0, 0),
+  ])
+  faint = drive(Driver { car: vehicle, payload_kg: 0.0, accessory_kw: 1e-6 }, town, 3.0)
+  expect faint.steps.map(step => step.gear) == sample_trip(0.0, town).steps.map(step => step.gear)
 }
