@@ -159,6 +159,11 @@ pub fn Car.engine_for(
   claim (result is not none)
     == physics.is_within_reach(self, payload_kg, accessory_kw, gear, motion)
 
+  // Without accessories, any car can stand, coast or brake.
+  claim if accessory_kw == 0.0 and not physics.pulls(@specs, payload_kg, motion) {
+    result is not none
+  }
+
   if motion.mean_speed() == 0.0 { return @idling(accessory_kw) }
 
   force = @forces(payload_kg, motion).total()
@@ -174,12 +179,14 @@ pub fn Car.engine_for(
   prove identical(force, physics.pull(@specs, payload_kg, motion))
   prove identical(@meters_per_radian(gear), physics.lever(@specs, gear))
   prove identical(rpm, physics.rpm_at(@specs, gear, physics.mean_speed(motion)))
+  prove identical(extra, physics.extra_torque(@specs, accessory_kw, rpm))
   prove is_too_fast == physics.overrevs(self, gear, motion)
 
-  // The torque has the force's sign.
+  // The wheels' torque has the force's sign, and the accessories only add to it.
   prove 0.0 < @meters_per_radian(gear) <= 1e6 and force.abs() <= 1e10
   prove if force > 0.0 { lossless_torque / @specs.drivetrain_efficiency >= 0.0 }
   prove if force <= 0.0 { lossless_torque * @specs.drivetrain_efficiency <= 0.0 }
+  proof physics.extra_is_in_range(@specs, accessory_kw, rpm)
 
   if force <= 0.0 {
     if is_too_slow or is_too_fast { return @idling(accessory_kw) }  // The clutch is open.
@@ -192,6 +199,7 @@ pub fn Car.engine_for(
 
   if is_too_fast { return none }
   torque = lossless_torque / @specs.drivetrain_efficiency + extra
+  prove torque >= 0.0
   may_slip_clutch = gear == 0 or is_too_slow
   if may_slip_clutch { return @table.read_revving_up(max(rpm, @idle.rpm), torque) }
   @table.read(rpm, torque)
@@ -199,6 +207,12 @@ pub fn Car.engine_for(
 
 // It's none if the accessories take more than the engine has at idle.
 pub fn Car.idling(self, accessory_kw: Kilowatts) -> Reading? {
+  spec extra = physics.extra_torque(@specs, accessory_kw, @specs.idle_rpm)
+  claim (result is not none) == @table.covers(@specs.idle_rpm, extra)
+  claim if result is some(reading) {
+    @table.backs(reading) and reading.rpm == @specs.idle_rpm and reading.torque == extra
+  }
+
   if accessory_kw == 0.0 { return @idle }
   @table.read(@idle.rpm, accessory_torque(accessory_kw, @idle.rpm))
 }

@@ -1,5 +1,7 @@
 // The model that the claims hold a car to. It's never built, and it shares no formula or constant
 // with the code that it checks, so keep the two apart.
+part proofs/physics
+
 import math { pi, tau }
 import ./car { Car, Forces, Kilowatts, Motion, Payload, Specs }
 import ./fuel_table { Reading }
@@ -22,6 +24,10 @@ pub spec fn forces(specs: Specs, payload_kg: Payload, motion: Motion) -> Forces 
 pub spec fn pull(specs: Specs, payload_kg: Payload, motion: Motion) -> F64 {
   Forces { air, tires, slope, inertia } = forces(specs, payload_kg, motion)
   air + tires + slope + inertia
+}
+
+pub spec fn pulls(specs: Specs, payload_kg: Payload, motion: Motion) -> Bool {
+  mean_speed(motion) > 0.0 and pull(specs, payload_kg, motion) > 0.0
 }
 
 // The wheel's radius as the engine feels it through this gear.
@@ -104,6 +110,34 @@ pub spec fn is_within_reach(
   vehicle.table.covers(slipping, torque) or vehicle.table.reaches_above(slipping, torque)
 }
 
+// The accessories get their whole load. It's what the engine makes beyond the wheels' share, and
+// the wheels only help while they turn the engine. The milliwatt and the billionth are for
+// rounding.
+pub spec fn supplies(
+  specs: Specs,
+  payload_kg: Payload,
+  accessory_kw: Kilowatts,
+  gear: Size,
+  motion: Motion,
+  engine: Reading,
+) -> Bool {
+  opaque
+  wheel_watts = pull(specs, payload_kg, motion) * mean_speed(motion)
+  share = if pulls(specs, payload_kg, motion) {
+    wheel_watts / specs.drivetrain_efficiency
+  } else if engine.rpm == rpm_at(specs, gear, mean_speed(motion)) {
+    wheel_watts * specs.drivetrain_efficiency
+  } else {
+    0.0
+  }
+
+  leaves(accessory_kw, engine.torque, engine.rpm, share)
+}
+
+spec fn leaves(kw: F64, torque: F64, rpm: F64, share_watts: F64) -> Bool {
+  torque * rpm * tau / 60.0 - share_watts >= kw * 1000.0 - 1e-3 - 1e-9 * share_watts.abs()
+}
+
 // No car gets a free ride: its engine's power, less the drivetrain's losses, is never below the
 // power that its motion takes. The milliwatt and the billionth are for rounding.
 pub proof fn engine_pays_for_motion(
@@ -127,6 +161,11 @@ pub proof fn engine_pays_for_motion(
   prove 1e-9 <= lever(specs, gear) <= 1e6
   prove 0.0 <= engine.rpm <= 1e5
   prove engine.rpm >= rpm_at(specs, gear, mean_speed(motion))
+  extra = extra_torque(specs, accessory_kw, rpm_at(specs, gear, mean_speed(motion)))
+  extra_is_in_range(specs, accessory_kw, rpm_at(specs, gear, mean_speed(motion)))
+  adding_never_lowers(force * lever(specs, gear) / specs.drivetrain_efficiency, extra)
+  prove engine.torque >= force * lever(specs, gear) / specs.drivetrain_efficiency
+  prove engine.torque <= 1e6
   gears_keep_power(
     force,
     mean_speed(motion),
@@ -147,7 +186,7 @@ proof fn gears_keep_power(
 ) {
   require 0.0 <= force <= 1e10, 0.0 <= speed <= 300.0, 1e-9 <= arm <= 1e6
   require 0.01 <= efficiency <= 1.0
-  require speed / arm * 60.0 / tau <= rpm <= 1e5, torque == force * arm / efficiency
+  require speed / arm * 60.0 / tau <= rpm <= 1e5, force * arm / efficiency <= torque <= 1e6
 
   claim torque * rpm * tau / 60.0 * efficiency >= force * speed * (1.0 - 1e-9) - 1e-3
 }

@@ -47,6 +47,13 @@ pub fn rank(candidates: [Candidate], route: Route, tolerance_kmh: F64) -> Rankin
     every entry in result.ranked { pays_for_the_trace(entry, route) }
   }
 
+  // No car gains by leaving the accessories short, in any second of the trace.
+  claim if succeeds {
+    every entry in result.ranked {
+      runs_the_accessories(entry, candidates, route, tolerance_kmh)
+    }
+  }
+
   // No car loses its place to poor driving, if some legal series of shifts follows the trace.
   claim if succeeds and tolerance_kmh >= 0.0 {
     every index, candidate in candidates {
@@ -80,6 +87,7 @@ pub fn rank(candidates: [Candidate], route: Route, tolerance_kmh: F64) -> Rankin
       none => {
         entry = price(index, candidate, route, driven)
         proof scaling_pays_for_the_trace(entry, candidate, route, driven.steps, tolerance_kmh)
+        proof trip.every_second_is_supplied(driven.steps, loaded(candidate, route), route.trace)
         ranked.push(entry)
       }
     }
@@ -142,6 +150,18 @@ spec fn is_priced(
     and identical(entry.liters, liters_of(candidate, steps))
     and identical(entry.yearly_liters, yearly_liters_of(candidate, route, steps))
     and cost_of(candidate, route, steps) == entry.yearly_cost
+}
+
+spec fn runs_the_accessories(
+  entry: Ranked,
+  candidates: [Candidate],
+  route: Route,
+  tolerance_kmh: F64,
+) -> Bool {
+  candidate = candidates.get(entry.candidate) else return false
+  steps = drive(candidate, route, tolerance_kmh).steps
+  steps.size == route.trace.seconds.size
+    and trip.supplies_accessories(steps, loaded(candidate, route), route.trace)
 }
 
 spec fn is_explained(

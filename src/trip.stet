@@ -1,9 +1,10 @@
 // Drives one car along one trace.
 part proofs/trip
 
-import ./car { Specs }
+import ./car { Motion, Specs }
 import ./driver { Driver, Step }
 import ./foresight { Foresight, can_finish, finishes_in, follows }
+import ./physics
 import ./search
 import ./trace { Speed, Trace, kmh_per_m_per_s }
 
@@ -66,6 +67,14 @@ pub spec fn is_driven(steps: [Step], driver: Driver, route: Trace) -> Bool {
   steps.size <= route.seconds.size and every at in 0..steps.size {
     driver.makes(steps[at], speed_before(steps, route, at), route.seconds[at].grade)
       and driver.tries_hardest(steps[at], speed_before(steps, route, at), route.seconds[at])
+  }
+}
+
+// In each of these seconds, the accessories get their whole load.
+pub spec fn supplies_accessories(steps: [Step], driver: Driver, route: Trace) -> Bool {
+  opaque
+  steps.size <= route.seconds.size and every at in 0..steps.size {
+    driver.supplies(steps[at], speed_before(steps, route, at), route.seconds[at].grade)
   }
 }
 

@@ -88,3 +88,26 @@ proof fn slower_is_shorter(start: Speed, slow: [F64], fast: [F64]) {
     distance_is_in_range(start, fast[..fast.size - 1])
   }
 }
+
+pub proof fn every_second_is_supplied(steps: [Step], driver: Driver, route: Trace) {
+  require is_driven(steps, driver, route), keeps_shift_rules(steps, driver.car.specs)
+
+  claim supplies_accessories(steps, driver, route)
+
+  prove every at in 0..steps.size {
+    driver.supplies(steps[at], speed_before(steps, route, at), route.seconds[at].grade)
+  } by {
+    physics.accessories_are_supplied(
+      driver.car,
+      driver.payload_kg,
+      driver.accessory_kw,
+      steps[at].gear,
+      Motion {
+        from: speed_before(steps, route, at),
+        to: steps[at].speed,
+        grade: route.seconds[at].grade,
+      },
+      steps[at].engine,
+    )
+  }
+}
