@@ -25,23 +25,35 @@ awk -v seconds="$seconds" 'BEGIN {
   }
 }' > long.csv
 
-liters=$("$PROGRAM" . | awk '$1 == 1 && $2 == "Car" { gsub(",", ""); print $3 }')
-"$PROGRAM" . --log Car --on Long | awk -F, -v seconds="$seconds" -v liters="$liters" '
-  function fault(what) { print what ": " $0; faults++; exit 1 }
-  NR == 1 { last_shift = -4; next }
-  $2 != $3 { fault("behind the trace") }
-  $5 < 1 || $5 > 5 { fault("no such gear") }
-  $6 < 750 || $6 > 6200 || $7 > 200 { fault("outside the table") }
-  NR > 2 && $5 != gear { if ($1 - last_shift < 4) fault("shifted too soon"); last_shift = $1 }
-  { gear = $5; grams += $8 }
-  END {
-    if (faults) exit 1
-    if (NR != seconds + 1) fault("the log is incomplete")
+# $1 is the route's accessory load.
+check_log() {
+  liters=$("$PROGRAM" . | awk '$1 == 1 && $2 == "Car" { gsub(",", ""); print $3 }')
+  "$PROGRAM" . --log Car --on Long | awk -F, -v seconds="$seconds" -v liters="$liters" -v kw="$1" '
+    function fault(what) { print what ": " $0; faults++; exit 1 }
+    NR == 1 { last_shift = -4; next }
+    $2 != $3 { fault("behind the trace") }
+    $5 < 1 || $5 > 5 { fault("no such gear") }
+    $6 < 750 || $6 > 6200 || $7 > 200 { fault("outside the table") }
+    NR > 2 && $3 == 0 && kmh == 0 && $7 != sprintf("%.1f", kw * 30000 / 3.14159265 / 750) {
+      fault("not the torque of the accessories at idle")
+    }
+    NR > 2 && $5 != gear { if ($1 - last_shift < 4) fault("shifted too soon"); last_shift = $1 }
+    { kmh = $3; gear = $5; grams += $8 }
+    END {
+      if (faults) exit 1
+      if (NR != seconds + 1) fault("the log is incomplete")
 
-    # The log rounds each second to 0.0001 g, and the report its total to 0.01.
-    slack = seconds * 0.00005 + 5
-    if (grams - liters * 1000 > slack || liters * 1000 - grams > slack) fault("the report differs")
-  }'
+      # The log rounds each second to 0.0001 g, and the report its total to 0.01.
+      slack = seconds * 0.00005 + 5
+      if (grams - liters * 1000 > slack || liters * 1000 - grams > slack) fault("the report differs")
+    }'
+}
+
+check_log 0
+cp study.json plain.json
+sed 's/"payload_kg"/"accessory_kw": 3, &/' plain.json > study.json
+check_log 3
+mv plain.json study.json
 
 # No car can do this last second, so the search for better shifts goes through the whole trace.
 sed "\$s/.*/$seconds,300,0/" long.csv > spiked.csv
