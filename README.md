@@ -57,7 +57,7 @@ outside that folder. To start one, copy [example/](example/study.json).
 |-|-|
 | `fuels`, by name | `price_per_liter`, in any currency, and `kg_per_liter` |
 | `cars` | `name`, `mass_kg` with the driver, `drag_coefficient`, `frontal_area_m2`, `rolling_resistance`, `wheel_radius_m`, `gear_ratios` from first gear up, `final_drive`, `drivetrain_efficiency`, `min_shift_seconds` (a whole number, up to 60), `idle_rpm`, `fuel` and `fuel_table` |
-| `routes` | `name`, either `trace` or `recording`, `payload_kg`, `trips_per_year` and, optionally, `longest_gap_seconds` and, for a recording, `parked_after_seconds`. To compare payloads, list a trace twice |
+| `routes` | `name`, either `trace` or `recording`, `payload_kg`, `trips_per_year` and, optionally, `accessory_kw`, `longest_gap_seconds` and, for a recording, `parked_after_seconds`. To compare payloads, list a trace twice |
 | `speed_tolerance_kmh` | Optional, in place of the 3 km/h |
 
 **A trace** has the columns `time_s`, `speed_kmh` and `grade_percent`. Times are whole seconds. If two
@@ -75,9 +75,32 @@ torque. It needs two or more speeds, the lowest at idle or below. At each, the t
 less up to full load. The table's edges are the engine's limits. To give an engine a fuel cut-off
 when it coasts, start each speed with its drag, as a negative torque that burns 0.
 
-The model leaves out wind, altitude, cold starts, stop-start systems, accessories, the inertia of
-turning parts, tire grip, clutch heat and the time that a shift takes. Use it to compare cars, not to
-set a budget.
+The model leaves out wind, altitude, cold starts, stop-start systems, the inertia of turning parts,
+tire grip, clutch heat and the time that a shift takes. Use it to compare cars, not to set a budget.
+
+## A fridge or air conditioning
+A route, with a trace or a recording, can set `accessory_kw`: the power that accessories take from the
+engine, from 0 to 100, and 0 by default. The load is constant, and the same for every car. Each engine
+supplies it all through the trip, moving or stopped, but not while it's parked. The heading gives any
+load above 0:
+
+```
+1.7 km in 4.3 min, carrying 200 kg, 1.5 kW of accessories, 2,000 trips a year
+```
+
+The extra torque, in Nm, is the load times 30000/π, over the rpm that the gear gives. `idle_rpm` is
+used if that's higher, or if the clutch is open. The drivetrain's losses don't apply to it.
+- While the car pulls, it's added to the torque for the wheels.
+- While the car slows in gear, it's added to the wheels' negative torque, before the engine's drag
+  limits that. So firm braking runs the accessories for nothing.
+- At a stop, or with the clutch open, the engine idles and makes just that torque.
+
+The log's torque and fuel include the load, and so do the costs, the liters, At stops and the choice
+of gear. The energy is measured at the wheels, so it leaves the load out.
+
+The accessories are never cut back, so a load can make a car lag or be flagged. If it's more than an
+engine has at `idle_rpm`, that car stalls where it has to stop or open the clutch. The example's
+smallest engine has 5 kW there.
 
 ## A recording
 To take a route straight from a GPS logger, give its file as `recording`, in place of `trace`:
@@ -127,7 +150,7 @@ The cleaning has its limits:
   joined to its neighbors first, and much of it stays.
 
 ## What's proved
-These hold for every car, table, payload and trace, once they've been read. They're about the figures
+These hold for every car, table, payload, accessory load and trace, once they've been read. They're about the figures
 that go into the report and the log, and they stop short of printing. The model that they refer to is
 written out in [src/physics.stet](src/physics.stet), apart from the code.
 
@@ -143,8 +166,11 @@ written out in [src/physics.stet](src/physics.stet), apart from the code.
 
 **Driving**
 - Each second's engine speed and torque are what the model needs to take that car and its payload
-  from one speed to the next, in that gear and on that slope. The engine's power, less the
-  drivetrain's losses, always covers the motion, apart from rounding.
+  from one speed to the next, in that gear and on that slope, and to run the accessories. The engine's
+  power, less the drivetrain's losses, always covers the motion, apart from rounding.
+- In every second of a ranked car's trip, the accessories get their whole load, apart from rounding.
+  It comes from the engine's power beyond the wheels' share, or from the wheels while they turn the
+  engine. A load of 0 adds no torque, and with it any car can stand, coast or brake.
 - The car meets the trace whenever its gear can. Otherwise it's flat out: a speed within a millionth
   of a m/s above its own is out of that gear's reach.
 - If any legal series of shifts follows the whole trace exactly, the car does so too, and is ranked.
@@ -182,14 +208,17 @@ The proofs are about runs that finish. They don't rule out a crash or running ou
 - That the model is sound physics. The forces, torques, fuel and costs are checked against hand
   calculations, and the energy against other formulas, on generated cars, payloads and routes.
   Nothing has been compared with a real vehicle.
-- That a car which is flat out couldn't reach some much higher speed, past a flat spot in its torque.
+- That a car which is flat out, or stalls, couldn't reach some other, higher speed, past a flat spot
+  in its torque or one that the accessories make.
+- That a route with no accessory load, or a load of 0, gives the answers that it gave before there
+  was such a field.
 - The choice of gear, which is thrifty but isn't the best possible.
 - That no other shifts would have saved a flagged car. The search for them is compared with every
   legal series of shifts on short traces. It doesn't try them all itself, and missed a way through
   on about 1 in 70,000 traces that were aimed at a redline. NOTES.md has such a case.
 - Reading the files, filling the gaps in a trace, and giving each car the fuel and the table that it
-  names. Each number's range, the length of each gap, and the order of the rows and the gears, are
-  checked on every run.
+  names, and each route its payload and accessory load. Each number's range, the length of each gap,
+  and the order of the rows and the gears, are checked on every run.
 - Joining, smoothing, grading and rounding a recording, and counting its parked stops. On generated
   recordings, these are compared with a slow model.
 - That the cleaned CSV gives the same figures as its recording. Their reports and logs are compared on
@@ -200,5 +229,5 @@ The proofs are about runs that finish. They don't rule out a crash or running ou
 
 A week of driving, at a row a second, takes about a second for each car. The longest trace, a year,
 takes a minute and 3.4 GB. A car that needs the search takes two or three times as long. If the trace
-is beyond it every few seconds, that can be 20 times, or more with a long time between shifts.
-Cleaning a year's recording adds about 10 seconds and up to 1 GB.
+is beyond it every few seconds, that can be 20 times, or more with a long time between shifts. An
+accessory load can double that. Cleaning a year's recording adds about 10 seconds and up to 1 GB.
