@@ -26,8 +26,10 @@ Can't keep up, so not ranked:
 ```
 
 - **Extra** is the cost above the cheapest car's, and **At stops** is the share of fuel burned idling.
-- Any difference in cost ranks two cars, but the choice of gears can account for about 2%. So don't
-  read much into a smaller lead.
+- Any difference in cost ranks two cars, but the choice of gears can account for about 2% on open
+  roads, and for 40% or more at a steady low speed. The driver avoids a gear that would pull below 1.5
+  times idle, however much it would save. So on a slow round, check the gears with `--log` before you
+  trust a lead.
 - The energy is measured at the wheels. It's spent on air, tires, climbing and brakes, which include
   engine braking. It comes from the engine, from descents, and from momentum if the trip ends slower
   than it began.
@@ -150,9 +152,12 @@ The cleaning has its limits:
   joined to its neighbors first, and much of it stays.
 
 ## What's proved
-These hold for every car, table, payload, accessory load and trace, once they've been read. They're about the figures
-that go into the report and the log, and they stop short of printing. The model that they refer to is
-written out in [src/physics.stet](src/physics.stet), apart from the code.
+These hold for every car, fuel table, payload, accessory load and trace. They're about the figures
+behind the report and the log, and those on power, distance and energy allow for rounding. Reading the
+files and printing are only tested. "The model" is the formulas in [src/physics.stet](src/physics.stet).
+
+It isn't proved that the gears are well chosen. So a cost may be higher than a car needs, and other
+shifts might have saved a flagged car.
 
 **Gears**
 - Each second of a trip is driven in a gear that the car has.
@@ -162,21 +167,21 @@ written out in [src/physics.stet](src/physics.stet), apart from the code.
 - Each second's engine speed and torque lie inside the fuel table, and its fuel is interpolated from
   the four measured points around it. At full load, it's never below the lower of the two
   neighboring full-load figures.
-- Nothing inside the table is refused.
+- Every engine speed and torque inside the table has a fuel figure.
 
 **Driving**
 - Each second's engine speed and torque are what the model needs to take that car and its payload
   from one speed to the next, in that gear and on that slope, and to run the accessories. The engine's
-  power, less the drivetrain's losses, always covers the motion, apart from rounding.
-- In every second of a ranked car's trip, the accessories get their whole load, apart from rounding.
-  It comes from the engine's power beyond the wheels' share, or from the wheels while they turn the
-  engine. A load of 0 adds no torque, and with it any car can stand, coast or brake.
-- The car meets the trace whenever its gear can. Otherwise it's flat out: a speed within a millionth
-  of a m/s above its own is out of that gear's reach.
+  power, less the drivetrain's losses, always covers the motion.
+- In every second of a ranked car's trip, the accessories get at least their whole load, from the
+  engine or from the wheels while they turn it. While the clutch slips, they can be charged much more.
+- With no accessory load, no torque is added, and any car can stand, coast or brake.
+- The car meets the trace whenever its gear can. Otherwise it's flat out: that gear can't take it a
+  hair faster.
 - If any legal series of shifts follows the whole trace exactly, the car does so too, and is ranked.
 - A flag is about the first thing that went wrong, and its time, speeds or distances are the trip's.
-  A stall means that, in some gear that the car could legally be in, it can neither follow that
-  second nor slow to a stop in it. It isn't proved that every gear would stall.
+- A stall means that the car can neither follow that second nor slow to a stop in it. That's proved
+  for one gear that it could legally be in, and not for all of them.
 
 **Ranking**
 - A car is ranked, once, just when its trip drives every second within the tolerance and covers 99%
@@ -186,21 +191,21 @@ written out in [src/physics.stet](src/physics.stet), apart from the code.
 - Its yearly liters are those liters times the route's trips and, if it covers less than the trace,
   times the trace's distance over its own. Its yearly cost is that times its fuel's price, rounded.
 - On a trace of a meter or more, every ranked car is costed for the trace's distance, at the liters
-  per meter that it really burned, apart from rounding.
+  per meter that it really burned.
 - The ranked cars are in order of yearly cost, and ties are in the study's order.
 - A ranking is only refused if a car that keeps up costs too much to count.
 
 **Energy**
 - Each part is its force times the distance, added up over the trip. None but momentum is negative.
-- What's spent equals what's supplied, apart from rounding. Even on the longest trace, the gap is under
-  0.001% of all the energy that's spent or that comes from the engine and descents, plus a joule.
+- What's spent equals what's supplied. Even on the longest trace, the gap is under 0.001% of the two
+  added together, leaving out momentum.
 
 **Parking**
-- Given a recording's smoothed speeds, no second of a parked stop is in its trace. Every other second
-  is there once, in order, with its recorded time and its rounded speed. A second that's dropped
-  begins and ends at 0 km/h, and the parked time is that of the dropped seconds. Getting those speeds
-  from the file, the rounding, when a recording is refused, and handing its rows on to the route, are
-  only tested.
+- Cleaning drops every second of a parked stop, and keeps every other second once, in order, with its
+  recorded time and its smoothed speed.
+- A second that's dropped begins and ends at 0 km/h, and the parked time is the total of those seconds.
+- Both go by the smoothed speeds, so they don't show that the car was really parked. The smoothing,
+  the rounding, when a recording is refused, and handing its rows on to the route, are only tested.
 
 The proofs are about runs that finish. They don't rule out a crash or running out of memory.
 
@@ -212,7 +217,7 @@ The proofs are about runs that finish. They don't rule out a crash or running ou
   in its torque or one that the accessories make.
 - That a route with no accessory load, or a load of 0, gives the answers that it gave before there
   was such a field.
-- The choice of gear, which is thrifty but isn't the best possible.
+- The choice of gear. On a slow round, it can be far from the thriftiest.
 - That no other shifts would have saved a flagged car. The search for them is compared with every
   legal series of shifts on short traces. It doesn't try them all itself, and missed a way through
   on about 1 in 70,000 traces that were aimed at a redline. NOTES.md has such a case.
