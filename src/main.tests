@@ -1179,3 +1179,32 @@ test "a van that can't run the accessories at a stop is flagged, and the rest ra
     expect found.stdout.ends_with("Can't keep up, so not ranked:\n  Petrol van: at 1 s it stalls\n")
   })
 }
+
+fn write_typed_study(streets: [Str]) {
+  write_example_study([city], [route("Typed", "typed.csv", trips: 1000)])
+  var text = "time_s,speed_kmh,grade_percent,street\n"
+  for at, row in ["0,0,0", "20,50,0", "60,90,0", "300,90,0", "320,50,0", "340,0,0"] {
+    text.add("{row},{streets[at]}\n")
+  }
+
+  write_file("fleet/typed.csv", text)
+}
+
+test "ditto marks are refused, since each pair would swallow a row" with scenarios {
+  with_study(() => {
+    write_typed_study(["High St", `"`, `"`, `"`, `"`, "Depot"])
+    expect run_command("fleet")
+      == refusal("typed.csv: a quoted cell has a line break in it, on line 3")
+  })
+}
+
+test "a quoted cell within one line is read" with scenarios {
+  with_study(() => {
+    write_typed_study(["a", "b", "c", "d", "e", "f"])
+    plain = run_command("fleet")
+    expect plain.stdout.contains("\n7.4 km in 5.7 min, ")
+
+    write_typed_study([`"High St, north"`, `""""`, `""`, "", `"The ""Ring"""`, "Depot"])
+    expect run_command("fleet") == plain
+  })
+}
