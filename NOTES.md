@@ -19,6 +19,7 @@ None.
 10. No parked second is ever driven or costed, and cleaning drops no other second.
 11. With no accessory load, or a load of 0, every answer is what it would be without that feature.
 12. A ranked car supplies the whole accessory load in every second of its trip.
+13. No row of a file is ever silently skipped.
 
 ## Other rules
 - A car can't keep up if it's ever more than 3 km/h below the trace (a study can set another
@@ -53,6 +54,8 @@ None.
   is flagged at 5 s on 61, 61, 59, 59, 59 and 59 km/h (level in the first row, and then 15%), though
   other shifts get through that second. For a car that can't idle with its accessories, it keeps the
   slowest attempt too.
+- A line break in a CSV cell is an LF or a CR, and the header's cells count too. A blank line isn't a
+  row.
 - One faulty file or an unknown field refuses the whole study. So do two cars or two routes whose
   names differ only in case, and a number far outside any road vehicle's, whose range the message
   gives.

@@ -55,6 +55,10 @@ It exits with 0 even if cars are flagged, with 2 for faulty input, and with 3 if
 A study is a folder with `study.json` and the CSV files that it names. The program reads nothing
 outside that folder. To start one, copy [example/](example/study.json).
 
+A CSV file can have spare columns and quoted cells, but each row must be on one line. A cell with a
+line break in it refuses the study, and the message gives the line where it begins. So write a word
+out again, in place of a ditto mark (").
+
 | In `study.json` | Fields |
 |-|-|
 | `fuels`, by name | `price_per_liter`, in any currency, and `kg_per_liter` |
