@@ -1208,3 +1208,34 @@ test "a quoted cell within one line is read" with scenarios {
     expect run_command("fleet") == plain
   })
 }
+
+// A crawl up the depot's ramp, and then a level drive.
+fn write_ramp_study(percent: Int) {
+  write_example_study([city, estate], [powered_route("Ramp", none, load: 1000, trips: 1000)])
+  ramp = ["0,0", "2,2.8", "30,2.8", "31,0"].map(row => "{row},{percent}\n").join("")
+  level = "32,0,0\n70,50,0\n600,50,0\n630,0,0\n"
+  write_file("fleet/r.csv", "time_s,speed_kmh,grade_percent\n{ramp}{level}")
+}
+
+// Each ranked car's name and yearly cost, in the report's order.
+fn costs_in(report: Str) -> List<Text> {
+  report.lines().filter_map(line => {
+    words = line.words().list()
+    extra = try words.find_where(word => word.starts_with("+"))
+    words[1..extra].join(" ")
+  })
+}
+
+test "a car that can't move on a ramp is flagged, though the trace only crawls" with scenarios {
+  with_study(() => {
+    write_ramp_study(35)
+    report = run_command("fleet").stdout
+    expect report.ends_with(
+      "Can't keep up, so not ranked:\n  City 1.0: at 1 s it does 0.0 km/h, and the trace does 1.4\n"
+    )
+    expect costs_in(report).size == 1
+
+    write_ramp_study(10)
+    expect costs_in(run_command("fleet").stdout).size == 2
+  })
+}
