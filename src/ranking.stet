@@ -54,6 +54,11 @@ pub fn rank(candidates: [Candidate], route: Route, tolerance_kmh: F64) -> Rankin
     }
   }
 
+  // No car gets past a part of the route by standing still, whatever the tolerance.
+  claim if succeeds {
+    every entry in result.ranked { moves_with_the_trace(entry, candidates, route, tolerance_kmh) }
+  }
+
   // No car loses its place to poor driving, if some legal series of shifts follows the trace.
   claim if succeeds and tolerance_kmh >= 0.0 {
     every index, candidate in candidates {
@@ -162,6 +167,19 @@ spec fn runs_the_accessories(
   steps = drive(candidate, route, tolerance_kmh).steps
   steps.size == route.trace.seconds.size
     and trip.supplies_accessories(steps, loaded(candidate, route), route.trace)
+}
+
+spec fn moves_with_the_trace(
+  entry: Ranked,
+  candidates: [Candidate],
+  route: Route,
+  tolerance_kmh: F64,
+) -> Bool {
+  candidate = candidates.get(entry.candidate) else return false
+  steps = drive(candidate, route, tolerance_kmh).steps
+  steps.size == route.trace.seconds.size and every at, second in route.trace.seconds {
+    if second.speed > 0.0 { steps[at].speed > 0.0 }
+  }
 }
 
 spec fn is_explained(
