@@ -20,10 +20,12 @@ None.
 11. With no accessory load, or a load of 0, every answer is what it would be without that feature.
 12. A ranked car supplies the whole accessory load in every second of its trip.
 13. No row of a file is ever silently skipped.
+14. A car that stands still while the trace moves is never ranked.
 
 ## Other rules
 - A car can't keep up if it's ever more than 3 km/h below the trace (a study can set another
-  figure), if it stalls, or if it covers less than 99% of the trace's distance.
+  figure), if it stalls, or if it covers less than 99% of the trace's distance. If it ends a second at
+  0 km/h and the trace doesn't, it's flagged as too slow, even where the trace's speed prints as 0.0.
 - Climbing is gross: all the energy spent going up. What the descents gave back is shown beside it.
 - A trace's times are whole seconds, and it lasts at most a year. So does a recording, with its
   parked time.

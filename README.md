@@ -34,7 +34,8 @@ Can't keep up, so not ranked:
   engine braking. It comes from the engine, from descents, and from momentum if the trip ends slower
   than it began.
 - A car can't keep up if it's ever more than 3 km/h below the trace, stalls, or covers less than 99%
-  of the distance. Before it's flagged, the program searches for other shifts that would keep it up.
+  of the distance. Nor can one that ends a second at 0 km/h when the trace doesn't, whatever the
+  tolerance. Before it's flagged, the program searches for other shifts that would keep it up.
 - A ranked car that covers less than the trace, however little less, is costed for the whole
   distance. Its yearly liters are multiplied by the trace's distance over its own, and then priced.
   L/100 km, At stops, Shifts, the energy and the log are those of the trip as it was driven.
@@ -188,8 +189,8 @@ shifts might have saved a flagged car.
   for one gear that it could legally be in, and not for all of them.
 
 **Ranking**
-- A car is ranked, once, just when its trip drives every second within the tolerance and covers 99%
-  of the distance. Every other car is flagged, once.
+- A car is ranked, once, just when its trip drives every second within the tolerance, never ends one
+  at 0 km/h unless the trace does, and covers 99% of the distance. Every other car is flagged, once.
 - A car's liters are the sum of its own trip's readings, at its own fuel's density. Its distance,
   shifts and fuel at stops are that trip's too.
 - Its yearly liters are those liters times the route's trips and, if it covers less than the trace,

@@ -68,14 +68,14 @@ test "a route that's too much for every car has no ranking" with scenarios {
   })
 }
 
-test "a car that covers too little of a crawl is flagged with both distances" with scenarios {
+test "a car that never moves in a crawl is flagged at its first second" with scenarios {
   with_study(() => {
     write_file(
       "fleet/traces/hill.csv",
       "time_s,speed_kmh,grade_percent\n0,0,40\n1,1.8,40\n61,1.8,40\n",
     )
     expect run_command("fleet").stdout.ends_with(
-      "Can't keep up, so not ranked:\n  Heavy: it covers 0.0 m, and the trace covers 30.3\n"
+      "Can't keep up, so not ranked:\n  Heavy: at 1 s it does 0.0 km/h, and the trace does 1.8\n"
     )
   })
 }

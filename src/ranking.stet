@@ -56,7 +56,9 @@ pub fn rank(candidates: [Candidate], route: Route, tolerance_kmh: F64) -> Rankin
 
   // No car gets past a part of the route by standing still, whatever the tolerance.
   claim if succeeds {
-    every entry in result.ranked { moves_with_the_trace(entry, candidates, route, tolerance_kmh) }
+    every entry in result.ranked {
+      moves_with_the_trace(entry, candidates, route, tolerance_kmh)
+    }
   }
 
   // No car loses its place to poor driving, if some legal series of shifts follows the trace.

@@ -22,7 +22,9 @@ pub type Grade = F64 where -1.0 <= it <= 1.0
 // `speed` is the one to reach by the second's end.
 pub data Second { speed: Speed, grade: Grade }
 
+// No tolerance lets a car stand still, or it could wait out a crawl that it can't drive.
 pub fn Second.is_met_by(self, speed: Speed, tolerance_kmh: F64) -> Bool {
+  if speed == 0.0 and @speed > 0.0 { return false }
   (@speed - speed) * kmh_per_m_per_s <= tolerance_kmh
 }
 

@@ -37,9 +37,14 @@ pub spec fn keeps_shift_rules(steps: [Step], specs: Specs) -> Bool {
     and every step in steps { step.gear < specs.gear_ratios.size }
 }
 
+// The car ends a second within the tolerance of the trace, and is moving if the trace is.
+spec fn is_close_enough(reached: F64, wanted: F64, tolerance_kmh: F64) -> Bool {
+  (wanted - reached) * 3.6 <= tolerance_kmh and (reached > 0.0 or wanted == 0.0)
+}
+
 spec fn stays_within(steps: [Step], route: Trace, tolerance_kmh: F64) -> Bool {
   steps.size <= route.seconds.size and every at in 0..steps.size {
-    (route.seconds[at].speed - steps[at].speed) * 3.6 <= tolerance_kmh
+    is_close_enough(steps[at].speed, route.seconds[at].speed, tolerance_kmh)
   }
 }
 
@@ -102,7 +107,7 @@ pub spec fn is_true_of(
       and route.is_time_of_row(time, done)
       and wanted == route.seconds[done - 1].speed
       and reached == steps[done - 1].speed
-      and not ((wanted - reached) * 3.6 <= tolerance_kmh)
+      and not is_close_enough(reached, wanted, tolerance_kmh)
     :stalled(time) => done < route.seconds.size
       and stays_within(steps, route, tolerance_kmh)
       and route.is_time_of_row(time, done + 1)

@@ -58,7 +58,12 @@ test "a car that stalls is flagged" {
 
 test "a car that never moves isn't let off by a trace that only crawls" {
   crawl = route_of([(0, 0, 50), (1, 2, 50), (60, 2, 50)])
-  expect sample_trip(9000.0, crawl).shortfall is some(:fell_short(_, reached)) and reached == 0.0
+  expect sample_trip(9000.0, crawl, tolerance_kmh: each(3.0, 1000.0)).shortfall
+    == :too_slow(1, 2.0 / 3.6, 0.0)
+}
+
+test "a car may come to a stop when the trace does" {
+  expect sample_trip(0.0, level_route([9, 4, 0, 0, 4]), tolerance_kmh: 0.0).shortfall is none
 }
 
 // The tolerance is wide, so that a wild route is driven on, flat out, and not given up.
@@ -167,6 +172,7 @@ fn furthest(driver: Driver, route: Trace, tolerance_kmh: F64, steps: [Step] = []
     if not may_shift and gear != steps[steps.size - 1].gear { continue }
     step = driver.follow(gear, steps.last()?.speed else route.start_speed, second) else continue
     if (second.speed - step.speed) * 3.6 > tolerance_kmh { continue }
+    if step.speed == 0.0 and second.speed > 0.0 { continue }
     best = max(best, furthest(driver, route, tolerance_kmh, steps + [step]))
     if best > route.seconds.size { break }
   }
@@ -207,6 +213,18 @@ test "so does one with accessories, whether or not it can idle with them" (seed:
   var rng = random.new(seed)
   accessory_kw = 16.0 * rng.float()
   expect_best_of_all_shifts(edit rng, accessory_kw)
+}
+
+// Only the lowest gears can move the car here, if any can.
+test "so does one that crawls up a ramp" (seed: u64) {
+  var rng = random.new(seed)
+  vehicle = car_with(Specs { ..samples.specs, min_shift_seconds: rng.below(5) })
+  for _ in 0..10 {
+    loaded = Driver { car: vehicle, payload_kg: F64(100 * rng.below(30)) }
+    route = route_of(List.filled_by(7, time => (time, 2 * rng.below(4), 5 * rng.below(8))))
+    tolerance_kmh = F64(rng.below(9))
+    expect drive(loaded, route, tolerance_kmh).progress() == furthest(loaded, route, tolerance_kmh)
+  }
 }
 
 fn expect_best_of_all_shifts(edit rng: random.Rng, accessory_kw: F64) {
