@@ -174,3 +174,32 @@ fn expect_flat_out(loaded: Driver, edit rng: random.Rng) {
     }
   }
 }
+
+// The fuel that the trip would burn each second, in each gear that has an easy time at this speed:
+// it's at idle or faster, and at no more than half of full load.
+fn easy_rates(loaded: Driver, cruise: Second) -> List<F64> {
+  loaded.car.gears().filter_map(gear => {
+    rpm = loaded.car.geared_rpm(gear, cruise.speed)
+    limits = try loaded.car.table.torque_range(rpm)
+    engine = (try loaded.step_to(gear, cruise.speed, cruise)).engine
+    if rpm < loaded.car.specs.idle_rpm or engine.torque > limits.most / 2.0 { return none }
+    engine.grams_per_second
+  })
+}
+
+test "a steady speed never burns over 3% more than it would in a gear that pulls easily" (
+  design: samples.Design,
+  seed: u64,
+) {
+  var rng = random.new(seed)
+  vehicle = design.car()
+  for _ in 0..40 {
+    loaded = Driver { car: vehicle, payload_kg: 0.0, accessory_kw: F64(rng.below(4)) }
+    cruise = Second { speed: 1.0 + 20.0 * rng.float(), grade: 0.04 * rng.float() }
+    least = easy_rates(loaded, cruise).min() else continue
+    current = rng.below(vehicle.gear_count())
+    gear = loaded.choose_gear(vehicle.gears(), current, cruise.speed, [cruise; 8])
+    expect loaded.step_to(gear, cruise.speed, cruise) is some(step)
+      and step.engine.grams_per_second * 0.97 <= least + 1e-12
+  }
+}
