@@ -45,10 +45,11 @@ None.
 - The driver knows the route. If any legal series of shifts follows the trace exactly, the driver
   does so too.
 - Within that, the driver looks ahead by the car's minimum shift time. Of the gears that follow that
-  stretch without pulling below 1.5 times idle, they take the thriftiest, but don't shift to save 3%
-  or less. If there's none, they stay while the present gear suits, and then take the one that falls
-  least behind. At a stop they take first. Pulling means driving the wheels, and not just the
-  accessories.
+  stretch without lugging, they take the thriftiest, but don't shift to save 3% or less. If there's
+  none, they stay while the present gear suits, and then take the one that falls least behind. At a
+  stop they take first.
+- A gear above first lugs if it pulls below idle, or below 1.5 times idle with more than half of full
+  load. Pulling means driving the wheels, and not just the accessories.
 - If that driver doesn't keep up, the trip is driven again with the shifts that a search finds. They
   put keeping up first, and are otherwise the driver's own. A flag, and the log, are about that trip.
 - The search keeps only the two fastest attempts in each gear and wait, so it may miss a way through

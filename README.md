@@ -14,8 +14,8 @@ The example's cars and routes are made up. Here's one of its three routes:
 24.1 km in 23.6 min, carrying 350 kg, 440 trips a year
 
 Rank  Car                Cost/year    Extra  L/year  L/100 km  At stops  Shifts
-   1  Estate 1.6 diesel     940.89    +0.00   525.6      4.96        1%      36
-   2  SUV 2.0             1,444.28  +503.39   839.7      7.93        1%      33
+   1  Estate 1.6 diesel     929.27    +0.00   519.1      4.90        1%      35
+   2  SUV 2.0             1,443.98  +514.71   839.5      7.93        1%      29
 
 kWh/trip                 Air      Tires   Climbing     Brakes  =  Engine  Descents  Momentum
 Estate 1.6 diesel  0.94  15%  1.06  17%  2.32  37%  1.98  31%  =    3.66      2.64      0.00
@@ -27,9 +27,12 @@ Can't keep up, so not ranked:
 
 - **Extra** is the cost above the cheapest car's, and **At stops** is the share of fuel burned idling.
 - Any difference in cost ranks two cars, but the choice of gears can account for about 2% on open
-  roads, and for 40% or more at a steady low speed. The driver avoids a gear that would pull below 1.5
-  times idle, however much it would save. So on a slow round, check the gears with `--log` before you
-  trust a lead.
+  roads. The driver pulls in a gear below 1.5 times idle only if it turns the engine at idle or
+  faster, and needs at most half of the full-load torque there, accessories included.
+- So a steady slow route's cost jumps at the speed where a gear falls below idle. The Estate's second
+  gear does so just under 13.1 km/h, and on a level road it costs 85% more at 13.0. Its higher gears
+  give jumps of 14 to 39%, up to 44 km/h. On a hill, there's a jump of about 10% where a gear passes
+  half load. On such a round, check the gears with `--log` before you trust a lead.
 - The energy is measured at the wheels. It's spent on air, tires, climbing and brakes, which include
   engine braking. It comes from the engine, from descents, and from momentum if the trip ends slower
   than it began.
@@ -222,7 +225,8 @@ The proofs are about runs that finish. They don't rule out a crash or running ou
   in its torque or one that the accessories make.
 - That a route with no accessory load, or a load of 0, gives the answers that it gave before there
   was such a field.
-- The choice of gear. On a slow round, it can be far from the thriftiest.
+- The choice of gear. At a steady speed, generated cars burn within 3% of what they would in any gear
+  that's at idle or faster, and at half load or less. Otherwise it can be far from the thriftiest.
 - That no other shifts would have saved a flagged car. The search for them is compared with every
   legal series of shifts on short traces. It doesn't try them all itself, and missed a way through
   on about 1 in 70,000 traces that were aimed at a redline. NOTES.md has such a case.

@@ -5,8 +5,9 @@ import ./linear
 import ./physics
 import ./trace { Grade, Second, Speed }
 
-// Below this multiple of idle, an engine that pulls lugs, and the driver would rather change down.
+// Below this multiple of idle, an engine lugs if it pulls with more than this share of full load.
 const lugging_factor = 1.5
+const lugging_load = 0.5
 
 // The driver leaves a gear that suits only for one that burns less than this share of its fuel.
 const shift_threshold = 0.97
@@ -188,14 +189,23 @@ fn Driver.fuel_if_suited(self, gear: Size, start_speed: Speed, seconds: [Second]
   for second in seconds {
     engine = (try @step_to(gear, speed, second)).engine
     motion = Motion { from: speed, to: second.speed, grade: second.grade }
-    is_slow = @car.geared_rpm(gear, motion.mean_speed()) < lugging_factor * @car.specs.idle_rpm
-    lugs = gear > 0 and is_slow and engine.torque > 0.0 and @car.pulls(@payload_kg, motion)
-    if lugs or @car.overrevs(gear, max(speed, second.speed)) { return none }
+    if @lugs(gear, motion, engine) or @car.overrevs(gear, max(speed, second.speed)) { return none }
     grams += engine.grams_per_second
     speed = second.speed
   }
 
   grams
+}
+
+// The gear pulls too slowly for its load, and the driver would rather change down.
+fn Driver.lugs(self, gear: Size, motion: Motion, engine: Reading) -> Bool {
+  rpm = @car.geared_rpm(gear, motion.mean_speed())
+  if gear == 0 or rpm >= lugging_factor * @car.specs.idle_rpm { return false }
+  if not @car.pulls(@payload_kg, motion) { return false }
+  if rpm < @car.specs.idle_rpm { return true }
+
+  limits = @car.table.torque_range(rpm) else panic("the engine runs at this speed")
+  engine.torque > lugging_load * limits.most
 }
 
 // The worst shortfall in speed and the grams burned, if this gear is held. It's none for a stall.

@@ -32,14 +32,30 @@ test "a hill that's too steep stalls a moving car, and holds a standing one" {
 }
 
 test "the driver cruises in the highest gear that doesn't lug" {
-  (speed, gear) = each((0.0, 0), (3.0, 0), (5.0, 1), (7.0, 2), (10.0, 3), (13.0, 4), (35.0, 4))
+  (speed, gear) = each((0.0, 0), (3.0, 0), (4.0, 1), (5.0, 2), (7.0, 3), (10.0, 4), (35.0, 4))
   expect choice(each(none, 0, 2, 4), speed, level([speed; 3])) == gear
 }
 
-test "a gear lugs just below one and a half times idle" {
-  // Fifth turns 1200 rpm at 12.566 m/s.
-  expect choice(none, 12.56, level([12.56; 3])) == 3
-  expect choice(none, 12.57, level([12.57; 3])) == 4
+fn steady_choice(speed: F64, grade: F64, accessory_kw: Kilowatts = 0.0) -> Size {
+  choice(none, speed, [Second { speed, grade }; 3], accessory_kw)
+}
+
+test "a gear that pulls hard lugs just below one and a half times idle" {
+  // Fifth turns 1200 rpm at 12.566 m/s, and needs 81 of its 133 Nm here.
+  expect steady_choice(12.56, grade: 0.06) == 3 and steady_choice(12.57, grade: 0.06) == 4
+}
+
+test "one that pulls lightly lugs just below idle" {
+  // Fifth turns 800 rpm at 8.378 m/s.
+  expect steady_choice(8.37, grade: 0.0) == 3 and steady_choice(8.38, grade: 0.0) == 4
+}
+
+test "between the two, it lugs just above half of full load, accessories included" {
+  // At 10 m/s, fifth turns 954.9 rpm, where half load is 56.46 Nm. The level road takes 14.23 Nm,
+  // each 1% of grade 10.9 more, and each kW 10.
+  expect steady_choice(10.0, grade: 0.038) == 4 and steady_choice(10.0, grade: 0.039) == 3
+  expect steady_choice(10.0, 0.0, accessory_kw: 4.22) == 4
+  expect steady_choice(10.0, 0.0, accessory_kw: 4.23) == 3
 }
 
 test "the driver shifts to save more than 3%, and not for less" {
@@ -83,9 +99,10 @@ test "an engine that only turns the accessories doesn't lug" {
   // Third is below 1200 rpm in the second second, and the clutch is open in the third.
   expect choice(2, 12.0, level([8.0, 4.0, 0.0]), accessory_kw: 2.0) == 2
 
-  // Fifth stays closed at 1051 rpm, where the engine makes most of the accessories' torque.
-  expect choice(4, 11.3, level([11.1, 10.9, 10.7]), accessory_kw: 5.0) == 4
-  expect choice(4, 11.0, level([11.0; 3]), accessory_kw: 5.0) == 3
+  // Fifth stays closed at 1051 rpm, where the engine makes most of the accessories' torque. That's
+  // over half of its 121 Nm.
+  expect choice(4, 11.3, level([11.1, 10.9, 10.7]), accessory_kw: 8.0) == 4
+  expect choice(4, 11.0, level([11.0; 3]), accessory_kw: 8.0) == 3
 }
 
 test "the driver changes down if the accessories leave a gear too weak" {

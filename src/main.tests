@@ -41,7 +41,7 @@ const expected_report = """
   1.8 km in 2.2 min, carrying 500 kg, 200 trips a year
 
   Rank  Car    Cost/year  Extra  L/year  L/100 km  At stops  Shifts
-     1  Light     108.31  +0.00    54.2     15.23        1%      10
+     1  Light     108.16  +0.00    54.1     15.21        1%      10
 
   kWh/trip        Air      Tires   Climbing     Brakes  =  Engine  Descents  Momentum
   Light     0.05   8%  0.07  11%  0.41  59%  0.15  22%  =    0.60      0.09      0.00
@@ -155,6 +155,7 @@ test "a log needs a car and a route from the study" with scenarios {
 
 const petrol_engine: [u8] = embed "../example/engines/petrol-1.0.csv"
 const diesel_engine: [u8] = embed "../example/engines/diesel-1.6.csv"
+const town_calls: [u8] = embed "../example/routes/town.csv"
 
 // Two of the example's cars.
 const city = car.Specs {
@@ -664,7 +665,7 @@ const recorded_report = """
   Cleaned from a recording. Parked stops: 2, for 845.3 min
 
   Rank  Car                Cost/year  Extra  L/year  L/100 km  At stops  Shifts
-     1  Estate 1.6 diesel     309.98  +0.00   173.2      9.35        5%      26
+     1  Estate 1.6 diesel     304.05  +0.00   169.9      9.17        5%      31
 
   kWh/trip                 Air      Tires   Climbing     Brakes  =  Engine  Descents  Momentum
   Estate 1.6 diesel  0.15  13%  0.19  16%  0.69  59%  0.14  12%  =    1.14      0.02      0.00
@@ -678,24 +679,24 @@ const recorded_report = """
   Cleaned from a recording. Parked stops: 0, for 0.0 min
 
   Rank  Car                Cost/year  Extra  L/year  L/100 km  At stops  Shifts
-     1  City 1.0               13.58  +0.00     7.9      3.93        0%       6
-     2  Estate 1.6 diesel      13.94  +0.36     7.8      3.88        0%       9
+     1  Estate 1.6 diesel      12.58  +0.00     7.0      3.50        0%      10
+     2  City 1.0               13.58  +1.00     7.9      3.93        0%       6
 
   kWh/trip                 Air      Tires   Climbing     Brakes  =  Engine  Descents  Momentum
-  City 1.0           0.02  29%  0.03  39%  0.00   0%  0.02  32%  =    0.07      0.00      0.00
   Estate 1.6 diesel  0.02  21%  0.04  41%  0.00   0%  0.03  38%  =    0.09      0.00      0.00
+  City 1.0           0.02  29%  0.03  39%  0.00   0%  0.02  32%  =    0.07      0.00      0.00
 
 
   == By hand ==
   1.0 km in 1.4 min, carrying 0 kg, 200 trips a year
 
   Rank  Car                Cost/year  Extra  L/year  L/100 km  At stops  Shifts
-     1  City 1.0               13.92  +0.00     8.1      4.02        0%       6
-     2  Estate 1.6 diesel      14.31  +0.39     8.0      3.97        0%       6
+     1  Estate 1.6 diesel      12.87  +0.00     7.2      3.57        0%       9
+     2  City 1.0               13.92  +1.05     8.1      4.02        0%       6
 
   kWh/trip                 Air      Tires   Climbing     Brakes  =  Engine  Descents  Momentum
-  City 1.0           0.02  28%  0.03  38%  0.00   0%  0.02  33%  =    0.07      0.00      0.00
   Estate 1.6 diesel  0.02  21%  0.04  40%  0.00   0%  0.04  39%  =    0.09      0.00      0.00
+  City 1.0           0.02  28%  0.03  38%  0.00   0%  0.02  33%  =    0.07      0.00      0.00
 
   """
 
@@ -1285,5 +1286,13 @@ test "the driver leaves a slow gear for over half load, or a speed below idle" w
     write_file("fleet/r.csv", "time_s,speed_kmh,grade_percent\n{rows}")
     expect run_command(`fleet --log "Estate 1.6 diesel" --on Rise`)
       == CommandResult { stdout: rise_log }
+  })
+}
+
+test "on the example's town calls, the Estate beats the City" with scenarios {
+  with_study(() => {
+    write_example_study([city, estate], [powered_route("Town", none, load: 60, trips: 900)])
+    write_file("fleet/r.csv", town_calls)
+    expect costs_in(run_command("fleet").stdout) == ["Estate 1.6 diesel 478.01", "City 1.0 486.93"]
   })
 }

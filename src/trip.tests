@@ -134,7 +134,7 @@ test "the driver changes down well before a burst that needs two gears" {
   route = route_of([(0, 30, 0), (10, 30, 0), (11, 52, 0), (12, 62, 0), (20, 62, 0)])
   trip = sample_trip(0.0, route)
   expect trip.shortfall is none
-  expect trip.steps[7..11].map(step => step.gear) == [2, 0, 0, 0]
+  expect trip.steps[7..11].map(step => step.gear) == [3, 0, 0, 0]
 }
 
 // The speeds are in km/h, and a second apart.
