@@ -1296,3 +1296,40 @@ test "on the example's town calls, the Estate beats the City" with scenarios {
     expect costs_in(run_command("fleet").stdout) == ["Estate 1.6 diesel 478.01", "City 1.0 486.93"]
   })
 }
+
+fn write_hill_start(accessory_kw: F64) {
+  write_example_study([city, estate], [powered_route("Hill", accessory_kw, load: 350, trips: 1000)])
+  write_file("fleet/r.csv", "time_s,speed_kmh,grade_percent\n0,0,12\n10,30,12\n")
+}
+
+test "a hill start doesn't overcharge the fridge" with scenarios {
+  with_study(() => {
+    (accessory_kw, estate_cost, city_cost) = each((3.0, "30.80", "34.50"), (4.0, "32.44", "37.89"))
+    write_hill_start(accessory_kw)
+    expect costs_in(run_command("fleet").stdout)
+      == ["Estate 1.6 diesel {estate_cost}", "City 1.0 {city_cost}"]
+  })
+}
+
+const hill_start_log = """
+  time_s,trace_kmh,speed_kmh,grade_percent,gear,rpm,torque_nm,fuel_g
+  1,3.00,3.00,12.00,1,1817,81.2,1.2999
+  2,6.00,6.00,12.00,1,1818,81.2,1.3004
+  3,9.00,9.00,12.00,1,1819,81.2,1.3014
+  4,12.00,12.00,12.00,1,1820,81.2,1.3029
+  5,15.00,15.00,12.00,1,1861,80.8,1.3258
+  6,18.00,18.00,12.00,1,2275,77.1,1.5320
+  7,21.00,21.00,12.00,1,2689,74.6,1.7421
+  8,24.00,24.00,12.00,1,3102,72.8,1.9705
+  9,27.00,27.00,12.00,1,3516,71.4,2.1900
+  10,30.00,30.00,12.00,1,3930,70.4,2.4459
+
+  """
+
+test "the engine revs up only until it covers the wheels and the fridge" with scenarios {
+  with_study(() => {
+    write_hill_start(4.0)
+    expect run_command(`fleet --log "City 1.0" --on Hill`)
+      == CommandResult { stdout: hill_start_log }
+  })
+}
