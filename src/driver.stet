@@ -30,10 +30,14 @@ pub spec fn Driver.makes(self, step: Step, speed: Speed, grade: Grade) -> Bool {
   physics.drives(@car, @payload_kg, @accessory_kw, step.gear, motion, step.engine)
 }
 
-// The step's reading has the power for the accessories, as well as for its motion.
+// The step's reading has the power for the accessories, as well as for its motion. While the car
+// pulls, it has no more than that.
 pub spec fn Driver.supplies(self, step: Step, speed: Speed, grade: Grade) -> Bool {
   motion = Motion { from: speed, to: step.speed, grade }
   physics.supplies(@car.specs, @payload_kg, @accessory_kw, step.gear, motion, step.engine)
+    and physics.takes_just_the_load(
+      @car.specs, @payload_kg, @accessory_kw, step.gear, motion, step.engine,
+    )
 }
 
 // The step meets the trace if its gear can. If not, it's slower, and a hair faster is out of reach.

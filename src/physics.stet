@@ -134,6 +134,27 @@ pub spec fn supplies(
   leaves(accessory_kw, engine.torque, engine.rpm, share)
 }
 
+// While the car pulls, what the engine makes beyond the wheels' torque is the load and no more, at
+// the speed that it really turns. The milliwatt is for rounding.
+pub spec fn takes_just_the_load(
+  specs: Specs,
+  payload_kg: Payload,
+  accessory_kw: Kilowatts,
+  gear: Size,
+  motion: Motion,
+  engine: Reading,
+) -> Bool {
+  opaque
+  for_wheels = pull(specs, payload_kg, motion) * lever(specs, gear) / specs.drivetrain_efficiency
+  if pulls(specs, payload_kg, motion) {
+    is_power(accessory_kw, engine.torque - for_wheels, engine.rpm)
+  }
+}
+
+spec fn is_power(kw: F64, torque: F64, rpm: F64) -> Bool {
+  (torque * rpm * tau / 60.0 - kw * 1000.0).abs() <= 1e-3
+}
+
 spec fn leaves(kw: F64, torque: F64, rpm: F64, share_watts: F64) -> Bool {
   torque * rpm * tau / 60.0 - share_watts >= kw * 1000.0 - 1e-3 - 1e-9 * share_watts.abs()
 }

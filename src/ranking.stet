@@ -47,7 +47,8 @@ pub fn rank(candidates: [Candidate], route: Route, tolerance_kmh: F64) -> Rankin
     every entry in result.ranked { pays_for_the_trace(entry, route) }
   }
 
-  // No car gains by leaving the accessories short, in any second of the trace.
+  // No car gains by leaving the accessories short, in any second of the trace, and none is
+  // overcharged for them while it pulls.
   claim if succeeds {
     every entry in result.ranked {
       runs_the_accessories(entry, candidates, route, tolerance_kmh)

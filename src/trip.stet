@@ -75,7 +75,7 @@ pub spec fn is_driven(steps: [Step], driver: Driver, route: Trace) -> Bool {
   }
 }
 
-// In each of these seconds, the accessories get their whole load.
+// In each of these seconds, the accessories get their whole load, and no more while the car pulls.
 pub spec fn supplies_accessories(steps: [Step], driver: Driver, route: Trace) -> Bool {
   opaque
   steps.size <= route.seconds.size and every at in 0..steps.size {

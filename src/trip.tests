@@ -325,8 +325,9 @@ test "what the engine makes beyond the wheels' share is the accessories' load, i
     is_closed = step.engine.rpm == geared_rpm
     watts = step.engine.torque * step.engine.rpm * tau / 60.0
     if wheel_watts > 0.0 {
-      spare = watts - wheel_watts / specs.drivetrain_efficiency
-      expect spare >= load_watts - 1e-3 and (spare <= load_watts + 1e-3 or not is_closed)
+      // A clutch that slips passes on the torque, and wastes the engine's extra speed.
+      clutch_watts = wheel_watts / specs.drivetrain_efficiency * step.engine.rpm / geared_rpm
+      expect step.engine.rpm >= geared_rpm and (watts - clutch_watts - load_watts).abs() <= 1e-3
     } else if is_closed {
       spare = watts - wheel_watts * specs.drivetrain_efficiency
       drags_fully = step.engine.torque == vehicle.table.torque_range(geared_rpm)?.least

@@ -1,4 +1,4 @@
-// Why the torque that the model asks for is enough power for the accessories.
+// Why the torque that the model asks for is the right power for the accessories.
 part of physics
 
 pub proof fn accessories_are_supplied(
@@ -13,6 +13,7 @@ pub proof fn accessories_are_supplied(
   require drives(vehicle, payload_kg, accessory_kw, gear, motion, engine)
 
   claim supplies(vehicle.specs, payload_kg, accessory_kw, gear, motion, engine)
+  claim takes_just_the_load(vehicle.specs, payload_kg, accessory_kw, gear, motion, engine)
 
   specs = vehicle.specs
   force = pull(specs, payload_kg, motion)
