@@ -21,6 +21,7 @@ None.
 12. A ranked car supplies the whole accessory load in every second of its trip.
 13. No row of a file is ever silently skipped.
 14. A car that stands still while the trace moves is never ranked.
+15. While a car pulls, its accessories take just their load, no more and no less.
 
 ## Other rules
 - A car can't keep up if it's ever more than 3 km/h below the trace (a study can set another
@@ -36,7 +37,7 @@ None.
 - A car whose `idle_rpm` is outside its fuel table is refused, since idling would have no figure.
 - The clutch slips in first gear, and in any gear that would turn the engine below idle. The engine
   then revs only as high as the torque needs. It may slip for any length of time, but only while the
-  car pulls. The accessories' torque stays what it was before the engine revved up.
+  car pulls.
 - While the car slows in gear, the engine drags as hard as its table goes. So fuel is cut off only
   if the table has negative torques that say so. If the engine and the wheels together can't turn the
   accessories, the car slows harder than the trace, until the wheels make up the rest.

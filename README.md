@@ -98,9 +98,10 @@ load above 0:
 1.7 km in 4.3 min, carrying 200 kg, 1.5 kW of accessories, 2,000 trips a year
 ```
 
-The extra torque, in Nm, is the load times 30000/π, over the rpm that the gear gives. `idle_rpm` is
-used if that's higher, or if the clutch is open. The drivetrain's losses don't apply to it.
-- While the car pulls, it's added to the torque for the wheels.
+The extra torque, in Nm, is the load times 30000/π, over the rpm at which the engine really turns. The
+drivetrain's losses don't apply to it.
+- While the car pulls, it's added to the torque for the wheels. If the clutch slips, the engine revs
+  up, if it must, to the lowest speed whose full load covers both.
 - While the car slows in gear, it's added to the wheels' negative torque, before the engine's drag
   limits that. So firm braking runs the accessories for nothing.
 - At a stop, or with the clutch open, the engine idles and makes just that torque.
@@ -182,7 +183,7 @@ shifts might have saved a flagged car.
   from one speed to the next, in that gear and on that slope, and to run the accessories. The engine's
   power, less the drivetrain's losses, always covers the motion.
 - In every second of a ranked car's trip, the accessories get at least their whole load, from the
-  engine or from the wheels while they turn it. While the clutch slips, they can be charged much more.
+  engine or from the wheels while they turn it. While the car pulls, they take just that load.
 - With no accessory load, no torque is added, and any car can stand, coast or brake.
 - The car meets the trace whenever its gear can. Otherwise it's flat out: that gear can't take it a
   hair faster.
@@ -223,6 +224,8 @@ The proofs are about runs that finish. They don't rule out a crash or running ou
   Nothing has been compared with a real vehicle.
 - That a car which is flat out, or stalls, couldn't reach some other, higher speed, past a flat spot
   in its torque or one that the accessories make.
+- That an engine whose clutch slips revs up to the lowest speed that will do, and that none is missed
+  between two of the table's speeds. It's proved that a hair slower wouldn't do.
 - That a route with no accessory load, or a load of 0, gives the answers that it gave before there
   was such a field.
 - The choice of gear. At a steady speed, generated cars burn within 3% of what they would in any gear

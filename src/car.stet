@@ -1,7 +1,7 @@
 // A car's physics: the forces against it, and what its engine has to do to overcome them.
 import json { Json }
-import math { pi, tau }
-import ./fuel_table { FuelTable, Reading }
+import math { tau }
+import ./fuel_table { FuelTable, Reading, accessory_torque }
 import ./linear
 import ./physics
 import ./rows { BadInput }
@@ -121,11 +121,10 @@ pub fn Car.easiest_speeds(
   inertia_per_rpm = 2.0 * (@specs.mass_kg + payload_kg) * speed_per_rpm * @meters_per_radian(gear)
 
   // The accessories' torque falls as the revs rise, and the wheels' grows. So the most is to spare
-  // where the two balance the slope of full load, which is level for a clutch that slips. The air
-  // changes too little to matter.
+  // where the two balance the slope of full load. The air changes too little to matter.
   var rpms: List<F64> = [@idle.rpm * (1.0 + 1e-12)]
   for losses in [@specs.drivetrain_efficiency, 1.0 / @specs.drivetrain_efficiency] {
-    for slope in @table.full_load_slopes() + [0.0] {
+    for slope in @table.full_load_slopes() {
       rise = inertia_per_rpm * losses - slope
       if rise > 0.0 {
         rpms.push((accessory_torque(accessory_kw, rpm: 1.0) / rise).sqrt())
@@ -170,7 +169,6 @@ pub fn Car.engine_for(
   lossless_torque = force * @meters_per_radian(gear)
   rpm = @geared_rpm(gear, motion.mean_speed())
   is_too_slow = rpm < @idle.rpm
-  extra = accessory_torque(accessory_kw, max(rpm, @idle.rpm))
 
   // The second test only differs if the mean is rounded up, which the prover can't rule out.
   is_too_fast = @overrevs(gear, max(motion.from, motion.to)) or rpm > @table.highest_rpm()
@@ -179,35 +177,41 @@ pub fn Car.engine_for(
   prove identical(force, physics.pull(@specs, payload_kg, motion))
   prove identical(@meters_per_radian(gear), physics.lever(@specs, gear))
   prove identical(rpm, physics.rpm_at(@specs, gear, physics.mean_speed(motion)))
-  prove identical(extra, physics.extra_torque(@specs, accessory_kw, rpm))
   prove is_too_fast == physics.overrevs(self, gear, motion)
 
-  // The wheels' torque has the force's sign, and the accessories only add to it.
+  // The wheels' torque has the force's sign.
   prove 0.0 < @meters_per_radian(gear) <= 1e6 and force.abs() <= 1e10
   prove if force > 0.0 { lossless_torque / @specs.drivetrain_efficiency >= 0.0 }
   prove if force <= 0.0 { lossless_torque * @specs.drivetrain_efficiency <= 0.0 }
-  proof physics.extra_is_in_range(@specs, accessory_kw, rpm)
 
   if force <= 0.0 {
     if is_too_slow or is_too_fast { return @idling(accessory_kw) }  // The clutch is open.
 
     // The engine drags as hard as its table goes, and the brakes do the rest.
     range = @table.torque_range(rpm) else panic("the speed is between idle and the table's top")
+    extra = accessory_torque(accessory_kw, rpm)
+    proof physics.extra_is_in_range(accessory_kw, rpm)
     torque = lossless_torque * @specs.drivetrain_efficiency + extra
+    prove identical(extra, physics.torque_of(accessory_kw, rpm))
+    prove if accessory_kw == 0.0 { extra == 0.0 }
+    prove if accessory_kw == 0.0 { torque <= 0.0 }
     return @table.read(rpm, max(torque, range.least))
   }
 
   if is_too_fast { return none }
-  torque = lossless_torque / @specs.drivetrain_efficiency + extra
+  torque = lossless_torque / @specs.drivetrain_efficiency
   prove torque >= 0.0
   may_slip_clutch = gear == 0 or is_too_slow
-  if may_slip_clutch { return @table.read_revving_up(max(rpm, @idle.rpm), torque) }
-  @table.read(rpm, torque)
+  if may_slip_clutch {
+    return @table.read_revving_up(max(rpm, @idle.rpm), torque, accessory_kw)
+  }
+
+  @table.read_with(rpm, torque, accessory_kw)
 }
 
 // It's none if the accessories take more than the engine has at idle.
 pub fn Car.idling(self, accessory_kw: Kilowatts) -> Reading? {
-  spec extra = physics.extra_torque(@specs, accessory_kw, @specs.idle_rpm)
+  spec extra = physics.torque_of(accessory_kw, @specs.idle_rpm)
   claim (result is not none) == @table.covers(@specs.idle_rpm, extra)
   claim if result is some(reading) {
     @table.backs(reading) and reading.rpm == @specs.idle_rpm and reading.torque == extra
@@ -216,8 +220,6 @@ pub fn Car.idling(self, accessory_kw: Kilowatts) -> Reading? {
   if accessory_kw == 0.0 { return @idle }
   @table.read(@idle.rpm, accessory_torque(accessory_kw, @idle.rpm))
 }
-
-fn accessory_torque(accessory_kw: Kilowatts, rpm: F64) -> F64 { accessory_kw * 30_000.0 / pi / rpm }
 
 // How far the car moves for each radian that the engine turns.
 fn Car.meters_per_radian(self, gear: Size) -> F64 {

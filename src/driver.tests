@@ -135,17 +135,17 @@ test "flat out is the fastest that the gear can go, even past a flat spot" {
 
 // At idle, the engine has only 8.38 kW.
 test "a car that can't idle with its accessories goes flat out, and doesn't stall" {
-  // 9 kW is 107.43 Nm at idle. Revved up to 200 Nm, the rest gives 833.1 N in fifth, of which the
-  // tires take 98.1 N and the air 3.4 N.
-  expect speed_reached(4, 3.0, Second { speed: 4.0, grade: 0.0 }, accessory_kw: 9.0) is some(speed)
-    and 3.731 < speed < 3.732
+  // Revved up to 4000 rpm, 9 kW is 21.49 of its 200 Nm. The rest gives 1606.6 N in fifth, of which
+  // the tires take 98.1 N and the air 4.2 N.
+  expect speed_reached(4, 3.0, Second { speed: 5.0, grade: 0.0 }, accessory_kw: 9.0) is some(speed)
+    and 4.504 < speed < 4.505
 }
 
 test "flat out can be a speed that's only in reach since the accessories' torque falls" {
-  // In first, 17 kW and the wheels take over 200 Nm at 3 m/s and at 4, but less between them.
-  expect speed_reached(0, 2.0, Second { speed: 3.0, grade: 0.0 }, accessory_kw: 17.0) is none
-  expect speed_reached(0, 2.0, Second { speed: 9.0, grade: 0.0 }, accessory_kw: 17.0) is some(speed)
-    and 3.99 < speed < 4.0
+  // In second, the engine and the wheels can only turn 27 kW if the car slows to 2.52 to 4.25 m/s.
+  expect speed_reached(1, 6.0, Second { speed: 2.5, grade: 0.0 }, accessory_kw: 27.0) is none
+  expect speed_reached(1, 6.0, Second { speed: 9.0, grade: 0.0 }, accessory_kw: 27.0) is some(speed)
+    and 4.25 < speed < 4.26
 }
 
 test "a car slows harder than the trace, if the wheels have to help turn the accessories" {

@@ -3,7 +3,10 @@
 part proofs/fuel_table
 
 import csv
+import math { pi }
+import ./car { Kilowatts }
 import ./linear { blend, fraction_of }
+import ./physics
 import ./rows { BadInput }
 
 pub type Rpm = F64 where 1.0 <= it <= 100_000.0, "must be 1 to 100000"
@@ -64,11 +67,11 @@ pub fn FuelTable.measured_rpms(self) -> List<Rpm> { @sweeps.map(sweep => sweep.r
 
 // How much full load rises for each rpm, from each measured speed to the next.
 pub fn FuelTable.full_load_slopes(self) -> List<F64> {
-  List.filled_by(@sweeps.size - 1, at => {
-    slow = @sweeps[at]
-    fast = @sweeps[at + 1]
-    (fast.most_torque() - slow.most_torque()) / (fast.rpm - slow.rpm)
-  })
+  List.filled_by(@sweeps.size - 1, at => full_load_slope(@sweeps[at], @sweeps[at + 1]))
+}
+
+fn full_load_slope(slow: Sweep, fast: Sweep) -> F64 {
+  (fast.most_torque() - slow.most_torque()) / (fast.rpm - slow.rpm)
 }
 
 // Returns none at a speed that's outside the table.
@@ -107,22 +110,82 @@ pub fn FuelTable.read(self, rpm: F64, torque: F64) -> Reading? {
   Reading { rpm, torque, grams_per_second: rate }
 }
 
-// Like `read`, but raises the speed as far as it takes to make the torque.
-pub fn FuelTable.read_revving_up(self, rpm: Rpm, torque: F64) -> Reading? {
+// Like `read`, but adds the torque that the accessories take at this speed.
+pub fn FuelTable.read_with(self, rpm: F64, torque: F64, accessory_kw: Kilowatts) -> Reading? {
   claim if result is some(reading) {
-    @revs_up_to(rpm, torque, reading.rpm) and reading.torque == torque and @backs(reading)
+    identical(reading.rpm, rpm)
+      and reading.torque == torque + physics.torque_of(accessory_kw, rpm)
+      and @backs(reading)
+  }
+
+  claim (result is not none) == @covers_both(rpm, torque, accessory_kw)
+
+  @read(rpm, torque + accessory_torque(accessory_kw, rpm))
+}
+
+// Like `read_with`, but raises the speed as far as it takes to make both torques.
+pub fn FuelTable.read_revving_up(self, rpm: Rpm, torque: F64, accessory_kw: Kilowatts) -> Reading? {
+  claim if result is some(reading) {
+    @revs_up_to(rpm, torque, accessory_kw, reading.rpm)
+      and reading.torque == torque + physics.torque_of(accessory_kw, reading.rpm)
+      and @backs(reading)
   }
 
   claim if torque >= 0.0 {
-    (result is not none) == (@covers(rpm, torque) or @reaches_above(rpm, torque))
+    (result is not none)
+      == (@covers_both(rpm, torque, accessory_kw) or @reaches_above(rpm, torque, accessory_kw))
   }
 
-  if @read(rpm, torque) is some(reading) { return reading }
-  enough = try @sweeps.first_where(sweep => sweep.rpm > rpm and sweep.most_torque() >= torque)
-  raised = linear.find_edge(enough.rpm, rpm, faster => @read(faster, torque) is not none)
-  prove if torque >= 0.0 { @covers(enough.rpm, torque) } by { covers_sweep(self, enough, torque) }
-  proof stops_at_the_edge(self, rpm, torque, enough.rpm, raised)
-  @read(raised, torque)
+  if @read_with(rpm, torque, accessory_kw) is some(reading) { return reading }
+  enough = try @find_enough_rpm(rpm, torque, accessory_kw)
+  raised =
+    linear.find_edge(enough, rpm, faster => @read_with(faster, torque, accessory_kw) is not none)
+  proof stops_at_the_edge(self, rpm, torque, accessory_kw, enough, raised)
+  @read_with(raised, torque, accessory_kw)
+}
+
+// A speed above `rpm` that makes both torques, in the first band between two sweeps that has one.
+fn FuelTable.find_enough_rpm(self, rpm: Rpm, torque: F64, accessory_kw: Kilowatts) -> Rpm? {
+  claim if result is some(enough) {
+    enough > rpm and if torque >= 0.0 { @covers_both(enough, torque, accessory_kw) }
+  }
+
+  claim (result is not none) == @reaches_above(rpm, torque, accessory_kw)
+
+  for band in 0..@sweeps.size - 1 {
+    invariant every done in 0..band { not @reaches_in(done, rpm, torque, accessory_kw) }
+
+    fast = @sweeps[band + 1]
+    if fast.rpm <= rpm { continue }
+    both = torque + accessory_torque(accessory_kw, fast.rpm)
+    if fast.most_torque() >= both {
+      prove @reaches_in(band, rpm, torque, accessory_kw)
+      proof if torque >= 0.0 { covers_sweep(self, fast, both) }
+      return fast.rpm
+    }
+
+    peak = peak_between(@sweeps[band], fast, accessory_kw) else continue
+    if peak > rpm and @read_with(peak, torque, accessory_kw) is not none {
+      prove @reaches_in(band, rpm, torque, accessory_kw)
+      return peak
+    }
+  }
+
+  none
+}
+
+// The accessories' torque falls as the revs rise. Where full load falls too, the most is to spare
+// at the speed where they fall as fast as each other. It's none if that isn't between these sweeps.
+fn peak_between(slow: Sweep, fast: Sweep, accessory_kw: Kilowatts) -> Rpm? {
+  claim if result is some(peak) { slow.rpm < peak < fast.rpm }
+
+  if accessory_kw == 0.0 or fast.most_torque() >= slow.most_torque() { return none }
+  peak = (accessory_torque(accessory_kw, rpm: 1.0) / -full_load_slope(slow, fast)).sqrt()
+  if slow.rpm < peak < fast.rpm { peak } else { none }
+}
+
+pub fn accessory_torque(accessory_kw: Kilowatts, rpm: F64) -> F64 {
+  accessory_kw * 30_000.0 / pi / rpm
 }
 
 // The engine can run at this speed and torque.
@@ -130,17 +193,33 @@ pub spec fn FuelTable.covers(self, rpm: F64, torque: F64) -> Bool {
   @torque_range(rpm) is some(range) and range.least <= torque <= range.most
 }
 
-// The engine stays at `rpm` if it can make the torque there, and otherwise only just reaches it.
-pub spec fn FuelTable.revs_up_to(self, rpm: F64, torque: F64, raised: F64) -> Bool {
-  if @covers(rpm, torque) { return raised == rpm }
+// It can make this torque at this speed, and run the accessories too.
+pub spec fn FuelTable.covers_both(self, rpm: F64, torque: F64, kw: Kilowatts) -> Bool {
+  @covers(rpm, torque + physics.torque_of(kw, rpm))
+}
+
+// The engine stays at `rpm` if it can make both torques there, and otherwise only just reaches
+// them.
+pub spec fn FuelTable.revs_up_to(self, rpm: F64, torque: F64, kw: Kilowatts, raised: F64) -> Bool {
+  if @covers_both(rpm, torque, kw) { return raised == rpm }
   any slower: linear.Value {
-    rpm <= slower <= raised and raised - slower <= 0.001 and not @covers(slower, torque)
+    rpm <= slower <= raised and raised - slower <= 0.001 and not @covers_both(slower, torque, kw)
   }
 }
 
-// A faster sweep makes this torque.
-pub spec fn FuelTable.reaches_above(self, rpm: F64, torque: F64) -> Bool {
-  any sweep in @sweeps { sweep.rpm > rpm and sweep.top().torque_nm >= torque }
+// A faster sweep makes both torques, or else a peak between two sweeps does.
+pub spec fn FuelTable.reaches_above(self, rpm: F64, torque: F64, kw: Kilowatts) -> Bool {
+  opaque
+  any band in 0..@sweeps.size - 1 { @reaches_in(band, rpm, torque, kw) }
+}
+
+spec fn FuelTable.reaches_in(self, band: Int, rpm: F64, torque: F64, kw: Kilowatts) -> Bool {
+  slow = @sweeps.get(band) else return false
+  fast = @sweeps.get(band + 1) else return false
+  (fast.rpm > rpm and fast.top().torque_nm >= torque + physics.torque_of(kw, fast.rpm))
+    or (peak_between(slow, fast, kw) is some(peak)
+      and peak > rpm
+      and @covers_both(peak, torque, kw))
 }
 
 // The limits run straight from one sweep to the next. They're none at a speed that isn't between.

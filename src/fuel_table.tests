@@ -1,3 +1,6 @@
+import math { tau }
+import random
+
 const header = "rpm,torque_nm,fuel_g_per_s\n"
 
 // The fuel here is a plane, (rpm + 10 * torque) / 1000, which interpolation has to reproduce.
@@ -57,10 +60,17 @@ test "a plane is reproduced everywhere inside the table" (
 
 test "the engine revs up only as far as the torque needs" {
   table = parse(plane)
-  expect table.read_revving_up(1200.0, 80.0)?.rpm == 1200.0
-  expect table.read_revving_up(1000.0, 150.0) is some(found) and 1500.0 <= found.rpm < 1500.001
-  expect table.read_revving_up(1000.0, 201.0) is none
-  expect table.read_revving_up(3000.0, 190.0) is none
+  expect table.read_revving_up(1200.0, 80.0, 0.0)?.rpm == 1200.0
+  expect table.read_revving_up(1000.0, 150.0, 0.0) is some(found) and 1500.0 <= found.rpm < 1500.001
+  expect table.read_revving_up(1000.0, 201.0, 0.0) is none
+  expect table.read_revving_up(3000.0, 190.0, 0.0) is none
+}
+
+// 30 kW is 286.5 Nm at 1000 rpm, and 57.3 at 5000. Between them, at 2393.7, it leaves 110.63.
+test "it can rev up to a speed between two sweeps that are both too weak" {
+  table = parse(header + "1000,0,1\n1000,300,2\n5000,0,3\n5000,100,4\n")
+  expect table.read_revving_up(1000.0, 110.6, 30.0) is some(found) and 2350.0 < found.rpm < 2393.7
+  expect table.read_revving_up(1000.0, 110.7, 30.0) is none
 }
 
 test "a faulty table is refused, with the reason" {
@@ -123,4 +133,30 @@ test "any table gives back each of its rows, and nothing beyond its outer ones" 
 
   expect table.torque_range(points[0].rpm - 1e-6) is none
   expect table.torque_range(points[points.size - 1].rpm + 1e-6) is none
+}
+
+// The torque is about the most that some speed has to spare, so that only a few speeds will do.
+test "any engine revs up to the lowest speed that covers the torque and the accessories" (
+  slowest: Curve,
+  next: Curve,
+  rest: List<Curve>,
+  seed: u64,
+) {
+  var rng = random.new(seed)
+  points = points_of([slowest, next] + rest)
+  table = parse(header + points.map(p => "{p.rpm},{p.torque_nm},{p.fuel_g_per_s}\n").join(""))
+  for _ in 0..10 {
+    kw = 100.0 * rng.float().powi(2)
+    start = blend(table.lowest_rpm(), table.highest_rpm(), rng.float().powi(3))
+    speeds = List.filled_by(201, part => blend(start, table.highest_rpm(), F64(part) / 200.0))
+    spares = speeds.map(rpm => {
+      (table.torque_range(rpm)?.most else panic("it's in the table")) - kw * 60_000.0 / tau / rpm
+    })
+
+    torque = max(spares[rng.below(spares.size)] - 1e-6, 0.0)
+    found = table.read_revving_up(start, torque, kw)
+    for at, rpm in speeds {
+      if spares[at] >= torque + 1e-9 { expect found is some(reading) and reading.rpm <= rpm + 1e-3 }
+    }
+  }
 }

@@ -45,9 +45,9 @@ pub spec fn overrevs(vehicle: Car, gear: Size, motion: Motion) -> Bool {
     or rpm_at(vehicle.specs, gear, mean_speed(motion)) > top
 }
 
-// The torque that the accessories take from an engine that's turned at this speed, or else idles.
-pub spec fn extra_torque(specs: Specs, accessory_kw: Kilowatts, rpm: F64) -> F64 {
-  accessory_kw * 30_000.0 / pi / max(rpm, specs.idle_rpm)
+// The torque that the accessories take from an engine that turns at this speed.
+pub spec fn torque_of(accessory_kw: Kilowatts, rpm: F64) -> F64 {
+  accessory_kw * 30_000.0 / pi / rpm
 }
 
 // This reading is from the car's table, and it's what the engine does in this gear and motion.
@@ -62,24 +62,24 @@ pub spec fn drives(
   specs = vehicle.specs
   if not vehicle.table.backs(engine) { return false }
 
-  idles = engine.rpm == specs.idle_rpm
-    and engine.torque == extra_torque(specs, accessory_kw, specs.idle_rpm)
+  idles = engine.rpm == specs.idle_rpm and engine.torque == torque_of(accessory_kw, specs.idle_rpm)
   if mean_speed(motion) == 0.0 { return idles }
 
   force = pull(specs, payload_kg, motion)
   rpm = rpm_at(specs, gear, mean_speed(motion))
-  extra = extra_torque(specs, accessory_kw, rpm)
   if force <= 0.0 {
     if rpm < specs.idle_rpm or overrevs(vehicle, gear, motion) { return idles }
     limits = vehicle.table.torque_range(rpm) else return false
     drag = force * lever(specs, gear) * specs.drivetrain_efficiency
+    extra = torque_of(accessory_kw, rpm)
     return engine.rpm == rpm and engine.torque == max(drag + extra, limits.least)
   }
 
-  torque = force * lever(specs, gear) / specs.drivetrain_efficiency + extra
-  if engine.torque != torque or overrevs(vehicle, gear, motion) { return false }
+  torque = force * lever(specs, gear) / specs.drivetrain_efficiency
+  if engine.torque != torque + torque_of(accessory_kw, engine.rpm) { return false }
+  if overrevs(vehicle, gear, motion) { return false }
   if gear > 0 and not (rpm < specs.idle_rpm) { return engine.rpm == rpm }
-  vehicle.table.revs_up_to(max(rpm, specs.idle_rpm), torque, engine.rpm)
+  vehicle.table.revs_up_to(max(rpm, specs.idle_rpm), torque, accessory_kw, engine.rpm)
 }
 
 // The engine can make this motion in this gear, and run the accessories too.
@@ -91,23 +91,27 @@ pub spec fn is_within_reach(
   motion: Motion,
 ) -> Bool {
   specs = vehicle.specs
-  can_idle = vehicle.table.covers(specs.idle_rpm, extra_torque(specs, accessory_kw, specs.idle_rpm))
+  can_idle = vehicle.table.covers(specs.idle_rpm, torque_of(accessory_kw, specs.idle_rpm))
   if mean_speed(motion) == 0.0 { return can_idle }
 
   force = pull(specs, payload_kg, motion)
   rpm = rpm_at(specs, gear, mean_speed(motion))
-  extra = extra_torque(specs, accessory_kw, rpm)
   if force <= 0.0 {
     if rpm < specs.idle_rpm or overrevs(vehicle, gear, motion) { return can_idle }
     limits = vehicle.table.torque_range(rpm) else return false
+    extra = torque_of(accessory_kw, rpm)
     return force * lever(specs, gear) * specs.drivetrain_efficiency + extra <= limits.most
   }
 
   if overrevs(vehicle, gear, motion) { return false }
-  torque = force * lever(specs, gear) / specs.drivetrain_efficiency + extra
-  if gear > 0 and not (rpm < specs.idle_rpm) { return vehicle.table.covers(rpm, torque) }
+  torque = force * lever(specs, gear) / specs.drivetrain_efficiency
+  if gear > 0 and not (rpm < specs.idle_rpm) {
+    return vehicle.table.covers_both(rpm, torque, accessory_kw)
+  }
+
   slipping = max(rpm, specs.idle_rpm)
-  vehicle.table.covers(slipping, torque) or vehicle.table.reaches_above(slipping, torque)
+  vehicle.table.covers_both(slipping, torque, accessory_kw)
+    or vehicle.table.reaches_above(slipping, torque, accessory_kw)
 }
 
 // The accessories get their whole load. It's what the engine makes beyond the wheels' share, and
@@ -180,10 +184,10 @@ pub proof fn engine_pays_for_motion(
   force = pull(specs, payload_kg, motion)
   prove force <= 1e10
   prove 1e-9 <= lever(specs, gear) <= 1e6
-  prove 0.0 <= engine.rpm <= 1e5
+  prove 1.0 <= engine.rpm <= 1e5
   prove engine.rpm >= rpm_at(specs, gear, mean_speed(motion))
-  extra = extra_torque(specs, accessory_kw, rpm_at(specs, gear, mean_speed(motion)))
-  extra_is_in_range(specs, accessory_kw, rpm_at(specs, gear, mean_speed(motion)))
+  extra = torque_of(accessory_kw, engine.rpm)
+  extra_is_in_range(accessory_kw, engine.rpm)
   adding_never_lowers(force * lever(specs, gear) / specs.drivetrain_efficiency, extra)
   prove engine.torque >= force * lever(specs, gear) / specs.drivetrain_efficiency
   prove engine.torque <= 1e6

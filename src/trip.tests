@@ -296,9 +296,9 @@ test "a car that can't idle with its accessories keeps up until it has to" {
 
 test "the search keeps the slowest attempt of a car that can't idle" {
   vehicle = car_with(Specs { ..samples.specs, min_shift_seconds: 1 })
-  chilled = Driver { car: vehicle, payload_kg: 100.0, accessory_kw: 12.35 }
-  route = level_route([0, 6, 6, 3, 3, 3, 16])
-  expect drive(chilled, route, 5.0).progress() == 5 and furthest(chilled, route, 5.0) == 5
+  chilled = Driver { car: vehicle, payload_kg: 900.0, accessory_kw: 14.0 }
+  route = level_route([0, 5, 8, 5, 7, 13, 14])
+  expect drive(chilled, route, 7.0).progress() == 6 and furthest(chilled, route, 7.0) == 6
 }
 
 type StartKmh = Int where 0 <= it <= 100

@@ -24,15 +24,16 @@ proof fn stops_at_the_edge(
   table: FuelTable,
   rpm: Rpm,
   torque: F64,
+  kw: Kilowatts,
   enough: Rpm,
   raised: linear.Value,
 ) {
-  require rpm < enough, not table.covers(rpm, torque)
+  require rpm < enough, not table.covers_both(rpm, torque, kw)
   require any slower: linear.Value {
-    not table.covers(slower, torque) and linear.is_just_beyond(slower, raised, enough, rpm)
+    not table.covers_both(slower, torque, kw) and linear.is_just_beyond(slower, raised, enough, rpm)
   }
 
-  claim table.revs_up_to(rpm, torque, raised)
+  claim table.revs_up_to(rpm, torque, kw, raised)
 
   prove every slower: linear.Value {
     if linear.is_just_beyond(slower, raised, enough, rpm) {

@@ -25,17 +25,9 @@ pub proof fn accessories_are_supplied(
   prove 1e-9 <= arm <= 1e6
   prove 1.0 <= engine.rpm <= 1e5 and engine.torque.abs() <= 1e6
   if pulls(specs, payload_kg, motion) {
-    prove engine.rpm >= max(rpm, specs.idle_rpm)
-    pulling_leaves_the_load(
-      accessory_kw,
-      force,
-      speed,
-      arm,
-      efficiency,
-      max(rpm, specs.idle_rpm),
-      engine.rpm,
-      engine.torque,
-    )
+    prove engine.rpm >= rpm
+    adding_gives_the_power(accessory_kw, force * arm / efficiency, engine.rpm, engine.torque)
+    pulling_leaves_the_load(accessory_kw, force, speed, arm, efficiency, engine.rpm, engine.torque)
   } else if speed == 0.0 or rpm < specs.idle_rpm or overrevs(vehicle, gear, motion) {
     prove force * speed * efficiency <= 0.0
     idling_makes_the_load(accessory_kw, engine.rpm, engine.torque, force * speed * efficiency)
@@ -50,15 +42,23 @@ proof fn pulling_leaves_the_load(
   speed: F64,
   arm: F64,
   efficiency: F64,
-  least_rpm: F64,
   rpm: F64,
   torque: F64,
 ) {
   require 0.0 <= force <= 1e10, 0.0 <= speed <= 300.0, 1e-9 <= arm <= 1e6, 0.01 <= efficiency <= 1.0
-  require speed / arm * 60.0 / tau <= least_rpm, 1.0 <= least_rpm <= rpm <= 1e5
-  require torque == force * arm / efficiency + kw * 30_000.0 / pi / least_rpm
+  require speed / arm * 60.0 / tau <= rpm, 1.0 <= rpm <= 1e5
+  require torque == force * arm / efficiency + kw * 30_000.0 / pi / rpm
 
   claim leaves(kw, torque, rpm, force * speed / efficiency)
+}
+
+proof fn adding_gives_the_power(kw: Kilowatts, for_wheels: F64, rpm: F64, torque: F64) {
+  require 0.0 <= for_wheels <= 1e19, 1.0 <= rpm <= 1e5
+  require torque == for_wheels + kw * 30_000.0 / pi / rpm, torque <= 1e6
+
+  claim is_power(kw, torque - for_wheels, rpm)
+
+  prove for_wheels <= 2e6
 }
 
 proof fn slowing_leaves_the_load(
@@ -86,11 +86,11 @@ proof fn idling_makes_the_load(kw: Kilowatts, rpm: F64, torque: F64, help_watts:
   claim leaves(kw, torque, rpm, 0.0) and leaves(kw, torque, rpm, help_watts)
 }
 
-pub proof fn extra_is_in_range(specs: Specs, accessory_kw: Kilowatts, rpm: F64) {
-  require 0.0 <= rpm <= 1e14
+pub proof fn extra_is_in_range(accessory_kw: Kilowatts, rpm: F64) {
+  require 1.0 <= rpm <= 1e14
 
-  claim 0.0 <= extra_torque(specs, accessory_kw, rpm) <= 1e6
-  claim if accessory_kw == 0.0 { extra_torque(specs, accessory_kw, rpm) == 0.0 }
+  claim 0.0 <= torque_of(accessory_kw, rpm) <= 1e6
+  claim if accessory_kw == 0.0 { torque_of(accessory_kw, rpm) == 0.0 }
 }
 
 proof fn adding_never_lowers(torque: F64, extra: F64) {
