@@ -44,3 +44,27 @@ write_trace 604800
 set_limit
 echo 604796,50,0 >> shuttle.csv
 expect_flag 'at 604796 s it does 10.0 km/h, and the trace does 50.0'
+
+# A day that ends in a hill, where it takes several seconds to fall behind.
+write_trace 86400
+set_limit
+printf '%s\n' 86430,50,0 86440,50,0 86460,50,9 >> shuttle.csv
+expect_flag 'at 86458 s it does 46.5 km/h, and the trace does 50.0'
+
+# Some bursts need other shifts than the driver's own. They mustn't get the flag.
+write_trace 86400
+awk -F, '$1 % 9000 == 35 { printf "%d,8,0\n%d,8,0\n%d,32,0\n", $1, $1 + 15, $1 + 20; next } 1' \
+  shuttle.csv > bursts.csv
+mv bursts.csv shuttle.csv
+echo 86396,50,0 >> shuttle.csv
+expect_flag 'at 86396 s it does 10.0 km/h, and the trace does 50.0'
+
+# Uneven starts, which come too often for the truck ever to be far from one.
+awk 'BEGIN {
+  print "time_s,speed_kmh,grade_percent"
+  for (t = 0; t < 86400; t += 32) printf "%d,0,0\n%d,%.3f,0\n", t, t + 25, 50.5 + sin(t) / 2
+  print "86400,0,0"
+}' > shuttle.csv
+set_limit
+echo 86401,50,0 >> shuttle.csv
+expect_flag 'at 86401 s it does 10.0 km/h, and the trace does 50.0'
