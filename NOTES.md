@@ -53,6 +53,8 @@ None.
   load. Pulling means driving the wheels, and not just the accessories.
 - If that driver doesn't keep up, the trip is driven again with the shifts that a search finds. They
   put keeping up first, and are otherwise the driver's own. A flag, and the log, are about that trip.
+- If no shifts get through some second, the trip has the driver's own shifts wherever those stay
+  within the tolerance, and the search's only around the seconds where they don't.
 - The search keeps only the two fastest attempts in each gear and wait, so it may miss a way through
   for a car that hovers at a redline. The tests' sample car, with 2800 kg and no minimum shift time,
   is flagged at 5 s on 61, 61, 59, 59, 59 and 59 km/h (level in the first row, and then 15%), though

@@ -174,7 +174,8 @@ pub fn drive(driver: Driver, route: Trace, tolerance_kmh: F64) -> Trip {
   if usual.shortfall is none { return usual }
 
   usual.steps = []  // On a long trace, they take up much of the memory.
-  plan = search.best_gears(driver, route, sight, tolerance_kmh)
+  plan = search.gears_to_dead_end(driver, route, sight, tolerance_kmh)
+    else search.best_gears(driver, route, sight, tolerance_kmh)
   drive_with(plan, driver, route, sight, tolerance_kmh)
 }
 

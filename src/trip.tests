@@ -263,6 +263,36 @@ test "a car keeps up with any long trace that some driver stayed close to" (seed
   expect shortfall is none or (shortfall is some(:fell_short(_, _)) and not is_far_enough)
 }
 
+fn expect_flag_of_whole_search(pause: Pause, payload_kg: F64, route: Trace, tolerance_kmh: F64) {
+  vehicle = car_with(Specs { ..samples.specs, min_shift_seconds: pause })
+  loaded = Driver { car: vehicle, payload_kg }
+  sight = Foresight(loaded, route)
+  plan = search.best_gears(loaded, route, sight, tolerance_kmh)
+  shortfall = drive(loaded, route, tolerance_kmh).shortfall
+  if shortfall is not none {
+    expect shortfall == drive_with(plan, loaded, route, sight, tolerance_kmh).shortfall
+  }
+}
+
+// The car is flat out for most of the way, so a shift can matter long after it's made.
+test "a flag is the one that a search of the whole trace would give" (seed: u64) {
+  set_time_limit(120s)
+  var rng = random.new(seed)
+  route = route_of([
+    (0, 20 + rng.below(60), 0),
+    (5 + rng.below(40), 80 + rng.below(80), rng.below(5)),
+    (100 + rng.below(50), 130 + rng.below(90), rng.below(5)),
+  ])
+
+  payload_kg = F64(500 * rng.below(12))
+  expect_flag_of_whole_search(rng.below(5), payload_kg, route, F64(3 + rng.below(40)))
+}
+
+test "even if the shift that keeps the car within the tolerance comes over a minute earlier" {
+  route = route_of([(0, 41, 0), (32, 92, 3), (117, 153, 1)])
+  expect_flag_of_whole_search(4, 4000.0, route, 15.0)
+}
+
 // A car that's a little faster is past first gear's redline, and has to coast.
 test "the search keeps a slower attempt that can still pull in first" {
   vehicle = car_with(Specs { ..samples.specs, min_shift_seconds: 1 })

@@ -51,6 +51,11 @@ set_limit
 printf '%s\n' 86430,50,0 86440,50,0 86460,50,9 >> shuttle.csv
 expect_flag 'at 86458 s it does 46.5 km/h, and the trace does 50.0'
 
+# On this hill, it lags for minutes before it's flagged.
+write_trace 86400
+printf '%s\n' 86430,50,0 86440,50,0 86460,50,5.1 87000,50,5.3 >> shuttle.csv
+expect_flag 'at 86950 s it does 47.0 km/h, and the trace does 50.0'
+
 # Some bursts need other shifts than the driver's own. They mustn't get the flag.
 write_trace 86400
 awk -F, '$1 % 9000 == 35 { printf "%d,8,0\n%d,8,0\n%d,32,0\n", $1, $1 + 15, $1 + 20; next } 1' \
