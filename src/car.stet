@@ -209,6 +209,38 @@ pub fn Car.engine_for(
   @table.read_with(rpm, torque, accessory_kw)
 }
 
+// Whether `engine_for` has an answer. This is far quicker for a pull, since it works out neither
+// the fuel nor how high a slipping engine revs.
+pub fn Car.can_make(
+  self,
+  payload_kg: Payload,
+  accessory_kw: Kilowatts,
+  gear: Size,
+  motion: Motion,
+) -> Bool {
+  require gear < @gear_count()
+
+  claim never panics
+  claim terminates
+  claim result == physics.is_within_reach(self, payload_kg, accessory_kw, gear, motion)
+
+  force = @forces(payload_kg, motion).total()
+  if motion.mean_speed() == 0.0 or force <= 0.0 {
+    return @engine_for(payload_kg, accessory_kw, gear, motion) is not none
+  }
+
+  rpm = @geared_rpm(gear, motion.mean_speed())
+  torque = force * @meters_per_radian(gear) / @specs.drivetrain_efficiency
+  prove identical(force, physics.pull(@specs, payload_kg, motion))
+  prove identical(@meters_per_radian(gear), physics.lever(@specs, gear))
+  prove identical(rpm, physics.rpm_at(@specs, gear, physics.mean_speed(motion)))
+  prove 0.0 < @meters_per_radian(gear) <= 1e6 and force.abs() <= 1e10
+  prove torque >= 0.0
+  if @overrevs(gear, max(motion.from, motion.to)) or rpm > @table.highest_rpm() { return false }
+  if gear > 0 and not (rpm < @idle.rpm) { return @table.has_both(rpm, torque, accessory_kw) }
+  @table.can_rev_up(max(rpm, @idle.rpm), torque, accessory_kw)
+}
+
 // It's none if the accessories take more than the engine has at idle.
 pub fn Car.idling(self, accessory_kw: Kilowatts) -> Reading? {
   spec extra = physics.torque_of(accessory_kw, @specs.idle_rpm)

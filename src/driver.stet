@@ -75,13 +75,11 @@ pub fn Driver.follow(self, gear: Size, speed: Speed, second: Second) -> Step? {
 
   if @step_to(gear, speed, second) is some(step) { return step }
   start = @past_flat_spots(gear, speed, second)
-  reachable = linear.find_edge(start, second.speed, slower => {
-    @step_to(gear, speed, Second { ..second, speed: slower }) is not none
-  })
+  reachable =
+    linear.find_edge(start, second.speed, slower => { @reaches(gear, speed, slower, second.grade) })
 
   prove every faster: Speed {
-    (@step_to(gear, speed, Second { ..second, speed: faster }) is not none)
-      == @can_reach(gear, speed, faster, second.grade)
+    @reaches(gear, speed, faster, second.grade) == @can_reach(gear, speed, faster, second.grade)
   }
 
   prove every faster: linear.Value {
@@ -111,10 +109,20 @@ fn Driver.past_flat_spots(self, gear: Size, speed: Speed, second: Second) -> Spe
 
   for end in reverse ends {
     if not (0.0 < end < second.speed) { continue }
-    if @step_to(gear, speed, Second { ..second, speed: end }) is not none { return end }
+    if @reaches(gear, speed, end, second.grade) { return end }
   }
 
   0.0
+}
+
+fn Driver.reaches(self, gear: Size, from: Speed, to: Speed, grade: Grade) -> Bool {
+  require gear < @car.gear_count()
+
+  claim never panics
+  claim terminates
+  claim result == @can_reach(gear, from, to, grade)
+
+  @car.can_make(@payload_kg, @accessory_kw, gear, Motion { from, to, grade })
 }
 
 fn Driver.step_to(self, gear: Size, speed: Speed, second: Second) -> Step? {

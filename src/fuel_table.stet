@@ -138,10 +138,22 @@ pub fn FuelTable.read_revving_up(self, rpm: Rpm, torque: F64, accessory_kw: Kilo
 
   if @read_with(rpm, torque, accessory_kw) is some(reading) { return reading }
   enough = try @find_enough_rpm(rpm, torque, accessory_kw)
-  raised =
-    linear.find_edge(enough, rpm, faster => @read_with(faster, torque, accessory_kw) is not none)
+  raised = linear.find_edge(enough, rpm, faster => @has_both(faster, torque, accessory_kw))
   proof stops_at_the_edge(self, rpm, torque, accessory_kw, enough, raised)
   @read_with(raised, torque, accessory_kw)
+}
+
+// Whether `read_with` has an answer.
+pub fn FuelTable.has_both(self, rpm: F64, torque: F64, accessory_kw: Kilowatts) -> Bool {
+  claim result == @covers_both(rpm, torque, accessory_kw)
+
+  range = @torque_range(rpm) else return false
+  range.least <= torque + accessory_torque(accessory_kw, rpm) <= range.most
+}
+
+// Whether `read_revving_up` has one.
+pub fn FuelTable.can_rev_up(self, rpm: Rpm, torque: F64, accessory_kw: Kilowatts) -> Bool {
+  @has_both(rpm, torque, accessory_kw) or @find_enough_rpm(rpm, torque, accessory_kw) is not none
 }
 
 // A speed above `rpm` that makes both torques, in the first band between two sweeps that has one.
@@ -165,7 +177,7 @@ fn FuelTable.find_enough_rpm(self, rpm: Rpm, torque: F64, accessory_kw: Kilowatt
     }
 
     peak = peak_between(@sweeps[band], fast, accessory_kw) else continue
-    if peak > rpm and @read_with(peak, torque, accessory_kw) is not none {
+    if peak > rpm and @has_both(peak, torque, accessory_kw) {
       prove @reaches_in(band, rpm, torque, accessory_kw)
       return peak
     }
