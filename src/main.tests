@@ -1204,6 +1204,7 @@ test "a quoted cell within one line is read" with scenarios {
     write_typed_study(["a", "b", "c", "d", "e", "f"])
     plain = run_command("fleet")
     expect plain.stdout.contains("\n7.4 km in 5.7 min, ")
+    expect costs_in(plain.stdout) == ["City 1.0 653.59"]
 
     write_typed_study([`"High St, north"`, `""""`, `""`, "", `"The ""Ring"""`, "Depot"])
     expect run_command("fleet") == plain
@@ -1234,10 +1235,10 @@ test "a car that can't move on a ramp is flagged, though the trace only crawls" 
     expect report.ends_with(
       "Can't keep up, so not ranked:\n  City 1.0: at 1 s it does 0.0 km/h, and the trace does 1.4\n"
     )
-    expect costs_in(report).size == 1
+    expect costs_in(report) == ["Estate 1.6 diesel 592.79"]
 
     write_ramp_study(10)
-    expect costs_in(run_command("fleet").stdout).size == 2
+    expect costs_in(run_command("fleet").stdout) == ["Estate 1.6 diesel 501.45", "City 1.0 599.86"]
   })
 }
 
