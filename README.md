@@ -186,7 +186,8 @@ shifts might have saved a flagged car.
   engine or from the wheels while they turn it. While the car pulls, they take just that load.
 - With no accessory load, no torque is added, and any car can stand, coast or brake.
 - The car meets the trace whenever its gear can. Otherwise it's flat out: that gear can't take it a
-  hair faster.
+  hair faster. For a slipping clutch, "can" goes by the engine speeds that are tried, and choosing
+  those is only tested.
 - If any legal series of shifts follows the whole trace exactly, the car does so too, and is ranked.
 - A flag is about the first thing that went wrong, and its time, speeds or distances are the trip's.
 - A stall means that the car can neither follow that second nor slow to a stop in it. That's proved
@@ -232,7 +233,10 @@ The proofs are about runs that finish. They don't rule out a crash or running ou
   that's at idle or faster, and at half load or less. Otherwise it can be far from the thriftiest.
 - That no other shifts would have saved a flagged car. The search for them is compared with every
   legal series of shifts on short traces. It doesn't try them all itself, and missed a way through
-  on about 1 in 70,000 traces that were aimed at a redline. NOTES.md has such a case.
+  on about 1 in 70,000 traces that were aimed at a redline. NOTES.md has such a case. It also missed
+  one of 12,000 crawls and bursts with accessories, many of them more than the car could idle with. On
+  longer traces, a flag is compared with that of a search through the whole trace.
+- That every line of a CSV file, unless it's blank, is read as a row or else refuses the study.
 - Reading the files, filling the gaps in a trace, and giving each car the fuel and the table that it
   names, and each route its payload and accessory load. Each number's range, the length of each gap,
   and the order of the rows and the gears, are checked on every run.
@@ -245,6 +249,11 @@ The proofs are about runs that finish. They don't rule out a crash or running ou
   and momentum are compared with its log.
 
 A week of driving, at a row a second, takes about a second for each car. The longest trace, a year,
-takes a minute and 3.4 GB. A car that needs the search takes two or three times as long. If the trace
-is beyond it every few seconds, that can be 20 times, or more with a long time between shifts. An
-accessory load can double that. Cleaning a year's recording adds about 10 seconds and up to 1 GB.
+takes a minute and 3.4 GB. A 12-gear truck takes twice as long, and 5 GB. Cleaning a year's recording
+adds about 10 seconds and up to 1 GB.
+
+A car that needs the search takes two or three times as long. If it's flagged at some second, that
+holds even if it lags at every start, since the search stays near the seconds where the driver's own
+shifts fail. If those come every few seconds, it can be 20 times, or more with many gears or a long
+time between shifts. A car that the search saves, or that covers too little distance, is searched
+wherever it lags. For a loaded 12-gear truck in stop-and-go driving, that takes about 40 times as long.
