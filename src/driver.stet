@@ -76,7 +76,7 @@ pub fn Driver.follow(self, gear: Size, speed: Speed, second: Second) -> Step? {
   if @step_to(gear, speed, second) is some(step) { return step }
   start = @past_flat_spots(gear, speed, second)
   reachable =
-    linear.find_edge(start, second.speed, slower => { @reaches(gear, speed, slower, second.grade) })
+    linear.find_edge(start, second.speed, slower => @reaches(gear, speed, slower, second.grade))
 
   prove every faster: Speed {
     @reaches(gear, speed, faster, second.grade) == @can_reach(gear, speed, faster, second.grade)

@@ -89,6 +89,7 @@ pub fn Foresight.new(driver: Driver, route: Trace) -> Foresight {
         if_shifted_into: sight.reach_holding(gear, at + lock_seconds, next_failures[gear]),
       }
 
+      // One lemma covers both reaches, which differ only in how long the gear is held.
       proof reach_is_right(sight, driver, route, gear, at, at + 1, next_failures[gear])
       proof reach_is_right(sight, driver, route, gear, at, at + lock_seconds, next_failures[gear])
       spec before = sight
