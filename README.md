@@ -249,8 +249,8 @@ The proofs are about runs that finish. They don't rule out a crash or running ou
   and momentum are compared with its log.
 
 A week of driving, at a row a second, takes about a second for each car. The longest trace, a year,
-takes a minute and 3.4 GB. A 12-gear truck takes twice as long, and 5 GB. Cleaning a year's recording
-adds about 10 seconds and up to 1 GB.
+takes a minute and 3.4 GB. A 12-gear truck's year takes two minutes and 5 GB. Cleaning a year's
+recording adds about 10 seconds and up to 1 GB.
 
 A car that needs the search takes two or three times as long. If it's flagged at some second, that
 holds even if it lags at every start, since the search stays near the seconds where the driver's own
