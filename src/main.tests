@@ -1,8 +1,11 @@
 // These tests run the real main on a simulated machine.
-import json
 import server/scenarios { CommandResult, run_command, start_command, write_file }
 import ./car
 import ./samples { Design, DrawnFixes, Leg }
+import ./scenes/setup {
+  Fuel, Fuels, Route, city, diesel_van, estate, petrol_van, write_level_trace, write_recording,
+  write_study, write_trace,
+}
 
 fn with_study(scene: fn()) {
   files: List<(Str, [u8])> = [
@@ -59,7 +62,7 @@ test "the report ranks each route, splits the energy and flags what can't keep u
 
 test "a route that's too much for every car has no ranking" with scenarios {
   with_study(() => {
-    write_file("fleet/traces/hill.csv", "time_s,speed_kmh,grade_percent\n0,2,100\n9,2,100\n")
+    write_trace("traces/hill.csv", "0,2,100\n9,2,100\n")
     change_study(`"mass_kg": 1000`, `"mass_kg": 3000`)
     expect run_command("fleet").stdout.ends_with(
       "a year\n\nNo car keeps up with this route.\n\nCan't keep up, so not ranked:\n"
@@ -70,10 +73,7 @@ test "a route that's too much for every car has no ranking" with scenarios {
 
 test "a car that never moves in a crawl is flagged at its first second" with scenarios {
   with_study(() => {
-    write_file(
-      "fleet/traces/hill.csv",
-      "time_s,speed_kmh,grade_percent\n0,0,40\n1,1.8,40\n61,1.8,40\n",
-    )
+    write_trace("traces/hill.csv", "0,0,40\n1,1.8,40\n61,1.8,40\n")
     expect run_command("fleet").stdout.ends_with(
       "Can't keep up, so not ranked:\n  Heavy: at 1 s it does 0.0 km/h, and the trace does 1.8\n"
     )
@@ -82,7 +82,7 @@ test "a car that never moves in a crawl is flagged at its first second" with sce
 
 test "a route that never moves has a cost, but no fuel per distance" with scenarios {
   with_study(() => {
-    write_file("fleet/level.csv", "time_s,speed_kmh,grade_percent\n0,0,0\n60,0,0\n")
+    write_trace("level.csv", "0,0,0\n60,0,0\n")
     lines = run_command("fleet").stdout.lines().map(line => line.words().list().join(" "))
     expect lines[4..6] == ["1 Heavy 32.00 +0.00 16.0 - 100% 0", "1 Light 32.00 +0.00 16.0 - 100% 0"]
     expect lines[8] == "Heavy 0.00 - 0.00 - 0.00 - 0.00 - = 0.00 0.00 0.00"
@@ -91,7 +91,7 @@ test "a route that never moves has a cost, but no fuel per distance" with scenar
 
 test "nor has one that moves less than a meter, where the figure could overflow" with scenarios {
   with_study(() => {
-    write_file("fleet/level.csv", "time_s,speed_kmh,grade_percent\n0,1e-310,0\n60,1e-310,0\n")
+    write_trace("level.csv", "0,1e-310,0\n60,1e-310,0\n")
     expect run_command("fleet").stdout.lines()[4].words().get(5) == "-"
   })
 }
@@ -111,7 +111,7 @@ test "faulty input gives a reason, exit code 2 and no report" with scenarios {
     expect run_command("fleet/study.json") == refusal(`"fleet/study.json": it isn't a folder`)
     expect run_command("fleet/traces") == refusal("study.json: no such file or folder")
 
-    write_file("fleet/traces/hill.csv", "time_s,speed_kmh,grade_percent\n0,0,0\n1,fast,0\n")
+    write_trace("traces/hill.csv", "0,0,0\n1,fast,0\n")
     expect run_command("fleet")
       == refusal("traces/hill.csv: speed_kmh: must be a number, on line 3")
 
@@ -124,7 +124,7 @@ test "faulty input gives a reason, exit code 2 and no report" with scenarios {
 
 test "a log has a row for each second" with scenarios {
   with_study(() => {
-    write_file("fleet/level.csv", "time_s,speed_kmh,grade_percent\n50,72,0\n52,72,0\n")
+    write_trace("level.csv", "50,72,0\n52,72,0\n")
     expect run_command("fleet --log light --on level") == CommandResult {
       stdout: "time_s,trace_kmh,speed_kmh,grade_percent,gear,rpm,torque_nm,fuel_g\n"
         + "51,72.00,72.00,0.00,5,1910,29.7,0.7957\n52,72.00,72.00,0.00,5,1910,29.7,0.7957\n",
@@ -153,75 +153,7 @@ test "a log needs a car and a route from the study" with scenarios {
   })
 }
 
-const petrol_engine: [u8] = embed "../example/engines/petrol-1.0.csv"
-const diesel_engine: [u8] = embed "../example/engines/diesel-1.6.csv"
 const town_calls: [u8] = embed "../example/routes/town.csv"
-
-// Two of the example's cars.
-const city = car.Specs {
-  name: "City 1.0",
-  mass_kg: 1020.0,
-  drag_coefficient: 0.33,
-  frontal_area_m2: 2.1,
-  rolling_resistance: 0.01,
-  wheel_radius_m: 0.28,
-  gear_ratios: [3.55, 1.91, 1.31, 1.03, 0.85],
-  final_drive: 4.1,
-  drivetrain_efficiency: 0.92,
-  min_shift_seconds: 2,
-  idle_rpm: 800.0,
-  fuel: "petrol",
-  fuel_table: "petrol.csv",
-}
-
-const estate = car.Specs {
-  ..city,
-  name: "Estate 1.6 diesel",
-  mass_kg: 1450.0,
-  drag_coefficient: 0.28,
-  frontal_area_m2: 2.25,
-  rolling_resistance: 0.009,
-  wheel_radius_m: 0.31,
-  gear_ratios: [3.77, 1.96, 1.26, 0.88, 0.7, 0.58],
-  final_drive: 3.65,
-  fuel: "diesel",
-  fuel_table: "diesel.csv",
-}
-
-fn write_example_study(cars: List<car.Specs>, routes: List<Text>) {
-  write_file("fleet/petrol.csv", petrol_engine)
-  write_file("fleet/diesel.csv", diesel_engine)
-  write_file(
-    "fleet/study.json",
-    """
-      \{
-        "fuels": \{
-          "petrol": \{"price_per_liter": 1.72, "kg_per_liter": 0.745},
-          "diesel": \{"price_per_liter": 1.79, "kg_per_liter": 0.835}
-        },
-        "cars": {json.encode(cars)},
-        "routes": [{routes.join(",")}]
-      }
-      """,
-  )
-}
-
-// One of a study's routes, as JSON. It's driven empty.
-fn route(name: Str, file: Str, trips: Int = 200, longest_gap: Int? = none) -> Text {
-  limit = if longest_gap is some(seconds) { `, "longest_gap_seconds": ` + "{seconds}" } else { "" }
-  `{"name": `
-    + json.quote(name)
-    + `, "trace": `
-    + json.quote(file)
-    + `, "payload_kg": 0, "trips_per_year": `
-    + "{trips}{limit}}"
-}
-
-// Each row is a time and a speed in km/h.
-fn write_level_trace(file: Str, rows: [(Int, F64)]) {
-  lines = rows.map(((time, kmh)) => "{time},{kmh},0\n").join("")
-  write_file("fleet/{file}", "time_s,speed_kmh,grade_percent\n{lines}")
-}
 
 fn gap_refusal(file: Str, gap: Int, limit: Int, line: Int) -> CommandResult {
   refusal(
@@ -232,7 +164,7 @@ fn gap_refusal(file: Str, gap: Int, limit: Int, line: Int) -> CommandResult {
 
 test "a logger that was off overnight isn't counted as driving" with scenarios {
   with_study(() => {
-    write_example_study([city, estate], [route("Calls", "calls.csv")])
+    write_study([city, estate], [Route { name: "Calls", trace: "calls.csv" }])
     evening: List<(Int, F64)> = [(0, 0.0), (40, 100.0), (340, 100.0), (370, 4.0)]
     morning: List<(Int, F64)> = [(50_770, 12.0), (50_810, 100.0), (51_110, 100.0), (51_140, 0.0)]
     write_level_trace("calls.csv", evening + morning)
@@ -242,7 +174,10 @@ test "a logger that was off overnight isn't counted as driving" with scenarios {
 
 test "a gap at a stop is refused too, even for the log of another route" with scenarios {
   with_study(() => {
-    write_example_study([city], [route("Town", "town.csv"), route("Lunch", "lunch.csv")])
+    write_study(
+      [city],
+      [Route { name: "Town", trace: "town.csv" }, Route { name: "Lunch", trace: "lunch.csv" }],
+    )
     write_level_trace("town.csv", [(0, 0.0), (10, 30.0), (20, 0.0)])
     write_level_trace("lunch.csv", [(0, 0.0), (10, 30.0), (20, 0.0), (621, 0.0), (631, 30.0)])
     expect run_command(`fleet --log "City 1.0" --on Town`)
@@ -252,7 +187,13 @@ test "a gap at a stop is refused too, even for the log of another route" with sc
 
 test "two routes that share a trace each apply their own limit" with scenarios {
   with_study(() => {
-    write_example_study([city], [route("Loose", "t.csv"), route("Strict", "t.csv", longest_gap: 5)])
+    write_study(
+      [city],
+      [
+        Route { name: "Loose", trace: "t.csv" },
+        Route { name: "Strict", trace: "t.csv", longest_gap_seconds: 5 },
+      ],
+    )
     write_level_trace("t.csv", [(0, 0.0), (5, 15.0), (10, 30.0), (16, 30.0)])
     expect run_command("fleet") == gap_refusal("t.csv", 6, limit: 5, line: 5)
   })
@@ -286,11 +227,11 @@ const joined_report = """
 
 test "a gap of exactly the limit is joined, and a route can raise its limit" with scenarios {
   with_study(() => {
-    routes: List<Text> = [
-      route("Hour", "hour.csv", longest_gap: 3600),
-      route("Waiting", "wait.csv"),
+    routes: List<Route> = [
+      Route { name: "Hour", trace: "hour.csv", longest_gap_seconds: 3600 },
+      Route { name: "Waiting", trace: "wait.csv" },
     ]
-    write_example_study([city, estate], routes)
+    write_study([city, estate], routes)
     write_level_trace("hour.csv", [(0, 90.0), (3600, 90.0)])
     write_level_trace("wait.csv", [(0, 0.0), (600, 0.0)])
     expect run_command("fleet") == CommandResult { stdout: joined_report }
@@ -331,11 +272,11 @@ test "a study gives figures just when every route allows every gap in its trace"
       write_level_trace("{file}.csv", rows)
     }
 
-    var entries = List<Text>(), refusals = List<CommandResult>()
+    var entries = List<Route>(), refusals = List<CommandResult>()
     for at, drawn in routes {
       file = if drawn.uses_second_file { 1 } else { 0 }
       own_limit = drawn.limit.map(span => span.seconds())
-      entries.push(route("r{at}", "{file}.csv", longest_gap: own_limit))
+      entries.push(Route { name: "r{at}", trace: "{file}.csv", longest_gap_seconds: own_limit })
 
       limit = own_limit else 600
       for index, row in files[file] {
@@ -346,7 +287,7 @@ test "a study gives figures just when every route allows every gap in its trace"
       }
     }
 
-    write_example_study([city], entries)
+    write_study([city], entries)
     for command in ["fleet", `fleet --log "City 1.0" --on r0`] {
       found = run_command(command)
       match refusals.first() {
@@ -387,7 +328,7 @@ const lagging_report = """
 test "a copy of a car with more drag doesn't win by going slower" with scenarios {
   with_study(() => {
     copies = [0.335, 0.34, 0.345].map(drag => city_with_drag(drag))
-    write_example_study([city] + copies, [route("Fast", "fast.csv")])
+    write_study([city] + copies, [Route { name: "Fast", trace: "fast.csv" }])
     write_level_trace("fast.csv", [(0, 163.5), (580, 163.5)])
     expect run_command("fleet") == CommandResult { stdout: lagging_report }
   })
@@ -420,9 +361,12 @@ const short_report = """
 
 test "a car that's less than a meter short pays for it, but isn't listed" with scenarios {
   with_study(() => {
-    write_example_study(
+    write_study(
       [city_with_drag(0.34)],
-      [route("Short", "short.csv", trips: 9900), route("Longer", "longer.csv", trips: 9900)],
+      [
+        Route { name: "Short", trace: "short.csv", trips_per_year: 9900 },
+        Route { name: "Longer", trace: "longer.csv", trips_per_year: 9900 },
+      ],
     )
     write_level_trace("short.csv", [(0, 163.5), (8, 163.5)])
     write_level_trace("longer.csv", [(0, 163.5), (18, 163.5)])
@@ -432,7 +376,7 @@ test "a car that's less than a meter short pays for it, but isn't listed" with s
 
 test "the log of a car that lags is the trip as it was driven" with scenarios {
   with_study(() => {
-    write_example_study([city_with_drag(0.34)], [route("Short", "short.csv")])
+    write_study([city_with_drag(0.34)], [Route { name: "Short", trace: "short.csv" }])
     write_level_trace("short.csv", [(0, 163.5), (4, 163.5)])
     expect run_command(`fleet --log "City 0.34" --on Short`) == CommandResult {
       stdout: "time_s,trace_kmh,speed_kmh,grade_percent,gear,rpm,torque_nm,fuel_g\n"
@@ -447,40 +391,26 @@ type Legs = List<Leg> where it.size <= 5
 type StartKmh = Int where 0 <= it <= 60
 type LoadKg = Int where 0 <= it <= 1000
 
-fn write_study(fleet: Fleet, load: LoadKg, tolerance_kmh: Int, source: Str = `"trace": "r.csv"`) {
-  var cars = List<Text>()
-  for at, design in fleet {
-    cars.push(json.encode(car.Specs { ..design.specs(), name: "car{at}" }))
-  }
+const drawn_fuels = Fuels {
+  petrol: Fuel { price_per_liter: 2.0, kg_per_liter: 0.75 },
+  diesel: Fuel { price_per_liter: 1.5, kg_per_liter: 0.85 },
+}
 
-  write_file("fleet/diesel.csv", samples.diesel_engine)
-  write_file(
-    "fleet/study.json",
-    """
-      \{
-        "fuels": \{
-          "petrol": \{"price_per_liter": 2, "kg_per_liter": 0.75},
-          "diesel": \{"price_per_liter": 1.5, "kg_per_liter": 0.85}
-        },
-        "cars": [{cars.join(",")}],
-        "routes": [\{"name": "r", {source}, "payload_kg": {load}, "trips_per_year": 1000}],
-        "speed_tolerance_kmh": {tolerance_kmh}
-      }
-      """,
-  )
+fn drawn_cars(fleet: Fleet) -> List<car.Specs> {
+  List.filled_by(fleet.size, at => car.Specs { ..fleet[at].specs(), name: "car{at}" })
 }
 
 // The legs are tamed, so that some cars keep up and some don't.
 fn write_legs(start_kmh: StartKmh, legs: Legs) {
-  var text = "time_s,speed_kmh,grade_percent\n0,{start_kmh},0\n1,{start_kmh},0\n"
+  var rows = "0,{start_kmh},0\n1,{start_kmh},0\n"
   var time = 1, kmh = Int(start_kmh)
   for leg in legs {
     time += leg.seconds
     kmh = min(leg.kmh, kmh + 4 * leg.seconds)
-    text.add("{time},{kmh},{leg.grade / 3}\n")
+    rows.add("{time},{kmh},{leg.grade / 3}\n")
   }
 
-  write_file("fleet/r.csv", text)
+  write_trace("r.csv", rows)
 }
 
 fn number(cell: Str) -> F64 {
@@ -530,12 +460,13 @@ fn listed_under(heading: Str, report: Str) -> List<Text> {
 // The proofs end before printing. Each allowance is for the places that a figure is printed to.
 fn expect_report_agrees_with_logs(
   fleet: Fleet,
-  load: LoadKg,
+  payload_kg: LoadKg,
   start_kmh: StartKmh,
   tolerance_kmh: Int,
-  fields: Str = "",
+  accessory_kw: F64? = none,
 ) {
-  write_study(fleet, load, tolerance_kmh, `"trace": "r.csv"` + fields)
+  route = Route { name: "r", trace: "r.csv", payload_kg, accessory_kw, trips_per_year: 1000 }
+  write_study(drawn_cars(fleet), [route], tolerance_kmh, drawn_fuels)
   printed = run_command("fleet")
   expect printed.exit_code == 0 and printed.stderr.is_empty()
 
@@ -585,20 +516,20 @@ fn expect_report_agrees_with_logs(
     expect (spent - supplied).abs() <= 0.036
 
     squares = F64(start_kmh).powi(2) - logged.end_kmh.powi(2)
-    momentum_kwh = F64(design.mass_kg + load) / 2.0 * squares / 3.6 / 3.6 / 3.6e6
+    momentum_kwh = F64(design.mass_kg + payload_kg) / 2.0 * squares / 3.6 / 3.6 / 3.6e6
     expect (number(row[12]) - momentum_kwh).abs() <= 0.0052
   }
 }
 
 test "each car's rows in the report agree with its own log" (
   fleet: Fleet,
-  load: LoadKg,
+  payload_kg: LoadKg,
   start_kmh: StartKmh,
   legs: Legs,
 ) with scenarios {
   with_study(() => {
     write_legs(start_kmh, legs)
-    expect_report_agrees_with_logs(fleet, load, start_kmh, tolerance_kmh: 5)
+    expect_report_agrees_with_logs(fleet, payload_kg, start_kmh, tolerance_kmh: 5)
   })
 }
 
@@ -607,15 +538,21 @@ type TenthsOfKw = Int where 1 <= it <= 150
 // The generated cars can idle with 8 to 15 kW.
 test "so do those of cars with accessories" (
   fleet: Fleet,
-  load: LoadKg,
+  payload_kg: LoadKg,
   tenths: TenthsOfKw,
   start_kmh: StartKmh,
   legs: Legs,
 ) with scenarios {
   with_study(() => {
     write_legs(start_kmh, legs)
-    fields = `, "accessory_kw": ` + "{F64(tenths) / 10.0}"
-    expect_report_agrees_with_logs(fleet, load, start_kmh, tolerance_kmh: 5, fields: fields)
+    accessory_kw = F64(tenths) / 10.0
+    expect_report_agrees_with_logs(
+      fleet,
+      payload_kg,
+      start_kmh,
+      tolerance_kmh: 5,
+      accessory_kw: accessory_kw,
+    )
   })
 }
 
@@ -624,14 +561,14 @@ type JumpKmh = Int where 5 <= it <= 25
 // Most cars fall behind at the jump, and the tolerance lets them catch up.
 test "so do those of cars that lag, which pay for the distance that they skip" (
   fleet: Fleet,
-  load: LoadKg,
+  payload_kg: LoadKg,
   start_kmh: StartKmh,
   jump: JumpKmh,
 ) with scenarios {
   with_study(() => {
     (slow, fast) = (F64(start_kmh), F64(start_kmh + jump))
     write_level_trace("r.csv", [(0, slow), (10, slow), (11, fast), (120, fast)])
-    expect_report_agrees_with_logs(fleet, load, start_kmh, tolerance_kmh: 30)
+    expect_report_agrees_with_logs(fleet, payload_kg, start_kmh, tolerance_kmh: 30)
   })
 }
 
@@ -641,22 +578,6 @@ test "a reader that goes away ends the tool with 141" with scenarios {
     process.close_output()
     expect process.wait_for_exit(1m) == 141
   })
-}
-
-// One of a study's routes, as JSON. `fields` are any others that it has, each after a comma.
-fn recorded_route(name: Str, file: Str, fields: Str = "", load: Int = 0, trips: Int = 200) -> Text {
-  `{"name": `
-    + json.quote(name)
-    + `, "recording": `
-    + json.quote(file)
-    + `, "payload_kg": `
-    + "{load}"
-    + `, "trips_per_year": `
-    + "{trips}{fields}}"
-}
-
-fn write_recording(file: Str, rows: Str) {
-  write_file("fleet/{file}", "time_s,speed_kmh,height_m\n{rows}")
 }
 
 const recorded_report = """
@@ -702,12 +623,12 @@ const recorded_report = """
 
 test "a recording's heading gives its parked stops, and a flag gives its own time" with scenarios {
   with_study(() => {
-    routes: List<Text> = [
-      recorded_route("Two days", "days.csv", load: 350, trips: 440),
-      recorded_route("Errand", "errand.csv"),
-      route("By hand", "h.csv"),
+    routes: List<Route> = [
+      Route { name: "Two days", recording: "days.csv", payload_kg: 350, trips_per_year: 440 },
+      Route { name: "Errand", recording: "errand.csv" },
+      Route { name: "By hand", trace: "h.csv" },
     ]
-    write_example_study([city, estate], routes)
+    write_study([city, estate], routes)
     write_recording(
       "days.csv",
       "3000,0,200.3\n3400,0,201.2\n3414,50,200.9\n3474,50,204.8\n3485,0,205.0\n"
@@ -746,7 +667,7 @@ const recorded_log = """
 
 test "a recording's log has its own times, and skips the parked ones" with scenarios {
   with_study(() => {
-    write_example_study([city], [recorded_route("Drop", "drop.csv")])
+    write_study([city], [Route { name: "Drop", recording: "drop.csv" }])
     write_recording(
       "drop.csv",
       "500,0,20\n504,16,20\n508,0,20\n689,0,26\n693,16,26\n697,0,26\n699,0,26\n",
@@ -757,7 +678,7 @@ test "a recording's log has its own times, and skips the parked ones" with scena
 
 test "a flag just after a parked stop is named by the row that ends its second" with scenarios {
   with_study(() => {
-    write_example_study([city], [recorded_route("Leap", "r.csv")])
+    write_study([city], [Route { name: "Leap", recording: "r.csv" }])
     write_recording("r.csv", "100,0,0\n900,0,0\n901,90,0\n910,90,0\n")
     expect run_command("fleet").stdout.contains("  City 1.0: at 901 s it does ")
   })
@@ -765,7 +686,7 @@ test "a flag just after a parked stop is named by the row that ends its second" 
 
 test "a recording's long gap is refused unless both of its rows are under 3 km/h" with scenarios {
   with_study(() => {
-    write_example_study([city], [recorded_route("Late", "late.csv")])
+    write_study([city], [Route { name: "Late", recording: "late.csv" }])
     write_recording(
       "late.csv",
       "0,0,10\n10,30,10\n20,0,10\n5000,2,10\n5010,30,10\n5020,0,10\n5621,3,10\n5630,30,10\n",
@@ -776,7 +697,7 @@ test "a recording's long gap is refused unless both of its rows are under 3 km/h
 
 test "a recording whose only movement is a spike is refused as parked" with scenarios {
   with_study(() => {
-    write_example_study([city], [recorded_route("Yard", "yard.csv")])
+    write_study([city], [Route { name: "Yard", recording: "yard.csv" }])
     write_recording("yard.csv", "0,0,10\n90,2.5,12\n91,40,12\n92,1,12\n181,0,9\n")
     expect run_command("fleet")
       == refusal("yard.csv: it's parked from start to end, so there's nothing to drive")
@@ -812,12 +733,12 @@ const cleaned_van = """
 
 test "the cleaned trace has no jitter or spikes, and its name ignores case" with scenarios {
   with_study(() => {
-    write_example_study([city], [recorded_route("Van 7", "van.csv")])
+    write_study([city], [Route { name: "Van 7", recording: "van.csv" }])
     speeds = [
       1.2, 0.0, 14.0, 2.9, 0.4, 3.0, 9.0, 16.0, 22.0, 27.0, 0.0, 33.0, 36.0, 71.0, 37.0, 36.0, 30.0,
       21.0, 12.0, 2.0, 0.0, 7.0,
     ]
-    var text = "latitude,time_s,speed_kmh,height_m\n"
+    var text = "latitude,{samples.recording_header}\n"
     for at, kmh in speeds { text.add("51.5,{1_700_000_000 + at},{kmh},40\n") }
     write_file("fleet/van.csv", text)
     expect run_command(`fleet --cleaned "van 7"`) == CommandResult { stdout: cleaned_van }
@@ -860,7 +781,7 @@ const cleaned_crest = """
 
 test "its grades leave out a spike in the heights, and the drift at a stop" with scenarios {
   with_study(() => {
-    write_example_study([city], [recorded_route("Crest", "crest.csv")])
+    write_study([city], [Route { name: "Crest", recording: "crest.csv" }])
     write_recording(
       "crest.csv",
       "0,72,100\n3,72,103\n4,72,160\n5,72,105\n9,72,109\n13,72,107\n19,0,104\n22,0,113\n"
@@ -901,8 +822,14 @@ const cleaned_calls = """
 
 test "it closes up the stops that are parked by the route's own limit" with scenarios {
   with_study(() => {
-    limits = `, "parked_after_seconds": 5, "longest_gap_seconds": 4`
-    write_example_study([city], [recorded_route("Calls", "calls.csv", limits)])
+    calls = Route {
+      name: "Calls",
+      recording: "calls.csv",
+      longest_gap_seconds: 4,
+      parked_after_seconds: 5,
+    }
+
+    write_study([city], [calls])
     write_recording(
       "calls.csv",
       "100,0,10\n104,0,10\n108,1,10\n111,22,10\n114,0,10\n117,0,10\n119,0,10\n122,24,10\n"
@@ -914,12 +841,12 @@ test "it closes up the stops that are parked by the route's own limit" with scen
 
 test "a cleaned trace needs a route with a recording, a sound study and no log" with scenarios {
   with_study(() => {
-    routes: List<Text> = [
-      recorded_route("Jump", "jump.csv"),
-      recorded_route("Errand", "errand.csv"),
-      route("Level", "level.csv"),
+    routes: List<Route> = [
+      Route { name: "Jump", recording: "jump.csv" },
+      Route { name: "Errand", recording: "errand.csv" },
+      Route { name: "Level", trace: "level.csv" },
     ]
-    write_example_study([city], routes)
+    write_study([city], routes)
     write_recording("errand.csv", "0,36,10\n40,36,10\n")
     write_recording("jump.csv", "0,36,10\n40,36,10\n")
     expect run_command("fleet --cleaned Moon") == refusal("no route is named Moon")
@@ -955,12 +882,14 @@ type LooseKmh = Int where 0 <= it <= 90
 // The saved trace has no parked time, so this also shows that none counts between shifts.
 test "the cleaned CSV gives its recording's report and logs, apart from the times" (
   fleet: Fleet,
-  load: LoadKg,
+  payload_kg: LoadKg,
   fixes: DrawnFixes,
   tolerance_kmh: LooseKmh,
 ) with scenarios {
   with_study(() => {
-    write_study(fleet, load, tolerance_kmh, `"recording": "gps.csv", "parked_after_seconds": 2`)
+    route = Route { name: "r", payload_kg, trips_per_year: 1000 }
+    logged = Route { ..route, recording: "gps.csv", parked_after_seconds: 2 }
+    write_study(drawn_cars(fleet), [logged], tolerance_kmh, drawn_fuels)
     write_file("fleet/gps.csv", samples.recording_csv(7000, fixes))
     commands: List<Text> =
       ["fleet"] + List.filled_by(fleet.size, at => "fleet --log car{at} --on r")
@@ -974,7 +903,7 @@ test "the cleaned CSV gives its recording's report and logs, apart from the time
 
     expect not cleaned.stdout.contains("-0.00")
     times = cleaned.stdout.lines()[1..].map(line => copy line.split(',').list()[3])
-    write_study(fleet, load, tolerance_kmh)
+    write_study(drawn_cars(fleet), [Route { ..route, trace: "r.csv" }], tolerance_kmh, drawn_fuels)
     write_file("fleet/r.csv", cleaned.stdout)
     for at, command in commands {
       saved = run_command(command)
@@ -988,24 +917,8 @@ test "the cleaned CSV gives its recording's report and logs, apart from the time
   })
 }
 
-// With one gear each, these leave the driver no choice.
-const petrol_van = car.Specs { ..city, name: "Petrol van", gear_ratios: [1.91] }
-const diesel_van = car.Specs { ..estate, name: "Diesel van", gear_ratios: [1.96] }
-
-// One of a study's routes, as JSON. Its trace is r.csv.
-fn powered_route(name: Str, accessory_kw: F64?, load: Int = 100, trips: Int = 1) -> Text {
-  field = if accessory_kw is some(kw) { `, "accessory_kw": ` + "{kw}" } else { "" }
-  `{"name": `
-    + json.quote(name)
-    + `, "trace": "r.csv", "payload_kg": `
-    + "{load}"
-    + `, "trips_per_year": `
-    + "{trips}{field}}"
-}
-
 fn write_slow_round() {
-  rows = "0,0,0\n20,0,0\n50,40,0\n170,40,1\n200,0,0\n260,0,0\n"
-  write_file("fleet/r.csv", "time_s,speed_kmh,grade_percent\n{rows}")
+  write_trace("r.csv", "0,0,0\n20,0,0\n50,40,0\n170,40,1\n200,0,0\n260,0,0\n")
 }
 
 const chilled_report = """
@@ -1036,11 +949,23 @@ const chilled_report = """
 
 test "a fridge can change which van is cheapest, and a load of 0 is no load" with scenarios {
   with_study(() => {
-    routes: List<Text> = [
-      powered_route("Chilled", 1.5, load: 200, trips: 2000),
-      powered_route("Dry", each(0.0, -0.0, none), load: 200, trips: 2000),
+    routes: List<Route> = [
+      Route {
+        name: "Chilled",
+        trace: "r.csv",
+        payload_kg: 200,
+        accessory_kw: 1.5,
+        trips_per_year: 2000,
+      },
+      Route {
+        name: "Dry",
+        trace: "r.csv",
+        payload_kg: 200,
+        accessory_kw: each(0.0, -0.0, none),
+        trips_per_year: 2000,
+      },
     ]
-    write_example_study([petrol_van, diesel_van], routes)
+    write_study([petrol_van, diesel_van], routes)
     write_slow_round()
     expect run_command("fleet") == CommandResult { stdout: chilled_report }
   })
@@ -1065,7 +990,8 @@ const pulling_log = """
 
 test "the log includes the accessories, at a stop and while the car pulls" with scenarios {
   with_study(() => {
-    write_example_study([petrol_van], [powered_route("Away", 2.0)])
+    route = Route { name: "Away", trace: "r.csv", payload_kg: 100, accessory_kw: 2.0 }
+    write_study([petrol_van], [route])
     write_level_trace("r.csv", [(0, 0.0), (2, 0.0), (10, 16.0), (12, 16.0)])
     expect run_command(`fleet --log "Petrol van" --on Away`)
       == CommandResult { stdout: pulling_log }
@@ -1088,7 +1014,8 @@ const slowing_log = """
 
 test "and while it slows, in gear and then with the clutch open" with scenarios {
   with_study(() => {
-    write_example_study([petrol_van], [powered_route("Down", 2.0)])
+    route = Route { name: "Down", trace: "r.csv", payload_kg: 100, accessory_kw: 2.0 }
+    write_study([petrol_van], [route])
     speeds = [40.0, 40.0, 39.3, 37.7, 35.4, 26.0, 14.0, 5.0, 0.0, 0.0]
     write_level_trace("r.csv", List.filled_by(speeds.size, time => (time, speeds[time])))
     expect run_command(`fleet --log "Petrol van" --on Down`)
@@ -1124,11 +1051,17 @@ const seasons_report = """
 
 test "air conditioning costs fuel, but no energy at the wheels" with scenarios {
   with_study(() => {
-    routes: List<Text> = [
-      powered_route("Spring", none, load: 60, trips: 1000),
-      powered_route("Summer", 3.0, load: 60, trips: 1000),
+    routes: List<Route> = [
+      Route { name: "Spring", trace: "r.csv", payload_kg: 60, trips_per_year: 1000 },
+      Route {
+        name: "Summer",
+        trace: "r.csv",
+        payload_kg: 60,
+        accessory_kw: 3.0,
+        trips_per_year: 1000,
+      },
     ]
-    write_example_study([city, estate], routes)
+    write_study([city, estate], routes)
     write_level_trace("r.csv", [(0, 68.0), (600, 68.0)])
     expect run_command("fleet") == CommandResult { stdout: seasons_report }
   })
@@ -1149,8 +1082,15 @@ const chilled_calls_report = """
 
 test "a recording's accessories cost nothing while it's parked" with scenarios {
   with_study(() => {
-    calls = recorded_route("Calls", "calls.csv", `, "accessory_kw": 2.5`, load: 300, trips: 1500)
-    write_example_study([diesel_van], [calls])
+    calls = Route {
+      name: "Calls",
+      recording: "calls.csv",
+      payload_kg: 300,
+      accessory_kw: 2.5,
+      trips_per_year: 1500,
+    }
+
+    write_study([diesel_van], [calls])
     write_recording(
       "calls.csv",
       "0,0,50\n30,0,50\n54,36,50\n114,36,50\n132,0,50\n3732,0,50\n3756,36,50\n3816,36,50\n"
@@ -1162,8 +1102,15 @@ test "a recording's accessories cost nothing while it's parked" with scenarios {
 
 test "an accessory load that's out of range is refused" with scenarios {
   with_study(() => {
-    chilled = powered_route("Chilled", each(-0.5, 100.5), load: 200, trips: 2000)
-    write_example_study([petrol_van], [chilled])
+    chilled = Route {
+      name: "Chilled",
+      trace: "r.csv",
+      payload_kg: 200,
+      accessory_kw: each(-0.5, 100.5),
+      trips_per_year: 2000,
+    }
+
+    write_study([petrol_van], [chilled])
     write_slow_round()
     expect run_command("fleet") == refusal(`study.json: "routes[0].accessory_kw": must be 0 to 100`)
   })
@@ -1173,7 +1120,8 @@ test "an accessory load that's out of range is refused" with scenarios {
 test "a van that can't run the accessories at a stop is flagged, and the rest ranked"
     with scenarios {
   with_study(() => {
-    write_example_study([petrol_van, diesel_van], [powered_route("Frozen", 5.1)])
+    route = Route { name: "Frozen", trace: "r.csv", payload_kg: 100, accessory_kw: 5.1 }
+    write_study([petrol_van, diesel_van], [route])
     write_slow_round()
     found = run_command("fleet")
     expect found.exit_code == 0 and found.stdout.contains("\n   1  Diesel van ")
@@ -1182,8 +1130,8 @@ test "a van that can't run the accessories at a stop is flagged, and the rest ra
 }
 
 fn write_typed_study(streets: [Str]) {
-  write_example_study([city], [route("Typed", "typed.csv", trips: 1000)])
-  var text = "time_s,speed_kmh,grade_percent,street\n"
+  write_study([city], [Route { name: "Typed", trace: "typed.csv", trips_per_year: 1000 }])
+  var text = "{samples.trace_header},street\n"
   for at, row in ["0,0,0", "20,50,0", "60,90,0", "300,90,0", "320,50,0", "340,0,0"] {
     text.add("{row},{streets[at]}\n")
   }
@@ -1213,10 +1161,11 @@ test "a quoted cell within one line is read" with scenarios {
 
 // A crawl up the depot's ramp, and then a level drive.
 fn write_ramp_study(percent: Int) {
-  write_example_study([city, estate], [powered_route("Ramp", none, load: 1000, trips: 1000)])
+  route = Route { name: "Ramp", trace: "r.csv", payload_kg: 1000, trips_per_year: 1000 }
+  write_study([city, estate], [route])
   ramp = ["0,0", "2,2.8", "30,2.8", "31,0"].map(row => "{row},{percent}\n").join("")
   level = "32,0,0\n70,50,0\n600,50,0\n630,0,0\n"
-  write_file("fleet/r.csv", "time_s,speed_kmh,grade_percent\n{ramp}{level}")
+  write_trace("r.csv", "{ramp}{level}")
 }
 
 // Each ranked car's name and yearly cost, in the report's order.
@@ -1245,7 +1194,7 @@ test "a car that can't move on a ramp is flagged, though the trace only crawls" 
 test "a slow round is driven in a gear that pulls easily, and not in a lower one" with scenarios {
   with_study(() => {
     (kmh, city_cost, estate_cost) = each((19.0, "168.92", "239.05"), (30.0, "224.81", "230.02"))
-    write_example_study([city, estate], [route("Slow", "slow.csv", trips: 1000)])
+    write_study([city, estate], [Route { name: "Slow", trace: "slow.csv", trips_per_year: 1000 }])
     write_level_trace("slow.csv", [(0, 0.0), (10, kmh), (590, kmh), (600, 0.0)])
     expect costs_in(run_command("fleet").stdout)
       == ["City 1.0 {city_cost}", "Estate 1.6 diesel {estate_cost}"]
@@ -1282,9 +1231,8 @@ const rise_log = """
 // Fourth has 115 Nm at 825 rpm, and is below idle at 28 km/h.
 test "the driver leaves a slow gear for over half load, or a speed below idle" with scenarios {
   with_study(() => {
-    write_example_study([estate], [powered_route("Rise", 1.0, load: 0)])
-    rows = "0,30,0\n2,30,0\n14,30,6\n15,30,0\n17,30,0\n18,28,0\n22,28,0\n"
-    write_file("fleet/r.csv", "time_s,speed_kmh,grade_percent\n{rows}")
+    write_study([estate], [Route { name: "Rise", trace: "r.csv", accessory_kw: 1.0 }])
+    write_trace("r.csv", "0,30,0\n2,30,0\n14,30,6\n15,30,0\n17,30,0\n18,28,0\n22,28,0\n")
     expect run_command(`fleet --log "Estate 1.6 diesel" --on Rise`)
       == CommandResult { stdout: rise_log }
   })
@@ -1292,15 +1240,24 @@ test "the driver leaves a slow gear for over half load, or a speed below idle" w
 
 test "on the example's town calls, the Estate beats the City" with scenarios {
   with_study(() => {
-    write_example_study([city, estate], [powered_route("Town", none, load: 60, trips: 900)])
+    route = Route { name: "Town", trace: "r.csv", payload_kg: 60, trips_per_year: 900 }
+    write_study([city, estate], [route])
     write_file("fleet/r.csv", town_calls)
     expect costs_in(run_command("fleet").stdout) == ["Estate 1.6 diesel 478.01", "City 1.0 486.93"]
   })
 }
 
 fn write_hill_start(accessory_kw: F64) {
-  write_example_study([city, estate], [powered_route("Hill", accessory_kw, load: 350, trips: 1000)])
-  write_file("fleet/r.csv", "time_s,speed_kmh,grade_percent\n0,0,12\n10,30,12\n")
+  route = Route {
+    name: "Hill",
+    trace: "r.csv",
+    payload_kg: 350,
+    accessory_kw,
+    trips_per_year: 1000,
+  }
+
+  write_study([city, estate], [route])
+  write_trace("r.csv", "0,0,12\n10,30,12\n")
 }
 
 test "a hill start doesn't overcharge the fridge" with scenarios {

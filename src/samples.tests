@@ -83,10 +83,13 @@ pub fn Design.car(self) -> Car {
   }
 }
 
+pub const trace_header = "time_s,speed_kmh,grade_percent"
+pub const recording_header = "time_s,speed_kmh,height_m"
+
 // Each row is a time, a speed in km/h and a grade in percent.
 pub fn route_of(samples: [(Int, Int, Int)]) -> Trace {
   lines = samples.map(((time, speed, grade)) => "{time},{speed},{grade}\n").join("")
-  trace.parse("time_s,speed_kmh,grade_percent\n{lines}", longest_gap_seconds: 600) catch e {
+  trace.parse("{trace_header}\n{lines}", longest_gap_seconds: 600) catch e {
     panic("it's valid: {e.message}")
   }
 }
@@ -130,10 +133,10 @@ const shared_specs = """
   "fuel": "petrol", "fuel_table": "engine.csv"
   """
 
-pub const level_csv = "time_s,speed_kmh,grade_percent\n0,72,0\n100,72,0\n"
+pub const level_csv = "{trace_header}\n0,72,0\n100,72,0\n"
 
-pub const hill_csv = "time_s,speed_kmh,grade_percent\n"
-  + "0,0,0\n10,0,0\n50,80,0\n60,80,12\n90,80,12\n100,60,-8\n130,0,-8\n"
+pub const hill_csv =
+  "{trace_header}\n" + "0,0,0\n10,0,0\n50,80,0\n60,80,12\n90,80,12\n100,60,-8\n130,0,-8\n"
 
 type FixSeconds = Int where 1 <= it <= 6
 type CrawlTenths = Int where 0 <= it <= 32
@@ -155,7 +158,7 @@ pub fn Pace.tenths(self) -> Int {
 }
 
 pub fn recording_csv(start_time: Int, fixes: DrawnFixes) -> Text {
-  var text = "time_s,speed_kmh,height_m\n", time = start_time
+  var text = "{recording_header}\n", time = start_time
   for at, fix in fixes {
     if at > 0 { time += fix.seconds }
     text.add("{time},{F64(fix.pace.tenths()) / 10.0},{F64(fix.height) / 10.0}\n")

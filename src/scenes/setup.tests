@@ -1,0 +1,97 @@
+// Writes a study's files into the folder `fleet`, on the simulated machine of main.tests.
+import json { Json }
+import server/scenarios { write_file }
+import ../car
+import ../samples { recording_header, trace_header }
+
+const petrol_engine: [u8] = embed "../../example/engines/petrol-1.0.csv"
+const diesel_engine: [u8] = embed "../../example/engines/diesel-1.6.csv"
+
+// Two of the example's cars.
+pub const city = car.Specs {
+  name: "City 1.0",
+  mass_kg: 1020.0,
+  drag_coefficient: 0.33,
+  frontal_area_m2: 2.1,
+  rolling_resistance: 0.01,
+  wheel_radius_m: 0.28,
+  gear_ratios: [3.55, 1.91, 1.31, 1.03, 0.85],
+  final_drive: 4.1,
+  drivetrain_efficiency: 0.92,
+  min_shift_seconds: 2,
+  idle_rpm: 800.0,
+  fuel: "petrol",
+  fuel_table: "petrol-1.0.csv",
+}
+
+pub const estate = car.Specs {
+  ..city,
+  name: "Estate 1.6 diesel",
+  mass_kg: 1450.0,
+  drag_coefficient: 0.28,
+  frontal_area_m2: 2.25,
+  rolling_resistance: 0.009,
+  wheel_radius_m: 0.31,
+  gear_ratios: [3.77, 1.96, 1.26, 0.88, 0.7, 0.58],
+  final_drive: 3.65,
+  fuel: "diesel",
+  fuel_table: "diesel-1.6.csv",
+}
+
+// With one gear each, these leave the driver no choice.
+pub const petrol_van = car.Specs { ..city, name: "Petrol van", gear_ratios: [1.91] }
+pub const diesel_van = car.Specs { ..estate, name: "Diesel van", gear_ratios: [1.96] }
+
+pub data Fuel { price_per_liter: F64, kg_per_liter: F64 }
+pub data Fuels { petrol: Fuel, diesel: Fuel }
+
+const example_fuels = Fuels {
+  petrol: Fuel { price_per_liter: 1.72, kg_per_liter: 0.745 },
+  diesel: Fuel { price_per_liter: 1.79, kg_per_liter: 0.835 },
+}
+
+// A route as study.json has it. A field that's none is left out.
+pub data Route {
+  name: Text,
+  trace: Text? = none,
+  recording: Text? = none,
+  payload_kg: Int = 0,
+  accessory_kw: F64? = none,
+  trips_per_year: Int = 200,
+  longest_gap_seconds: Int? = none,
+  parked_after_seconds: Int? = none,
+}
+
+data Index is Json {
+  fuels: Fuels,
+  cars: List<car.Specs>,
+  routes: List<Route>,
+  speed_tolerance_kmh: Int?,
+}
+
+// Writes study.json, and the fuel tables of the cars above and of the generated ones.
+pub fn write_study(
+  cars: List<car.Specs>,
+  routes: List<Route>,
+  tolerance_kmh: Int? = none,
+  fuels: Fuels = example_fuels,
+) {
+  write_file("fleet/petrol-1.0.csv", petrol_engine)
+  write_file("fleet/diesel-1.6.csv", diesel_engine)
+  write_file("fleet/engine.csv", samples.engine)
+  write_file("fleet/diesel.csv", samples.diesel_engine)
+
+  index = Index { fuels, cars, routes, speed_tolerance_kmh: tolerance_kmh }
+  write_file("fleet/study.json", json.encode(index))
+}
+
+pub fn write_trace(file: Str, rows: Str) { write_file("fleet/{file}", "{trace_header}\n{rows}") }
+
+// Each row is a time and a speed in km/h.
+pub fn write_level_trace(file: Str, rows: [(Int, F64)]) {
+  write_trace(file, rows.map(((time, kmh)) => "{time},{kmh},0\n").join(""))
+}
+
+pub fn write_recording(file: Str, rows: Str) {
+  write_file("fleet/{file}", "{recording_header}\n{rows}")
+}
