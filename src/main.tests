@@ -1,13 +1,15 @@
-// These tests run the real main on a simulated machine.
+// These tests run the real main on a simulated machine, and check how the command ends. Those in
+// scenes/ run it the same way, and have a file for each topic.
 import server/scenarios { CommandResult, run_command, start_command, write_file }
 import ./car
 import ./samples { Design, DrawnFixes, Leg }
 import ./scenes/setup {
-  Fuel, Fuels, Route, city, diesel_van, estate, petrol_van, write_level_trace, write_recording,
-  write_study, write_trace,
+  Fuel, Fuels, Route, change_study, city, costs_in, diesel_van, estate, gap_refusal, petrol_van,
+  refusal, write_level_trace, write_recording, write_study, write_trace,
 }
 
-fn with_study(scene: fn()) {
+// The folder `fleet` starts with the sample study in it.
+pub fn with_study(scene: fn()) {
   files: List<(Str, [u8])> = [
     ("fleet/study.json", samples.study_json),
     ("fleet/engine.csv", samples.engine),
@@ -17,92 +19,6 @@ fn with_study(scene: fn()) {
   ]
 
   scenarios.run(main, autostart: false, files: files, scene)
-}
-
-fn change_study(from: Str, to: Str) {
-  write_file("fleet/study.json", samples.study_json.replace(from, to))
-}
-
-fn refusal(message: Str) -> CommandResult {
-  CommandResult { exit_code: 2, stderr: "fleet-fuel: {message}\n" }
-}
-
-const expected_report = """
-  == Level ==
-  2.0 km in 1.7 min, carrying 500 kg, 1,000 trips a year
-
-  Rank  Car    Cost/year    Extra  L/year  L/100 km  At stops  Shifts
-     1  Light     212.19    +0.00   106.1      5.30        0%       0
-     2  Heavy     331.31  +119.12   165.7      8.28        0%       0
-
-  kWh/trip        Air      Tires   Climbing     Brakes  =  Engine  Descents  Momentum
-  Light     0.07  45%  0.08  55%  0.00   0%  0.00   0%  =    0.15      0.00      0.00
-  Heavy     0.07  21%  0.25  79%  0.00   0%  0.00   0%  =    0.31      0.00      0.00
-
-
-  == Hill ==
-  1.8 km in 2.2 min, carrying 500 kg, 200 trips a year
-
-  Rank  Car    Cost/year  Extra  L/year  L/100 km  At stops  Shifts
-     1  Light     108.16  +0.00    54.1     15.21        1%      10
-
-  kWh/trip        Air      Tires   Climbing     Brakes  =  Engine  Descents  Momentum
-  Light     0.05   8%  0.07  11%  0.41  59%  0.15  22%  =    0.60      0.09      0.00
-
-  Can't keep up, so not ranked:
-    Heavy: at 61 s it does 76.1 km/h, and the trace does 80.0
-
-  """
-
-test "the report ranks each route, splits the energy and flags what can't keep up" with scenarios {
-  with_study(() => {
-    expect run_command("fleet") == CommandResult { stdout: expected_report }
-  })
-}
-
-test "a route that's too much for every car has no ranking" with scenarios {
-  with_study(() => {
-    write_trace("traces/hill.csv", "0,2,100\n9,2,100\n")
-    change_study(`"mass_kg": 1000`, `"mass_kg": 3000`)
-    expect run_command("fleet").stdout.ends_with(
-      "a year\n\nNo car keeps up with this route.\n\nCan't keep up, so not ranked:\n"
-        + "  Heavy: at 1 s it stalls\n  Light: at 1 s it stalls\n"
-    )
-  })
-}
-
-test "a car that never moves in a crawl is flagged at its first second" with scenarios {
-  with_study(() => {
-    write_trace("traces/hill.csv", "0,0,40\n1,1.8,40\n61,1.8,40\n")
-    expect run_command("fleet").stdout.ends_with(
-      "Can't keep up, so not ranked:\n  Heavy: at 1 s it does 0.0 km/h, and the trace does 1.8\n"
-    )
-  })
-}
-
-test "a route that never moves has a cost, but no fuel per distance" with scenarios {
-  with_study(() => {
-    write_trace("level.csv", "0,0,0\n60,0,0\n")
-    lines = run_command("fleet").stdout.lines().map(line => line.words().list().join(" "))
-    expect lines[4..6] == ["1 Heavy 32.00 +0.00 16.0 - 100% 0", "1 Light 32.00 +0.00 16.0 - 100% 0"]
-    expect lines[8] == "Heavy 0.00 - 0.00 - 0.00 - 0.00 - = 0.00 0.00 0.00"
-  })
-}
-
-test "nor has one that moves less than a meter, where the figure could overflow" with scenarios {
-  with_study(() => {
-    write_trace("level.csv", "0,1e-310,0\n60,1e-310,0\n")
-    expect run_command("fleet").stdout.lines()[4].words().get(5) == "-"
-  })
-}
-
-test "a name can't send codes to the terminal" with scenarios {
-  with_study(() => {
-    name = each("Heavy", "Light", "Hill")
-    change_study(name, `a\u001b[2J`)
-    found = run_command("fleet")
-    expect found.exit_code == 0 and not found.stdout.contains("\u{1b}")
-  })
 }
 
 test "faulty input gives a reason, exit code 2 and no report" with scenarios {
@@ -122,45 +38,7 @@ test "faulty input gives a reason, exit code 2 and no report" with scenarios {
   })
 }
 
-test "a log has a row for each second" with scenarios {
-  with_study(() => {
-    write_trace("level.csv", "50,72,0\n52,72,0\n")
-    expect run_command("fleet --log light --on level") == CommandResult {
-      stdout: "time_s,trace_kmh,speed_kmh,grade_percent,gear,rpm,torque_nm,fuel_g\n"
-        + "51,72.00,72.00,0.00,5,1910,29.7,0.7957\n52,72.00,72.00,0.00,5,1910,29.7,0.7957\n",
-    }
-  })
-}
-
-test "a flagged car's log ends where it fell behind, and says so" with scenarios {
-  with_study(() => {
-    found = run_command("fleet --log Heavy --on Hill")
-    expect found.exit_code == 0 and found.stdout.lines().size == 62
-    expect found.stdout.lines()[61].starts_with("61,80.00,76.")
-    expect found.stdout.lines()[61].split(',').get(3) == "12.00"
-    expect found.stderr
-      == "fleet-fuel: this car can't keep up: at 61 s it does 76.1 km/h, and the trace does 80.0\n"
-  })
-}
-
-test "a log needs a car and a route from the study" with scenarios {
-  with_study(() => {
-    expect run_command("fleet --log Bus --on Hill") == refusal("no car is named Bus")
-    expect run_command("fleet --log Light --on Moon") == refusal("no route is named Moon")
-
-    alone = run_command(each("fleet --log Light", "fleet --on Hill"))
-    expect alone.exit_code == 2 and alone.stderr.contains("--log and --on go together")
-  })
-}
-
 const town_calls: [u8] = embed "../example/routes/town.csv"
-
-fn gap_refusal(file: Str, gap: Int, limit: Int, line: Int) -> CommandResult {
-  refusal(
-    "{file}: time_s: a gap of {gap} seconds is more than the route's longest_gap_seconds ({limit}),"
-      + " on line {line}"
-  )
-}
 
 test "a logger that was off overnight isn't counted as driving" with scenarios {
   with_study(() => {
@@ -1156,38 +1034,6 @@ test "a quoted cell within one line is read" with scenarios {
 
     write_typed_study([`"High St, north"`, `""""`, `""`, "", `"The ""Ring"""`, "Depot"])
     expect run_command("fleet") == plain
-  })
-}
-
-// A crawl up the depot's ramp, and then a level drive.
-fn write_ramp_study(percent: Int) {
-  route = Route { name: "Ramp", trace: "r.csv", payload_kg: 1000, trips_per_year: 1000 }
-  write_study([city, estate], [route])
-  ramp = ["0,0", "2,2.8", "30,2.8", "31,0"].map(row => "{row},{percent}\n").join("")
-  level = "32,0,0\n70,50,0\n600,50,0\n630,0,0\n"
-  write_trace("r.csv", "{ramp}{level}")
-}
-
-// Each ranked car's name and yearly cost, in the report's order.
-fn costs_in(report: Str) -> List<Text> {
-  report.lines().filter_map(line => {
-    words = line.words().list()
-    extra = try words.find_where(word => word.starts_with("+"))
-    words[1..extra].join(" ")
-  })
-}
-
-test "a car that can't move on a ramp is flagged, though the trace only crawls" with scenarios {
-  with_study(() => {
-    write_ramp_study(35)
-    report = run_command("fleet").stdout
-    expect report.ends_with(
-      "Can't keep up, so not ranked:\n  City 1.0: at 1 s it does 0.0 km/h, and the trace does 1.4\n"
-    )
-    expect costs_in(report) == ["Estate 1.6 diesel 592.79"]
-
-    write_ramp_study(10)
-    expect costs_in(run_command("fleet").stdout) == ["Estate 1.6 diesel 501.45", "City 1.0 599.86"]
   })
 }
 

@@ -1,6 +1,7 @@
-// Writes a study's files into the folder `fleet`, on the simulated machine of main.tests.
+// Helpers for the tests in this folder and in main.tests. They write a study's files into the
+// folder `fleet` on the simulated machine, and read what the command prints.
 import json { Json }
-import server/scenarios { write_file }
+import server/scenarios { CommandResult, write_file }
 import ../car
 import ../samples { recording_header, trace_header }
 
@@ -85,6 +86,11 @@ pub fn write_study(
   write_file("fleet/study.json", json.encode(index))
 }
 
+// Writes the sample study, with this change.
+pub fn change_study(from: Str, to: Str) {
+  write_file("fleet/study.json", samples.study_json.replace(from, to))
+}
+
 pub fn write_trace(file: Str, rows: Str) { write_file("fleet/{file}", "{trace_header}\n{rows}") }
 
 // Each row is a time and a speed in km/h.
@@ -94,4 +100,24 @@ pub fn write_level_trace(file: Str, rows: [(Int, F64)]) {
 
 pub fn write_recording(file: Str, rows: Str) {
   write_file("fleet/{file}", "{recording_header}\n{rows}")
+}
+
+pub fn refusal(message: Str) -> CommandResult {
+  CommandResult { exit_code: 2, stderr: "fleet-fuel: {message}\n" }
+}
+
+pub fn gap_refusal(file: Str, gap: Int, limit: Int, line: Int) -> CommandResult {
+  refusal(
+    "{file}: time_s: a gap of {gap} seconds is more than the route's longest_gap_seconds ({limit}),"
+      + " on line {line}"
+  )
+}
+
+// Each ranked car's name and yearly cost, in the report's order.
+pub fn costs_in(report: Str) -> List<Text> {
+  report.lines().filter_map(line => {
+    words = line.words().list()
+    extra = try words.find_where(word => word.starts_with("+"))
+    words[1..extra].join(" ")
+  })
 }
