@@ -3,7 +3,7 @@
 import json { Json }
 import server/scenarios { CommandResult, write_file }
 import ../car
-import ../samples { recording_header, trace_header }
+import ../samples { Design, recording_header, trace_header }
 
 const petrol_engine: [u8] = embed "../../example/engines/petrol-1.0.csv"
 const diesel_engine: [u8] = embed "../../example/engines/diesel-1.6.csv"
@@ -49,6 +49,18 @@ pub data Fuels { petrol: Fuel, diesel: Fuel }
 const example_fuels = Fuels {
   petrol: Fuel { price_per_liter: 1.72, kg_per_liter: 0.745 },
   diesel: Fuel { price_per_liter: 1.79, kg_per_liter: 0.835 },
+}
+
+pub type Fleet = List<Design> where 1 <= it.size <= 3
+pub type LoadKg = Int where 0 <= it <= 1000
+
+pub const drawn_fuels = Fuels {
+  petrol: Fuel { price_per_liter: 2.0, kg_per_liter: 0.75 },
+  diesel: Fuel { price_per_liter: 1.5, kg_per_liter: 0.85 },
+}
+
+pub fn drawn_cars(fleet: Fleet) -> List<car.Specs> {
+  List.filled_by(fleet.size, at => car.Specs { ..fleet[at].specs(), name: "car{at}" })
 }
 
 // A route as study.json has it. A field that's none is left out.
