@@ -1,10 +1,10 @@
 // These tests run the real main on a simulated machine, and check how the command ends. Those in
 // scenes/ run it the same way, and have a file for each topic.
 import server/scenarios { CommandResult, run_command, start_command, write_file }
-import ./samples { DrawnFixes }
+import ./samples
 import ./scenes/setup {
-  Fleet, LoadKg, Route, change_study, city, costs_in, diesel_van, drawn_cars, drawn_fuels, estate,
-  gap_refusal, petrol_van, refusal, write_level_trace, write_recording, write_study, write_trace,
+  Route, change_study, city, costs_in, diesel_van, estate, petrol_van, refusal, write_level_trace,
+  write_recording, write_study, write_trace,
 }
 
 // The folder `fleet` starts with the sample study in it.
@@ -44,343 +44,6 @@ test "a reader that goes away ends the tool with 141" with scenarios {
     process = start_command("fleet")
     process.close_output()
     expect process.wait_for_exit(1m) == 141
-  })
-}
-
-const recorded_report = """
-  == Two days ==
-  4.2 km in 7.8 min, carrying 350 kg, 440 trips a year
-  Cleaned from a recording. Parked stops: 2, for 845.3 min
-
-  Rank  Car                Cost/year  Extra  L/year  L/100 km  At stops  Shifts
-     1  Estate 1.6 diesel     304.05  +0.00   169.9      9.17        5%      31
-
-  kWh/trip                 Air      Tires   Climbing     Brakes  =  Engine  Descents  Momentum
-  Estate 1.6 diesel  0.15  13%  0.19  16%  0.69  59%  0.14  12%  =    1.14      0.02      0.00
-
-  Can't keep up, so not ranked:
-    City 1.0: at 54140 s it does 82.0 km/h, and the trace does 85.7
-
-
-  == Errand ==
-  1.0 km in 1.4 min, carrying 0 kg, 200 trips a year
-  Cleaned from a recording. Parked stops: 0, for 0.0 min
-
-  Rank  Car                Cost/year  Extra  L/year  L/100 km  At stops  Shifts
-     1  Estate 1.6 diesel      12.58  +0.00     7.0      3.50        0%      10
-     2  City 1.0               13.58  +1.00     7.9      3.93        0%       6
-
-  kWh/trip                 Air      Tires   Climbing     Brakes  =  Engine  Descents  Momentum
-  Estate 1.6 diesel  0.02  21%  0.04  41%  0.00   0%  0.03  38%  =    0.09      0.00      0.00
-  City 1.0           0.02  29%  0.03  39%  0.00   0%  0.02  32%  =    0.07      0.00      0.00
-
-
-  == By hand ==
-  1.0 km in 1.4 min, carrying 0 kg, 200 trips a year
-
-  Rank  Car                Cost/year  Extra  L/year  L/100 km  At stops  Shifts
-     1  Estate 1.6 diesel      12.87  +0.00     7.2      3.57        0%       9
-     2  City 1.0               13.92  +1.05     8.1      4.02        0%       6
-
-  kWh/trip                 Air      Tires   Climbing     Brakes  =  Engine  Descents  Momentum
-  Estate 1.6 diesel  0.02  21%  0.04  40%  0.00   0%  0.04  39%  =    0.09      0.00      0.00
-  City 1.0           0.02  28%  0.03  38%  0.00   0%  0.02  33%  =    0.07      0.00      0.00
-
-  """
-
-test "a recording's heading gives its parked stops, and a flag gives its own time" with scenarios {
-  with_study(() => {
-    routes: List<Route> = [
-      Route { name: "Two days", recording: "days.csv", payload_kg: 350, trips_per_year: 440 },
-      Route { name: "Errand", recording: "errand.csv" },
-      Route { name: "By hand", trace: "h.csv" },
-    ]
-    write_study([city, estate], routes)
-    write_recording(
-      "days.csv",
-      "3000,0,200.3\n3400,0,201.2\n3414,50,200.9\n3474,50,204.8\n3485,0,205.0\n"
-        + "3665,0,206.9\n3679,50,207.2\n3739,50,202.8\n3750,0,203.0\n54068,0,188.1\n"
-        + "54082,50,189.3\n54107,80,203.0\n54137,80,255.8\n54146,97,274.2\n54158,97,300.1\n"
-        + "54167,80,317.8\n54187,0,325.3\n",
-    )
-    write_recording("errand.csv", "0,0,50\n14,50,50\n74,50,50\n85,0,50\n")
-    write_level_trace("h.csv", [(0, 0.0), (14, 50.0), (74, 50.0), (85, 0.0)])
-    expect run_command("fleet") == CommandResult { stdout: recorded_report }
-  })
-}
-
-const recorded_log = """
-  time_s,trace_kmh,speed_kmh,grade_percent,gear,rpm,torque_nm,fuel_g
-  501,4.00,4.00,0.00,1,800,25.8,0.2047
-  502,7.20,7.20,0.00,1,800,21.1,0.1784
-  503,9.60,9.60,0.00,1,1158,16.4,0.2324
-  504,10.40,10.40,0.00,1,1379,6.9,0.1823
-  505,9.60,9.60,0.00,1,1379,-2.2,0.0938
-  506,7.20,7.20,0.00,1,1158,-10.2,0.0107
-  507,4.00,4.00,0.00,1,800,0.0,0.0610
-  508,0.00,0.00,0.00,1,800,0.0,0.0610
-  690,4.00,4.00,0.00,1,800,25.8,0.2047
-  691,7.20,7.20,0.00,1,800,21.1,0.1784
-  692,9.60,9.60,0.00,1,1158,16.4,0.2324
-  693,10.40,10.40,0.00,1,1379,6.9,0.1823
-  694,9.60,9.60,0.00,1,1379,-2.2,0.0938
-  695,7.20,7.20,0.00,1,1158,-10.2,0.0107
-  696,4.00,4.00,0.00,1,800,0.0,0.0610
-  697,0.00,0.00,0.00,1,800,0.0,0.0610
-  698,0.00,0.00,0.00,1,800,0.0,0.0610
-  699,0.00,0.00,0.00,1,800,0.0,0.0610
-
-  """
-
-test "a recording's log has its own times, and skips the parked ones" with scenarios {
-  with_study(() => {
-    write_study([city], [Route { name: "Drop", recording: "drop.csv" }])
-    write_recording(
-      "drop.csv",
-      "500,0,20\n504,16,20\n508,0,20\n689,0,26\n693,16,26\n697,0,26\n699,0,26\n",
-    )
-    expect run_command(`fleet --log "City 1.0" --on Drop`) == CommandResult { stdout: recorded_log }
-  })
-}
-
-test "a flag just after a parked stop is named by the row that ends its second" with scenarios {
-  with_study(() => {
-    write_study([city], [Route { name: "Leap", recording: "r.csv" }])
-    write_recording("r.csv", "100,0,0\n900,0,0\n901,90,0\n910,90,0\n")
-    expect run_command("fleet").stdout.contains("  City 1.0: at 901 s it does ")
-  })
-}
-
-test "a recording's long gap is refused unless both of its rows are under 3 km/h" with scenarios {
-  with_study(() => {
-    write_study([city], [Route { name: "Late", recording: "late.csv" }])
-    write_recording(
-      "late.csv",
-      "0,0,10\n10,30,10\n20,0,10\n5000,2,10\n5010,30,10\n5020,0,10\n5621,3,10\n5630,30,10\n",
-    )
-    expect run_command("fleet") == gap_refusal("late.csv", 601, limit: 600, line: 8)
-  })
-}
-
-test "a recording whose only movement is a spike is refused as parked" with scenarios {
-  with_study(() => {
-    write_study([city], [Route { name: "Yard", recording: "yard.csv" }])
-    write_recording("yard.csv", "0,0,10\n90,2.5,12\n91,40,12\n92,1,12\n181,0,9\n")
-    expect run_command("fleet")
-      == refusal("yard.csv: it's parked from start to end, so there's nothing to drive")
-  })
-}
-
-const cleaned_van = """
-  time_s,speed_kmh,grade_percent,recorded_s
-  0,0.00,0.00,1700000000
-  1,0.00,0.00,1700000001
-  2,0.00,0.00,1700000002
-  3,0.00,0.00,1700000003
-  4,0.00,0.00,1700000004
-  5,4.00,0.00,1700000005
-  6,10.00,0.00,1700000006
-  7,14.40,0.00,1700000007
-  8,19.20,0.00,1700000008
-  9,24.00,0.00,1700000009
-  10,28.00,0.00,1700000010
-  11,31.00,0.00,1700000011
-  12,34.00,0.00,1700000012
-  13,35.80,0.00,1700000013
-  14,35.20,0.00,1700000014
-  15,32.20,0.00,1700000015
-  16,27.20,0.00,1700000016
-  17,19.80,0.00,1700000017
-  18,11.00,0.00,1700000018
-  19,0.00,0.00,1700000019
-  20,0.00,0.00,1700000020
-  21,7.00,0.00,1700000021
-
-  """
-
-test "the cleaned trace has no jitter or spikes, and its name ignores case" with scenarios {
-  with_study(() => {
-    write_study([city], [Route { name: "Van 7", recording: "van.csv" }])
-    speeds = [
-      1.2, 0.0, 14.0, 2.9, 0.4, 3.0, 9.0, 16.0, 22.0, 27.0, 0.0, 33.0, 36.0, 71.0, 37.0, 36.0, 30.0,
-      21.0, 12.0, 2.0, 0.0, 7.0,
-    ]
-    var text = "latitude,{samples.recording_header}\n"
-    for at, kmh in speeds { text.add("51.5,{1_700_000_000 + at},{kmh},40\n") }
-    write_file("fleet/van.csv", text)
-    expect run_command(`fleet --cleaned "van 7"`) == CommandResult { stdout: cleaned_van }
-  })
-}
-
-const cleaned_crest = """
-  time_s,speed_kmh,grade_percent,recorded_s
-  0,72.00,6.00,0
-  1,72.00,5.00,1
-  2,72.00,5.00,2
-  3,72.00,5.00,3
-  4,72.00,4.72,4
-  5,72.00,4.25,5
-  6,72.00,3.50,6
-  7,72.00,2.75,7
-  8,72.00,1.98,8
-  9,72.00,0.67,9
-  10,72.00,-0.21,10
-  11,72.00,-0.86,11
-  12,69.60,-1.83,12
-  13,64.80,-2.56,13
-  14,57.60,-3.06,14
-  15,48.00,-3.40,15
-  16,36.00,-3.63,16
-  17,24.00,-3.69,17
-  18,12.00,-3.74,18
-  19,0.00,-3.75,19
-  20,0.00,-3.75,20
-  21,0.00,-3.75,21
-  22,0.00,-3.75,22
-  23,8.00,-3.76,23
-  24,16.00,-3.79,24
-  25,24.00,-3.84,25
-  26,32.00,-3.93,26
-  27,40.00,-4.04,27
-  28,48.00,-4.21,28
-
-  """
-
-test "its grades leave out a spike in the heights, and the drift at a stop" with scenarios {
-  with_study(() => {
-    write_study([city], [Route { name: "Crest", recording: "crest.csv" }])
-    write_recording(
-      "crest.csv",
-      "0,72,100\n3,72,103\n4,72,160\n5,72,105\n9,72,109\n13,72,107\n19,0,104\n22,0,113\n"
-        + "28,48,111\n",
-    )
-    expect run_command("fleet --cleaned Crest") == CommandResult { stdout: cleaned_crest }
-  })
-}
-
-const cleaned_calls = """
-  time_s,speed_kmh,grade_percent,recorded_s
-  0,0.00,0.00,100
-  1,7.67,0.00,109
-  2,10.53,0.00,110
-  3,12.00,0.00,111
-  4,10.40,0.00,112
-  5,7.33,0.00,113
-  6,0.00,0.00,114
-  7,0.00,0.00,115
-  8,0.00,0.00,116
-  9,0.00,0.00,117
-  10,0.00,0.00,118
-  11,0.00,0.00,119
-  12,8.00,0.00,120
-  13,11.59,0.00,121
-  14,13.57,0.00,122
-  15,11.97,0.00,123
-  16,8.97,0.00,124
-  17,0.00,0.00,125
-  18,6.00,0.00,132
-  19,8.40,0.00,133
-  20,9.60,0.00,134
-  21,8.40,0.00,135
-  22,6.00,0.00,136
-  23,0.00,0.00,137
-
-  """
-
-test "it closes up the stops that are parked by the route's own limit" with scenarios {
-  with_study(() => {
-    calls = Route {
-      name: "Calls",
-      recording: "calls.csv",
-      longest_gap_seconds: 4,
-      parked_after_seconds: 5,
-    }
-
-    write_study([city], [calls])
-    write_recording(
-      "calls.csv",
-      "100,0,10\n104,0,10\n108,1,10\n111,22,10\n114,0,10\n117,0,10\n119,0,10\n122,24,10\n"
-        + "125,2.9,10\n131,0,10\n134,18,10\n137,0,10\n90000,0,10\n",
-    )
-    expect run_command("fleet --cleaned Calls") == CommandResult { stdout: cleaned_calls }
-  })
-}
-
-test "a cleaned trace needs a route with a recording, a sound study and no log" with scenarios {
-  with_study(() => {
-    routes: List<Route> = [
-      Route { name: "Jump", recording: "jump.csv" },
-      Route { name: "Errand", recording: "errand.csv" },
-      Route { name: "Level", trace: "level.csv" },
-    ]
-    write_study([city], routes)
-    write_recording("errand.csv", "0,36,10\n40,36,10\n")
-    write_recording("jump.csv", "0,36,10\n40,36,10\n")
-    expect run_command("fleet --cleaned Moon") == refusal("no route is named Moon")
-    expect run_command("fleet --cleaned level") == refusal("Level has no recording")
-
-    both = run_command(`fleet --cleaned Jump --log "City 1.0" --on Jump`)
-    expect both.exit_code == 2 and both.stdout.is_empty()
-    expect both.stderr.contains("--log and --cleaned can't go together")
-
-    write_recording("jump.csv", "0,36,10\n20,36,10\n21,36,260\n40,36,260\n")
-    expect run_command(each("fleet --cleaned Jump", "fleet --cleaned Errand"))
-      == refusal("jump.csv: at 11 s, the heights give a grade beyond ±100%")
-  })
-}
-
-// What the report or a log would say of a trace, if its rows had these times.
-fn with_times(printed: Str, times: [Text]) -> Text {
-  lines = printed.lines().map(line => {
-    if line.cut(',') is (time, some(rest)) and time.to_int() is some(row) {
-      return "{times[row]},{rest}"
-    }
-
-    (car_name, some(flag)) = line.cut_text(": at ") else return copy line
-    (elapsed, some(reason)) = flag.cut(' ') else panic("a flag has a reason")
-    "{car_name}: at {times[elapsed.to_int() else panic("a flag has a time")]} {reason}"
-  })
-
-  lines.join("\n")
-}
-
-type LooseKmh = Int where 0 <= it <= 90
-
-// The saved trace has no parked time, so this also shows that none counts between shifts.
-test "the cleaned CSV gives its recording's report and logs, apart from the times" (
-  fleet: Fleet,
-  payload_kg: LoadKg,
-  fixes: DrawnFixes,
-  tolerance_kmh: LooseKmh,
-) with scenarios {
-  with_study(() => {
-    route = Route { name: "r", payload_kg, trips_per_year: 1000 }
-    logged = Route { ..route, recording: "gps.csv", parked_after_seconds: 2 }
-    write_study(drawn_cars(fleet), [logged], tolerance_kmh, drawn_fuels)
-    write_file("fleet/gps.csv", samples.recording_csv(7000, fixes))
-    commands: List<Text> =
-      ["fleet"] + List.filled_by(fleet.size, at => "fleet --log car{at} --on r")
-    recorded = commands.map(command => run_command(command))
-    cleaned = run_command("fleet --cleaned r")
-    if cleaned.exit_code != 0 {
-      expect cleaned.stderr.contains("grade") or cleaned.stderr.contains("parked")
-      expect recorded.all(found => found == cleaned)
-      return
-    }
-
-    expect not cleaned.stdout.contains("-0.00")
-    times = cleaned.stdout.lines()[1..].map(line => copy line.split(',').list()[3])
-    write_study(drawn_cars(fleet), [Route { ..route, trace: "r.csv" }], tolerance_kmh, drawn_fuels)
-    write_file("fleet/r.csv", cleaned.stdout)
-    for at, command in commands {
-      saved = run_command(command)
-      expect saved.exit_code == 0 and recorded[at].exit_code == 0
-      expect with_times(saved.stdout, times)
-        == recorded[at].stdout.lines()
-          .filter(line => not line.starts_with("Cleaned from "))
-          .join("\n")
-      expect with_times(saved.stderr, times) == recorded[at].stderr.trim_end()
-    }
   })
 }
 
