@@ -59,7 +59,7 @@ test "the accessories add their torque to a pull, without the drivetrain's losse
   expect runs_at(sample_car().engine_for(0.0, 2.0, 0, level(0.0, 1.0)), 800.0, 30.505 + 23.873)
 }
 
-test "their torque falls, when the engine revs up to pull away" {
+test "the accessories' torque falls when the engine revs up to pull away" {
   // At 1575.64 rpm, full load is 164.637 Nm, and 2 kW is 12.121.
   found = sample_car().engine_for(4000.0, 2.0, 0, level(0.0, 1.0))
   expect runs_at(found, 1575.64, 152.516 + 12.121)

@@ -19,7 +19,7 @@ test "the driver follows the trace exactly if the engine can" {
   expect speed_reached(3, 20.0, Second { speed: 21.0, grade: 0.0 }) == 21.0
 }
 
-test "or else goes flat out" {
+test "the driver goes flat out if the engine can't follow the trace" {
   // 200 Nm gives 2400 N in fourth. The tires take 98.1 N, and the air 133.4 N at 21.08 m/s.
   expect speed_reached(3, 20.0, Second { speed: 30.0, grade: 0.0 }) is some(speed)
     and 22.168 < speed < 22.169
@@ -45,12 +45,12 @@ test "a gear that pulls hard lugs just below one and a half times idle" {
   expect steady_choice(12.56, grade: 0.06) == 3 and steady_choice(12.57, grade: 0.06) == 4
 }
 
-test "one that pulls lightly lugs just below idle" {
+test "a gear that pulls lightly lugs just below idle" {
   // Fifth turns 800 rpm at 8.378 m/s.
   expect steady_choice(8.37, grade: 0.0) == 3 and steady_choice(8.38, grade: 0.0) == 4
 }
 
-test "between the two, it lugs just above half of full load, accessories included" {
+test "a gear near idle lugs just above half of full load, accessories included" {
   // At 10 m/s, fifth turns 954.9 rpm, where half load is 56.46 Nm. The level road takes 14.23 Nm,
   // each 1% of grade 10.9 more, and each kW 10.
   expect steady_choice(10.0, grade: 0.038) == 4 and steady_choice(10.0, grade: 0.039) == 3
@@ -173,7 +173,7 @@ test "no speed that the gear can reach is nearer to the trace, with any engine" 
   expect_flat_out(Driver { car: vehicle, payload_kg: F64(rng.below(1000)) }, edit rng)
 }
 
-test "nor with any accessories" (seed: u64) {
+test "no speed that the gear can reach is nearer to the trace, with any accessories" (seed: u64) {
   var rng = random.new(seed)
   vehicle = car.Car(samples.specs, ragged_engine(edit rng))
   accessory_kw = 100.0 * rng.float().powi(2)

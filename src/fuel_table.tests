@@ -67,7 +67,7 @@ test "the engine revs up only as far as the torque needs" {
 }
 
 // 30 kW is 286.5 Nm at 1000 rpm, and 57.3 at 5000. Between them, at 2393.7, it leaves 110.63.
-test "it can rev up to a speed between two sweeps that are both too weak" {
+test "the engine can rev up to a speed between two sweeps that are both too weak" {
   table = parse(header + "1000,0,1\n1000,300,2\n5000,0,3\n5000,100,4\n")
   expect table.read_revving_up(1000.0, 110.6, 30.0) is some(found) and 2350.0 < found.rpm < 2393.7
   expect table.read_revving_up(1000.0, 110.7, 30.0) is none

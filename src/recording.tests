@@ -16,7 +16,7 @@ test "a line through exactly 3 km/h is moving there" {
   expect read_track(header + "0,{3 * gap},0\n{gap},0,0\n", 600, 180).speeds[gap - 1] >= 3.0
 }
 
-test "rows that are barely under 3 km/h aren't, and nor is the line between them" {
+test "rows that are barely under 3 km/h are stopped, and so is the line between them" {
   text = header + "0,2.9999999999999996,0\n3,2.9999999999999996,0\n"
   expect read_track(text, 1, 2).speeds == [0.0, 0.0, 0.0, 0.0]
 }

@@ -41,7 +41,7 @@ pub fn sample_car() -> Car { car_with(specs) }
 type Kilograms = Int where 500 <= it <= 6000
 type Tenths = Int where 1 <= it <= 9
 type GearCount = Int where 1 <= it <= 7
-type Pause = Int where 0 <= it <= 8
+pub type Pause = Int where 0 <= it <= 8
 
 // A generated car that could be on the road. Most generated `Specs` can't move, or never run out of
 // power. Each `Tenths` places a figure in its usual range.
@@ -94,6 +94,7 @@ pub fn route_of(samples: [(Int, Int, Int)]) -> Trace {
   }
 }
 
+pub type StartKmh = Int where 0 <= it <= 100
 type LegSeconds = Int where 1 <= it <= 25
 type LegKmh = Int where 0 <= it <= 140
 type LegGrade = Int where -25 <= it <= 25

@@ -1,16 +1,15 @@
 import math { tau }
 import ./car { Car }
-import ./samples { Design, Leg, route_of, route_through, sample_car }
+import ./samples { Design, Leg, StartKmh, route_of, route_through, sample_car }
 
-type StartKmh = Int where 0 <= it <= 100
-type LoadKg = Int where 0 <= it <= 3000
+type HeavyPayloadKg = Int where 0 <= it <= 3000
 
 // The sample car weighs 1500 kg with this.
-const payload_kg = 500.0
+const usual_payload_kg = 500.0
 
 fn driven(route: Trace) -> (Totals, List<Step>) {
   vehicle = sample_car()
-  loaded = Driver { car: vehicle, payload_kg }
+  loaded = Driver { car: vehicle, payload_kg: usual_payload_kg }
   steps = trip.drive(loaded, route, 1000.0).steps
   (add_up(loaded, route, steps), steps)
 }
@@ -53,26 +52,26 @@ test "each change of gear is counted" {
 
 test "the energy adds up for any car, payload and route" (
   design: Design,
-  load: LoadKg,
+  payload_kg: HeavyPayloadKg,
   start_kmh: StartKmh,
   legs: List<Leg>,
 ) {
-  expect_energy_adds_up(design.car(), F64(load), route_through(start_kmh, legs))
+  expect_energy_adds_up(design.car(), F64(payload_kg), route_through(start_kmh, legs))
 }
 
 test "the energy adds up on any route" (start_kmh: StartKmh, legs: List<Leg>) {
-  expect_energy_adds_up(sample_car(), payload_kg, route_through(start_kmh, legs))
+  expect_energy_adds_up(sample_car(), usual_payload_kg, route_through(start_kmh, legs))
 }
 
-fn expect_energy_adds_up(vehicle: Car, load_kg: F64, route: Trace) {
-  loaded = Driver { car: vehicle, payload_kg: load_kg }
+fn expect_energy_adds_up(vehicle: Car, payload_kg: F64, route: Trace) {
+  loaded = Driver { car: vehicle, payload_kg }
   steps = trip.drive(loaded, route, 1000.0).steps
   energy = add_up(loaded, route, steps).energy
   expect is_close(energy.spent(), energy.engine + energy.descents + energy.momentum)
   expect [energy.air, energy.tires, energy.climbing, energy.brakes].all(part => part >= 0.0)
 
   specs = vehicle.specs
-  mass = specs.mass_kg + load_kg
+  mass = specs.mass_kg + payload_kg
   end_speed = steps.last()?.speed else panic("any car drives the first, level second")
   kinetic = mass / 2.0 * (route.start_speed.powi(2) - end_speed.powi(2))
   expect (energy.momentum - kinetic).abs() < 1e-3

@@ -1,10 +1,9 @@
 import math { tau }
 import random
-import ./samples { Design, Leg, car_with, route_of, route_through, sample_car }
+import ./samples { Design, Leg, Pause, StartKmh, car_with, route_of, route_through, sample_car }
 import ./trace { Second }
 
-type Pause = Int where 0 <= it <= 8
-type GearCount = Int where 1 <= it <= 5
+type SampleGearCount = Int where 1 <= it <= 5
 type Gear = Int where 0 <= it <= 4
 type Push = Int where -4 <= it <= 8
 type Slope = Int where -10 <= it <= 10
@@ -70,7 +69,7 @@ test "a car may come to a stop when the trace does" {
 test "any car keeps the shift rules on any route" (
   legs: List<Leg>,
   pause: Pause,
-  gears: GearCount,
+  gears: SampleGearCount,
 ) {
   ratios = copy samples.specs.gear_ratios[..gears]
   vehicle = car_with(Specs { ..samples.specs, gear_ratios: ratios, min_shift_seconds: pause })
@@ -121,7 +120,7 @@ test "a car keeps up with any trace that it could have made" (whims: List<Whim>,
   expect follows_own_trace(whims, pause)
 }
 
-test "a trace that a driver without foresight fell behind on" {
+test "a car keeps up with a trace that a driver without foresight fell behind on" {
   gears: [Gear] = [0, 0, 0, 1, 0, 0, 2, 0, 0, 3, 0, 0, 0, 0, 0, 3, 0, 0, 2, 0, 0, 3]
   pushes: [Push] = [3, 0, 0, 4, 1, 4, -2, 1, 3, 2, 2, 0, 0, 0, 0, 1, 2, 2, -3, 3, 0, 1]
   whims = List.filled_by(22, at => Whim { gear: gears[at], push: pushes[at], grade_percent: 0 })
@@ -148,7 +147,7 @@ test "a car isn't flagged if other shifts would keep it within the tolerance" {
   expect sample_trip(0.0, route).shortfall is none
 }
 
-test "nor if other shifts would cover enough of the distance" {
+test "a car isn't flagged if other shifts would cover enough of the distance" {
   expect sample_trip(0.0, level_route([39, 58, 59, 59])).shortfall is none
 }
 
@@ -209,14 +208,16 @@ test "a car gets as far as the best of all legal shifts, and no further" (seed: 
   expect_best_of_all_shifts(edit rng, accessory_kw: 0.0)
 }
 
-test "so does one with accessories, whether or not it can idle with them" (seed: u64) {
+test "a car with accessories gets as far as the best legal shifts, even if it can't idle" (
+  seed: u64,
+) {
   var rng = random.new(seed)
   accessory_kw = 16.0 * rng.float()
   expect_best_of_all_shifts(edit rng, accessory_kw)
 }
 
 // Only the lowest gears can move the car here, if any can.
-test "so does one that crawls up a ramp" (seed: u64) {
+test "a car that crawls up a ramp gets as far as the best legal shifts" (seed: u64) {
   var rng = random.new(seed)
   vehicle = car_with(Specs { ..samples.specs, min_shift_seconds: rng.below(5) })
   for _ in 0..10 {
@@ -288,7 +289,7 @@ test "a flag is the one that a search of the whole trace would give" (seed: u64)
   expect_flag_of_whole_search(rng.below(5), payload_kg, route, F64(3 + rng.below(40)))
 }
 
-test "even if the shift that keeps the car within the tolerance comes over a minute earlier" {
+test "a flag is the whole search's, even if the shift that matters comes over a minute earlier" {
   route = route_of([(0, 41, 0), (32, 92, 3), (117, 153, 1)])
   expect_flag_of_whole_search(4, 4000.0, route, 15.0)
 }
@@ -331,7 +332,6 @@ test "the search keeps the slowest attempt of a car that can't idle" {
   expect drive(chilled, route, 7.0).progress() == 6 and furthest(chilled, route, 7.0) == 6
 }
 
-type StartKmh = Int where 0 <= it <= 100
 type TenthsOfKw = Int where 1 <= it <= 1000
 
 // This is worked out in watts, and from the car's speeds, where the code goes by torque.

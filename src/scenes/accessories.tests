@@ -101,7 +101,7 @@ const slowing_log = """
 
   """
 
-test "and while it slows, in gear and then with the clutch open" with scenarios {
+test "the log includes the accessories while the car slows, in gear or not" with scenarios {
   with_study(() => {
     route = Route { name: "Down", trace: "r.csv", payload_kg: 100, accessory_kw: 2.0 }
     write_study([petrol_van], [route])

@@ -3,14 +3,15 @@ import server/scenarios { run_command }
 import ../main { with_study }
 import ../samples { Leg }
 import ./setup {
-  Fleet, LoadKg, Route, drawn_cars, drawn_fuels, write_level_trace, write_study, write_trace,
+  Fleet, LightPayloadKg, Route, drawn_cars, drawn_fuels, write_level_trace, write_study,
+  write_trace,
 }
 
 type Legs = List<Leg> where it.size <= 5
-type StartKmh = Int where 0 <= it <= 60
+type TownKmh = Int where 0 <= it <= 60
 
 // The legs are tamed, so that some cars keep up and some don't.
-fn write_legs(start_kmh: StartKmh, legs: Legs) {
+fn write_legs(start_kmh: TownKmh, legs: Legs) {
   var rows = "0,{start_kmh},0\n1,{start_kmh},0\n"
   var time = 1, kmh = Int(start_kmh)
   for leg in legs {
@@ -37,7 +38,7 @@ data Logged {
   seconds_behind: Int,
 }
 
-fn read_log(name: Str, start_kmh: StartKmh, tolerance_kmh: Int) -> Logged {
+fn read_log(name: Str, start_kmh: TownKmh, tolerance_kmh: Int) -> Logged {
   printed = run_command("fleet --log {name} --on r")
   expect printed.exit_code == 0
 
@@ -69,8 +70,8 @@ fn listed_under(heading: Str, report: Str) -> List<Text> {
 // The proofs end before printing. Each allowance is for the places that a figure is printed to.
 fn expect_report_agrees_with_logs(
   fleet: Fleet,
-  payload_kg: LoadKg,
-  start_kmh: StartKmh,
+  payload_kg: LightPayloadKg,
+  start_kmh: TownKmh,
   tolerance_kmh: Int,
   accessory_kw: F64? = none,
 ) {
@@ -132,8 +133,8 @@ fn expect_report_agrees_with_logs(
 
 test "each car's rows in the report agree with its own log" (
   fleet: Fleet,
-  payload_kg: LoadKg,
-  start_kmh: StartKmh,
+  payload_kg: LightPayloadKg,
+  start_kmh: TownKmh,
   legs: Legs,
 ) with scenarios {
   with_study(() => {
@@ -142,14 +143,14 @@ test "each car's rows in the report agree with its own log" (
   })
 }
 
-type TenthsOfKw = Int where 1 <= it <= 150
+type ModestTenthsOfKw = Int where 1 <= it <= 150
 
 // The generated cars can idle with 8 to 15 kW.
-test "so do those of cars with accessories" (
+test "the report agrees with the logs of cars with accessories" (
   fleet: Fleet,
-  payload_kg: LoadKg,
-  tenths: TenthsOfKw,
-  start_kmh: StartKmh,
+  payload_kg: LightPayloadKg,
+  tenths: ModestTenthsOfKw,
+  start_kmh: TownKmh,
   legs: Legs,
 ) with scenarios {
   with_study(() => {
@@ -168,10 +169,10 @@ test "so do those of cars with accessories" (
 type JumpKmh = Int where 5 <= it <= 25
 
 // Most cars fall behind at the jump, and the tolerance lets them catch up.
-test "so do those of cars that lag, which pay for the distance that they skip" (
+test "the report agrees with the logs of cars that lag, which pay for the distance that they skip" (
   fleet: Fleet,
-  payload_kg: LoadKg,
-  start_kmh: StartKmh,
+  payload_kg: LightPayloadKg,
+  start_kmh: TownKmh,
   jump: JumpKmh,
 ) with scenarios {
   with_study(() => {

@@ -3,7 +3,8 @@ import server/scenarios { CommandResult, run_command, write_file }
 import ../main { with_study }
 import ../samples { DrawnFixes }
 import ./setup {
-  Fleet, LoadKg, Route, city, drawn_cars, drawn_fuels, refusal, write_recording, write_study,
+  Fleet, LightPayloadKg, Route, city, drawn_cars, drawn_fuels, refusal, write_recording,
+  write_study,
 }
 
 const cleaned_van = """
@@ -81,7 +82,7 @@ const cleaned_crest = """
 
   """
 
-test "its grades leave out a spike in the heights, and the drift at a stop" with scenarios {
+test "the cleaned grades leave out a spike in the heights, and the drift at a stop" with scenarios {
   with_study(() => {
     write_study([city], [Route { name: "Crest", recording: "crest.csv" }])
     write_recording(
@@ -122,7 +123,8 @@ const cleaned_calls = """
 
   """
 
-test "it closes up the stops that are parked by the route's own limit" with scenarios {
+test "the cleaned trace closes up the stops that are parked by the route's own limit"
+    with scenarios {
   with_study(() => {
     calls = Route {
       name: "Calls",
@@ -184,7 +186,7 @@ type LooseKmh = Int where 0 <= it <= 90
 // The saved trace has no parked time, so this also shows that none counts between shifts.
 test "the cleaned CSV gives its recording's report and logs, apart from the times" (
   fleet: Fleet,
-  payload_kg: LoadKg,
+  payload_kg: LightPayloadKg,
   fixes: DrawnFixes,
   tolerance_kmh: LooseKmh,
 ) with scenarios {

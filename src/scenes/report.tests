@@ -88,7 +88,7 @@ test "a route that never moves has a cost, but no fuel per distance" with scenar
   })
 }
 
-test "nor has one that moves less than a meter, where the figure could overflow" with scenarios {
+test "a route of less than a meter has no fuel per distance, which could overflow" with scenarios {
   with_study(() => {
     write_trace("level.csv", "0,1e-310,0\n60,1e-310,0\n")
     expect run_command("fleet").stdout.lines()[4].words().get(5) == "-"

@@ -52,7 +52,7 @@ const example_fuels = Fuels {
 }
 
 pub type Fleet = List<Design> where 1 <= it.size <= 3
-pub type LoadKg = Int where 0 <= it <= 1000
+pub type LightPayloadKg = Int where 0 <= it <= 1000
 
 pub const drawn_fuels = Fuels {
   petrol: Fuel { price_per_liter: 2.0, kg_per_liter: 0.75 },
