@@ -119,13 +119,8 @@ test "the driver doesn't brake into a gear that would overrev" {
   expect choice(none, 30.0, level([18.0, 6.0, 0.0])) != 0
 }
 
-// Its torque jumps at 1500 rpm, so a gear can reach speeds above some that it can't.
-const turbo_engine = "rpm,torque_nm,fuel_g_per_s\n"
-  + "800,0,0.1\n800,60,0.5\n1500,0,0.2\n1500,60,1\n"
-  + "1700,0,0.2\n1700,300,3\n6000,0,1\n6000,300,12\n"
-
 test "flat out is the fastest that the gear can go, even past a flat spot" {
-  vehicle = car.Car(samples.specs, fuel_table.parse(turbo_engine))
+  vehicle = car.Car(samples.specs, fuel_table.parse(samples.turbo_engine))
   wanted = Second { speed: each(11.5, 12.0, 14.0, 17.0), grade: 0.0 }
 
   // 300 Nm gives 7200 N in second. The tires take 98.1 N, and the air 17.1 N at 7.54 m/s.

@@ -16,6 +16,11 @@ pub const diesel_engine = "rpm,torque_nm,fuel_g_per_s\n"
   + "1800,0,0.3\n1800,150,1.7\n1800,320,3.5\n"
   + "4500,0,1.1\n4500,170,5.4\n"
 
+// Its torque jumps at 1500 rpm, so a gear can reach speeds above some that it can't.
+pub const turbo_engine = "rpm,torque_nm,fuel_g_per_s\n"
+  + "800,0,0.1\n800,60,0.5\n1500,0,0.2\n1500,60,1\n"
+  + "1700,0,0.2\n1700,300,3\n6000,0,1\n6000,300,12\n"
+
 pub const specs = Specs {
   name: "Sample",
   mass_kg: 1000.0,

@@ -1,6 +1,8 @@
 // A fridge or air conditioning: what it costs, and what it does to the log and the flags.
-import server/scenarios { CommandResult, run_command }
+import server/scenarios { CommandResult, run_command, write_file }
+import ../car
 import ../main { with_study }
+import ../samples
 import ./setup {
   Route, city, costs_in, diesel_van, estate, petrol_van, refusal, write_level_trace,
   write_recording, write_study, write_trace,
@@ -42,14 +44,14 @@ test "a fridge can change which van is cheapest, and a load of 0 is no load" wit
       Route {
         name: "Chilled",
         trace: "r.csv",
-        payload_kg: 200,
+        payload_kg: 200.0,
         accessory_kw: 1.5,
         trips_per_year: 2000,
       },
       Route {
         name: "Dry",
         trace: "r.csv",
-        payload_kg: 200,
+        payload_kg: 200.0,
         accessory_kw: each(0.0, -0.0, none),
         trips_per_year: 2000,
       },
@@ -79,7 +81,7 @@ const pulling_log = """
 
 test "the log includes the accessories, at a stop and while the car pulls" with scenarios {
   with_study(() => {
-    route = Route { name: "Away", trace: "r.csv", payload_kg: 100, accessory_kw: 2.0 }
+    route = Route { name: "Away", trace: "r.csv", payload_kg: 100.0, accessory_kw: 2.0 }
     write_study([petrol_van], [route])
     write_level_trace("r.csv", [(0, 0.0), (2, 0.0), (10, 16.0), (12, 16.0)])
     expect run_command(`fleet --log "Petrol van" --on Away`)
@@ -103,7 +105,7 @@ const slowing_log = """
 
 test "the log includes the accessories while the car slows, in gear or not" with scenarios {
   with_study(() => {
-    route = Route { name: "Down", trace: "r.csv", payload_kg: 100, accessory_kw: 2.0 }
+    route = Route { name: "Down", trace: "r.csv", payload_kg: 100.0, accessory_kw: 2.0 }
     write_study([petrol_van], [route])
     speeds = [40.0, 40.0, 39.3, 37.7, 35.4, 26.0, 14.0, 5.0, 0.0, 0.0]
     write_level_trace("r.csv", List.filled_by(speeds.size, time => (time, speeds[time])))
@@ -141,11 +143,11 @@ const seasons_report = """
 test "air conditioning costs fuel, but no energy at the wheels" with scenarios {
   with_study(() => {
     routes: List<Route> = [
-      Route { name: "Spring", trace: "r.csv", payload_kg: 60, trips_per_year: 1000 },
+      Route { name: "Spring", trace: "r.csv", payload_kg: 60.0, trips_per_year: 1000 },
       Route {
         name: "Summer",
         trace: "r.csv",
-        payload_kg: 60,
+        payload_kg: 60.0,
         accessory_kw: 3.0,
         trips_per_year: 1000,
       },
@@ -174,7 +176,7 @@ test "a recording's accessories cost nothing while it's parked" with scenarios {
     calls = Route {
       name: "Calls",
       recording: "calls.csv",
-      payload_kg: 300,
+      payload_kg: 300.0,
       accessory_kw: 2.5,
       trips_per_year: 1500,
     }
@@ -194,7 +196,7 @@ test "an accessory load that's out of range is refused" with scenarios {
     chilled = Route {
       name: "Chilled",
       trace: "r.csv",
-      payload_kg: 200,
+      payload_kg: 200.0,
       accessory_kw: each(-0.5, 100.5),
       trips_per_year: 2000,
     }
@@ -209,7 +211,7 @@ test "an accessory load that's out of range is refused" with scenarios {
 test "a van that can't run the accessories at a stop is flagged, and the rest ranked"
     with scenarios {
   with_study(() => {
-    route = Route { name: "Frozen", trace: "r.csv", payload_kg: 100, accessory_kw: 5.1 }
+    route = Route { name: "Frozen", trace: "r.csv", payload_kg: 100.0, accessory_kw: 5.1 }
     write_study([petrol_van, diesel_van], [route])
     write_slow_round()
     found = run_command("fleet")
@@ -222,7 +224,7 @@ fn write_hill_start(accessory_kw: F64) {
   route = Route {
     name: "Hill",
     trace: "r.csv",
-    payload_kg: 350,
+    payload_kg: 350.0,
     accessory_kw,
     trips_per_year: 1000,
   }
@@ -260,5 +262,79 @@ test "the engine revs up only until it covers the wheels and the fridge" with sc
     write_hill_start(4.0)
     expect run_command(`fleet --log "City 1.0" --on Hill`)
       == CommandResult { stdout: hill_start_log }
+  })
+}
+
+const trunk_report = """
+  == Drops ==
+  1.6 km in 2.5 min, carrying 150 kg, 6 kW of accessories, 1,000 trips a year
+
+  Rank  Car                Cost/year  Extra  L/year  L/100 km  At stops  Shifts
+     1  Estate 1.6 diesel     204.89  +0.00   114.5      7.17        2%      10
+
+  kWh/trip                 Air      Tires   Climbing     Brakes  =  Engine  Descents  Momentum
+  Estate 1.6 diesel  0.03  23%  0.06  51%  0.00   0%  0.03  26%  =    0.12      0.00      0.00
+
+  Can't keep up, so not ranked:
+    City 1.0: at 1 s it stalls
+
+
+  == Trunk ==
+  11.1 km in 8.3 min, carrying 150 kg, 6 kW of accessories, 1,000 trips a year
+
+  Rank  Car                Cost/year    Extra  L/year  L/100 km  At stops  Shifts
+     1  Estate 1.6 diesel   1,066.01    +0.00   595.5      5.36        0%       0
+     2  City 1.0            1,360.63  +294.62   791.1      7.12        0%       0
+
+  kWh/trip                 Air      Tires   Climbing     Brakes  =  Engine  Descents  Momentum
+  Estate 1.6 diesel  0.58  57%  0.44  43%  0.00   0%  0.00   0%  =    1.01      0.00      0.00
+  City 1.0           0.63  64%  0.35  36%  0.00   0%  0.00   0%  =    0.99      0.00      0.00
+
+  """
+
+test "a car that can't idle with its load is still ranked on a route with no stop" with scenarios {
+  with_study(() => {
+    drops = Route {
+      name: "Drops",
+      trace: "drops.csv",
+      payload_kg: 150.0,
+      accessory_kw: 6.0,
+      trips_per_year: 1000,
+    }
+
+    write_study([city, estate], [drops, Route { ..drops, name: "Trunk", trace: "trunk.csv" }])
+    write_level_trace("drops.csv", [(0, 0.0), (5, 0.0), (35, 50.0), (120, 50.0), (150, 0.0)])
+    write_level_trace("trunk.csv", [(0, 80.0), (500, 80.0)])
+    expect run_command("fleet") == CommandResult { stdout: trunk_report }
+  })
+}
+
+const turbo_log = """
+  time_s,trace_kmh,speed_kmh,grade_percent,gear,rpm,torque_nm,fuel_g
+  1,36.50,36.50,0.00,2,1436,22.6,0.4787
+  2,36.50,36.50,0.00,2,1436,22.6,0.4787
+  3,52.00,50.18,0.00,2,1705,300.0,3.0114
+  4,52.00,52.00,0.00,2,2010,58.7,0.9213
+  5,52.00,52.00,0.00,2,2046,21.6,0.5134
+  6,52.00,52.00,0.00,2,2046,21.6,0.5134
+  7,52.00,52.00,0.00,2,2046,21.6,0.5134
+  8,52.00,52.00,0.00,2,2046,21.6,0.5134
+
+  """
+
+test "a car with accessories goes flat out past a flat spot in its torque" with scenarios {
+  with_study(() => {
+    turbo = car.Specs {
+      ..estate,
+      name: "Turbo",
+      mass_kg: 1000.0,
+      gear_ratios: [6.0, 1.26],
+      fuel_table: "turbo.csv",
+    }
+
+    write_study([turbo], [Route { name: "Away", trace: "away.csv", accessory_kw: 2.0 }])
+    write_file("fleet/turbo.csv", samples.turbo_engine)
+    write_level_trace("away.csv", [(0, 36.5), (2, 36.5), (3, 52.0), (8, 52.0)])
+    expect run_command("fleet --log Turbo --on Away") == CommandResult { stdout: turbo_log }
   })
 }

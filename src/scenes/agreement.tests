@@ -75,7 +75,14 @@ fn expect_report_agrees_with_logs(
   tolerance_kmh: Int,
   accessory_kw: F64? = none,
 ) {
-  route = Route { name: "r", trace: "r.csv", payload_kg, accessory_kw, trips_per_year: 1000 }
+  route = Route {
+    name: "r",
+    trace: "r.csv",
+    payload_kg: F64(payload_kg),
+    accessory_kw,
+    trips_per_year: 1000,
+  }
+
   write_study(drawn_cars(fleet), [route], tolerance_kmh, drawn_fuels)
   printed = run_command("fleet")
   expect printed.exit_code == 0 and printed.stderr.is_empty()

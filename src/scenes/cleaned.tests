@@ -191,7 +191,7 @@ test "the cleaned CSV gives its recording's report and logs, apart from the time
   tolerance_kmh: LooseKmh,
 ) with scenarios {
   with_study(() => {
-    route = Route { name: "r", payload_kg, trips_per_year: 1000 }
+    route = Route { name: "r", payload_kg: F64(payload_kg), trips_per_year: 1000 }
     logged = Route { ..route, recording: "gps.csv", parked_after_seconds: 2 }
     write_study(drawn_cars(fleet), [logged], tolerance_kmh, drawn_fuels)
     write_file("fleet/gps.csv", samples.recording_csv(7000, fixes))

@@ -1,5 +1,6 @@
 // The driver's choice of gear, as the costs and the log show it.
 import server/scenarios { CommandResult, run_command, write_file }
+import ../car
 import ../main { with_study }
 import ./setup { Route, city, costs_in, estate, write_level_trace, write_study, write_trace }
 
@@ -54,9 +55,37 @@ const town_calls: [u8] = embed "../../example/routes/town.csv"
 
 test "on the example's town calls, the Estate beats the City" with scenarios {
   with_study(() => {
-    route = Route { name: "Town", trace: "r.csv", payload_kg: 60, trips_per_year: 900 }
+    route = Route { name: "Town", trace: "r.csv", payload_kg: 60.0, trips_per_year: 900 }
     write_study([city, estate], [route])
     write_file("fleet/r.csv", town_calls)
     expect costs_in(run_command("fleet").stdout) == ["Estate 1.6 diesel 478.01", "City 1.0 486.93"]
+  })
+}
+
+const slip_road_log = """
+  time_s,trace_kmh,speed_kmh,grade_percent,gear,rpm,torque_nm,fuel_g
+  1,24.00,24.00,0.00,4,960,9.3,0.1411
+  2,24.00,24.00,0.00,1,3309,2.7,0.4231
+  3,24.00,24.00,0.00,1,3309,2.7,0.4231
+  4,28.00,28.00,0.00,1,3585,28.8,1.1226
+  5,32.00,32.00,0.00,1,4137,28.9,1.3411
+  6,42.00,42.00,0.00,1,5102,68.3,3.2274
+  7,52.00,49.07,0.00,2,3378,92.4,2.7512
+  8,52.00,52.00,0.00,2,3749,42.8,1.5516
+  9,52.00,52.00,0.00,2,3858,7.6,0.6601
+  10,52.00,52.00,0.00,5,1717,17.2,0.3580
+  11,52.00,52.00,0.00,5,1717,17.2,0.3580
+  12,52.00,52.00,0.00,5,1717,17.2,0.3580
+  13,52.00,52.00,0.00,5,1717,17.2,0.3580
+
+  """
+
+test "the log of a car that the search saves has the search's early shift" with scenarios {
+  with_study(() => {
+    route = Route { name: "Slip road", trace: "slip.csv", payload_kg: 100.0 }
+    write_study([car.Specs { ..city, min_shift_seconds: 3 }], [route])
+    write_level_trace("slip.csv", [(0, 24.0), (3, 24.0), (5, 32.0), (7, 52.0), (13, 52.0)])
+    expect run_command(`fleet --log "City 1.0" --on "Slip road"`)
+      == CommandResult { stdout: slip_road_log }
   })
 }

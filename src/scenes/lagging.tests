@@ -2,7 +2,7 @@
 import server/scenarios { CommandResult, run_command }
 import ../car
 import ../main { with_study }
-import ./setup { Route, city, write_level_trace, write_study }
+import ./setup { Route, city, diesel_van, petrol_van, write_level_trace, write_study }
 
 fn city_with_drag(drag_coefficient: F64) -> car.Specs {
   car.Specs { ..city, name: "City {drag_coefficient}", drag_coefficient }
@@ -89,5 +89,31 @@ test "the log of a car that lags is the trip as it was driven" with scenarios {
         + "1,163.50,163.43,0.00,5,5397,84.0,4.2726\n2,163.50,163.35,0.00,5,5394,84.1,4.2713\n"
         + "3,163.50,163.29,0.00,5,5392,84.1,4.2701\n4,163.50,163.22,0.00,5,5390,84.1,4.2689\n",
     }
+  })
+}
+
+const merging_report = """
+  == Merge ==
+  1.8 km in 2.3 min, carrying 200 kg, 1,000 trips a year
+
+  Rank  Car         Cost/year  Extra  L/year  L/100 km  At stops  Shifts
+     1  Diesel van     196.00  +0.00   109.5      5.99        0%       0
+     2  Petrol van     203.96  +7.96   118.6      6.49        0%       0
+
+  kWh/trip          Air      Tires   Climbing     Brakes  =  Engine  Descents  Momentum
+  Diesel van  0.03  32%  0.07  68%  0.00   0%  0.00   0%  =    0.14      0.00     -0.03
+  Petrol van  0.04  39%  0.06  61%  0.00   0%  0.00   0%  =    0.12      0.00     -0.02
+
+  Lags a little, so costed for the whole distance:
+    Petrol van: it covers 1824.8 m, and the trace covers 1827.8
+
+  """
+
+test "a study's wider tolerance ranks a van that falls behind as it merges" with scenarios {
+  with_study(() => {
+    route = Route { name: "Merge", trace: "merge.csv", payload_kg: 200.0, trips_per_year: 1000 }
+    write_study([petrol_van, diesel_van], [route], tolerance_kmh: 9)
+    write_level_trace("merge.csv", [(0, 30.0), (20, 30.0), (22, 50.0), (140, 50.0)])
+    expect run_command("fleet") == CommandResult { stdout: merging_report }
   })
 }

@@ -1,7 +1,7 @@
 // One trip, second by second, as --log prints it.
 import server/scenarios { CommandResult, run_command }
 import ../main { with_study }
-import ./setup { refusal, write_trace }
+import ./setup { Route, petrol_van, refusal, write_study, write_trace }
 
 test "a log has a row for each second" with scenarios {
   with_study(() => {
@@ -31,5 +31,28 @@ test "a log needs a car and a route from the study" with scenarios {
 
     alone = run_command(each("fleet --log Light", "fleet --on Hill"))
     expect alone.exit_code == 2 and alone.stderr.contains("--log and --on go together")
+  })
+}
+
+const bank_log = """
+  time_s,trace_kmh,speed_kmh,grade_percent,gear,rpm,torque_nm,fuel_g
+  101,50.00,50.00,0.00,1,3709,9.3,0.6673
+  102,50.00,50.00,0.00,1,3709,9.3,0.6673
+  103,50.00,50.00,4.00,1,3709,34.0,1.3040
+  104,50.00,50.00,12.00,1,3709,82.8,2.7122
+  105,50.00,49.18,16.00,1,3679,92.4,3.0091
+  106,50.00,48.38,16.00,1,3619,92.6,2.9613
+  107,50.00,47.59,16.00,1,3560,92.8,2.9145
+  108,50.00,46.82,16.00,1,3502,93.0,2.8686
+
+  """
+
+test "a log shows a van flat out on a hill, at the trace's own times" with scenarios {
+  with_study(() => {
+    write_study([petrol_van], [Route { name: "Bank", trace: "bank.csv", payload_kg: 600.0 }])
+    write_trace("bank.csv", "100,50,0\n102,50,0\n104,50,16\n130,50,16\n")
+    found = run_command(`fleet --log "PETROL VAN" --on bank`)
+    expect found.exit_code == 0 and found.stdout == bank_log
+    expect found.stderr.contains("at 108 s it does 46.8 km/h")
   })
 }

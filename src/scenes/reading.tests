@@ -1,9 +1,10 @@
-// Reading a trace's file: the gaps between its rows, and its quoted cells.
+// Reading a study's CSV files: the gaps between a trace's rows, quoted cells and spare columns.
 import server/scenarios { CommandResult, run_command, write_file }
+import ../car
 import ../main { with_study }
 import ../samples
 import ./setup {
-  Route, city, costs_in, estate, gap_refusal, refusal, write_level_trace, write_study,
+  Route, city, costs_in, estate, gap_refusal, petrol_van, refusal, write_level_trace, write_study,
 }
 
 test "a logger that was off overnight isn't counted as driving" with scenarios {
@@ -169,5 +170,45 @@ test "a quoted cell within one line is read" with scenarios {
 
     write_typed_study([`"High St, north"`, `""""`, `""`, "", `"The ""Ring"""`, "Depot"])
     expect run_command("fleet") == plain
+  })
+}
+
+test "ditto marks in a fuel table are refused too" with scenarios {
+  with_study(() => {
+    van = car.Specs { ..petrol_van, fuel_table: "turbo.csv" }
+    write_study([van], [Route { name: "Ring", trace: "ring.csv" }])
+    write_level_trace("ring.csv", [(0, 0.0), (30, 40.0)])
+    write_file(
+      "fleet/turbo.csv",
+      "rpm,torque_nm,fuel_g_per_s,source\n800,0,0.1,bench\n800,60,0.5,bench\n3000,0,0.5,maker\n"
+        + "3000,40,1.2,\"\n3000,90,2.4,\"\n6000,0,1,maker\n6000,70,4,maker\n",
+    )
+    expect run_command("fleet")
+      == refusal("turbo.csv: a quoted cell has a line break in it, on line 5")
+  })
+}
+
+const sheet_report = """
+  == Sheet ==
+  2.8 km in 3.8 min, carrying 120.5 kg, 1 trip a year
+
+  Rank  Car                Cost/year  Extra  L/year  L/100 km  At stops  Shifts
+     1  Estate 1.6 diesel       0.27  +0.00     0.2      5.29        0%       8
+
+  kWh/trip                 Air      Tires   Climbing     Brakes  =  Engine  Descents  Momentum
+  Estate 1.6 diesel  0.05  13%  0.11  26%  0.23  55%  0.02   6%  =    0.42      0.00      0.00
+
+  """
+
+test "a spreadsheet's export is driven, with its spare column and its blank line" with scenarios {
+  with_study(() => {
+    route = Route { name: "Sheet", trace: "routes/sheet.csv", payload_kg: 120.5, trips_per_year: 1 }
+    write_study([estate], [route])
+    write_file(
+      "fleet/routes/sheet.csv",
+      "\u{feff}driver, grade_percent, speed_kmh, time_s\r\n"
+        + "A, 0, 0, 0\r\nA, 2, 50, 25\r\n\r\nB, 2, 50, 205\r\nB, 0, 0, 230",
+    )
+    expect run_command("fleet") == CommandResult { stdout: sheet_report }
   })
 }

@@ -49,7 +49,7 @@ const recorded_report = """
 test "a recording's heading gives its parked stops, and a flag gives its own time" with scenarios {
   with_study(() => {
     routes: List<Route> = [
-      Route { name: "Two days", recording: "days.csv", payload_kg: 350, trips_per_year: 440 },
+      Route { name: "Two days", recording: "days.csv", payload_kg: 350.0, trips_per_year: 440 },
       Route { name: "Errand", recording: "errand.csv" },
       Route { name: "By hand", trace: "h.csv" },
     ]

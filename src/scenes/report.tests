@@ -1,7 +1,8 @@
 // The report: its ranking, its energy and its flags.
 import server/scenarios { CommandResult, run_command }
+import ../car
 import ../main { with_study }
-import ./setup { Route, change_study, city, costs_in, estate, write_study, write_trace }
+import ./setup { Route, change_study, city, costs_in, estate, suv, write_study, write_trace }
 
 const expected_report = """
   == Level ==
@@ -58,7 +59,7 @@ test "a car that never moves in a crawl is flagged at its first second" with sce
 
 // A crawl up the depot's ramp, and then a level drive.
 fn write_ramp_study(percent: Int) {
-  route = Route { name: "Ramp", trace: "r.csv", payload_kg: 1000, trips_per_year: 1000 }
+  route = Route { name: "Ramp", trace: "r.csv", payload_kg: 1000.0, trips_per_year: 1000 }
   write_study([city, estate], [route])
   ramp = ["0,0", "2,2.8", "30,2.8", "31,0"].map(row => "{row},{percent}\n").join("")
   level = "32,0,0\n70,50,0\n600,50,0\n630,0,0\n"
@@ -101,5 +102,31 @@ test "a name can't send codes to the terminal" with scenarios {
     change_study(name, `a\u001b[2J`)
     found = run_command("fleet")
     expect found.exit_code == 0 and not found.stdout.contains("\u{1b}")
+  })
+}
+
+const tied_report = """
+  == Ring ==
+  3.3 km in 4.3 min, carrying 80 kg, 700 trips a year
+
+  Rank  Car        Cost/year   Extra  L/year  L/100 km  At stops  Shifts
+     1  Red City      160.39   +0.00    93.2      4.00        2%       8
+     1  Blue City     160.39   +0.00    93.2      4.00        2%       8
+     3  SUV 2.0       223.41  +63.02   129.9      5.57        2%       9
+
+  kWh/trip         Air      Tires   Climbing     Brakes  =  Engine  Descents  Momentum
+  Red City   0.10  38%  0.10  38%  0.03  10%  0.04  14%  =    0.23      0.03      0.00
+  Blue City  0.10  38%  0.10  38%  0.03  10%  0.04  14%  =    0.23      0.03      0.00
+  SUV 2.0    0.13  33%  0.17  43%  0.04  10%  0.06  14%  =    0.36      0.04      0.00
+
+  """
+
+test "cars that tie share a place in the report, and the next place is skipped" with scenarios {
+  with_study(() => {
+    twins = ["Red City", "Blue City"].map(name => car.Specs { ..city, name })
+    route = Route { name: "Ring", trace: "ring.csv", payload_kg: 80.0, trips_per_year: 700 }
+    write_study([suv] + twins, [route])
+    write_trace("ring.csv", "0,0,0\n30,60,1\n200,60,-1\n230,0,0\n260,0,0\n")
+    expect run_command("fleet") == CommandResult { stdout: tied_report }
   })
 }

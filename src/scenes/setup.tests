@@ -6,9 +6,10 @@ import ../car
 import ../samples { Design, recording_header, trace_header }
 
 const petrol_engine: [u8] = embed "../../example/engines/petrol-1.0.csv"
+const suv_engine: [u8] = embed "../../example/engines/petrol-2.0.csv"
 const diesel_engine: [u8] = embed "../../example/engines/diesel-1.6.csv"
 
-// Two of the example's cars.
+// The example's cars.
 pub const city = car.Specs {
   name: "City 1.0",
   mass_kg: 1020.0,
@@ -37,6 +38,20 @@ pub const estate = car.Specs {
   final_drive: 3.65,
   fuel: "diesel",
   fuel_table: "diesel-1.6.csv",
+}
+
+pub const suv = car.Specs {
+  ..city,
+  name: "SUV 2.0",
+  mass_kg: 1650.0,
+  drag_coefficient: 0.35,
+  frontal_area_m2: 2.65,
+  rolling_resistance: 0.011,
+  wheel_radius_m: 0.35,
+  gear_ratios: [3.7, 1.95, 1.3, 1.03, 0.84, 0.68],
+  final_drive: 4.4,
+  idle_rpm: 750.0,
+  fuel_table: "petrol-2.0.csv",
 }
 
 // With one gear each, these leave the driver no choice.
@@ -68,7 +83,7 @@ pub data Route {
   name: Text,
   trace: Text? = none,
   recording: Text? = none,
-  payload_kg: Int = 0,
+  payload_kg: F64 = 0.0,
   accessory_kw: F64? = none,
   trips_per_year: Int = 200,
   longest_gap_seconds: Int? = none,
@@ -90,6 +105,7 @@ pub fn write_study(
   fuels: Fuels = example_fuels,
 ) {
   write_file("fleet/petrol-1.0.csv", petrol_engine)
+  write_file("fleet/petrol-2.0.csv", suv_engine)
   write_file("fleet/diesel-1.6.csv", diesel_engine)
   write_file("fleet/engine.csv", samples.engine)
   write_file("fleet/diesel.csv", samples.diesel_engine)
