@@ -1,7 +1,9 @@
 // A car's physics: the forces against it, and what its engine has to do to overcome them.
 import json { Json }
 import math { tau }
-import ./fuel_table { FuelTable, Reading, accessory_torque }
+import ./accessories { Kilowatts }
+import ./demand { Demand }
+import ./fuel_table { FuelTable, Reading }
 import ./linear
 import ./physics
 import ./rows { BadInput }
@@ -20,7 +22,6 @@ type Ratio = F64 where 0.01 <= it <= 1000.0, "must be 0.01 to 1000"
 type ShiftSeconds = Int where 0 <= it <= 60
 type Ratios = List<Ratio> where is_gearbox(it), "must list the ratios from the largest down"
 pub type Payload = F64 where 0.0 <= it <= 1e6, "must be 0 to 1000000"
-pub type Kilowatts = F64 where 0.0 <= it <= 100.0, "must be 0 to 100"
 pub type Name = Text where not it.is_blank(), "can't be blank"
 
 fn is_gearbox(ratios: [Ratio]) -> Bool {
@@ -126,9 +127,7 @@ pub fn Car.easiest_speeds(
   for losses in [@specs.drivetrain_efficiency, 1.0 / @specs.drivetrain_efficiency] {
     for slope in @table.full_load_slopes() {
       rise = inertia_per_rpm * losses - slope
-      if rise > 0.0 {
-        rpms.push((accessory_torque(accessory_kw, rpm: 1.0) / rise).sqrt())
-      }
+      if rise > 0.0 { rpms.push(accessories.balancing_rpm(accessory_kw, rise)) }
     }
   }
 
@@ -189,8 +188,8 @@ pub fn Car.engine_for(
 
     // The engine drags as hard as its table goes, and the brakes do the rest.
     range = @table.torque_range(rpm) else panic("the speed is between idle and the table's top")
-    extra = accessory_torque(accessory_kw, rpm)
-    proof physics.extra_is_in_range(accessory_kw, rpm)
+    extra = accessories.torque_at(accessory_kw, rpm)
+    proof physics.accessory_torque_is_in_range(accessory_kw, rpm)
     torque = lossless_torque * @specs.drivetrain_efficiency + extra
     prove identical(extra, physics.torque_of(accessory_kw, rpm))
     prove if accessory_kw == 0.0 { extra == 0.0 }
@@ -203,10 +202,13 @@ pub fn Car.engine_for(
   prove torque >= 0.0
   may_slip_clutch = gear == 0 or is_too_slow
   if may_slip_clutch {
-    return @table.read_revving_up(max(rpm, @idle.rpm), torque, accessory_kw)
+    return Demand { wheel_torque: torque, accessory_kw }.read_revving_up(
+      @table,
+      max(rpm, @idle.rpm),
+    )
   }
 
-  @table.read_with(rpm, torque, accessory_kw)
+  Demand { wheel_torque: torque, accessory_kw }.read_at(@table, rpm)
 }
 
 // Whether `engine_for` has an answer. This is far quicker for a pull, since it works out neither
@@ -237,8 +239,11 @@ pub fn Car.can_make(
   prove 0.0 < @meters_per_radian(gear) <= 1e6 and force.abs() <= 1e10
   prove torque >= 0.0
   if @overrevs(gear, max(motion.from, motion.to)) or rpm > @table.highest_rpm() { return false }
-  if gear > 0 and not (rpm < @idle.rpm) { return @table.has_both(rpm, torque, accessory_kw) }
-  @table.can_rev_up(max(rpm, @idle.rpm), torque, accessory_kw)
+  if gear > 0 and not (rpm < @idle.rpm) {
+    return Demand { wheel_torque: torque, accessory_kw }.is_met_at(@table, rpm)
+  }
+
+  Demand { wheel_torque: torque, accessory_kw }.is_met_revving_up(@table, max(rpm, @idle.rpm))
 }
 
 // It's none if the accessories take more than the engine has at idle.
@@ -250,7 +255,7 @@ pub fn Car.idling(self, accessory_kw: Kilowatts) -> Reading? {
   }
 
   if accessory_kw == 0.0 { return @idle }
-  @table.read(@idle.rpm, accessory_torque(accessory_kw, @idle.rpm))
+  @table.read(@idle.rpm, accessories.torque_at(accessory_kw, @idle.rpm))
 }
 
 // How far the car moves for each radian that the engine turns.

@@ -1,5 +1,6 @@
 // What a driver does in one second: which gear they'd like, and how fast they get in it.
-import ./car { Car, Kilowatts, Motion, Payload }
+import ./accessories { Kilowatts }
+import ./car { Car, Motion, Payload }
 import ./fuel_table { Reading }
 import ./linear
 import ./physics

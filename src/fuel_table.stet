@@ -3,10 +3,7 @@
 part proofs/fuel_table
 
 import csv
-import math { pi }
-import ./car { Kilowatts }
 import ./linear { blend, fraction_of }
-import ./physics
 import ./rows { BadInput }
 
 pub type Rpm = F64 where 1.0 <= it <= 100_000.0, "must be 1 to 100000"
@@ -14,15 +11,15 @@ type Torque = F64 where -100_000.0 <= it <= 100_000.0, "must be -100000 to 10000
 type Rate = F64 where 0.0 <= it <= 1000.0, "must be 0 to 1000"
 
 // Torque is in newton-meters, and is negative when the wheels turn the engine.
-data Point is csv.Csv { rpm: Rpm, torque_nm: Torque, fuel_g_per_s: Rate }
+pub data Point is csv.Csv { rpm: Rpm, torque_nm: Torque, fuel_g_per_s: Rate }
 
 // The points that were measured at one engine speed.
-type Sweep { rpm: Rpm, points: List<Point> }
+pub type Sweep { pub readonly rpm: Rpm, points: List<Point> }
   where points.size >= 2,
     every i in 1..points.size { points[i - 1].torque_nm < points[i].torque_nm },
     points[0].torque_nm <= 0.0 < points[points.size - 1].torque_nm
 
-pub type FuelTable { sweeps: List<Sweep> }
+pub type FuelTable { pub readonly sweeps: List<Sweep> }
   where sweeps.size >= 2, every i in 1..sweeps.size { sweeps[i - 1].rpm < sweeps[i].rpm }
 
 pub data TorqueRange { least: linear.Value, most: linear.Value }
@@ -70,7 +67,7 @@ pub fn FuelTable.full_load_slopes(self) -> List<F64> {
   List.filled_by(@sweeps.size - 1, at => full_load_slope(@sweeps[at], @sweeps[at + 1]))
 }
 
-fn full_load_slope(slow: Sweep, fast: Sweep) -> F64 {
+pub fn full_load_slope(slow: Sweep, fast: Sweep) -> F64 {
   (fast.most_torque() - slow.most_torque()) / (fast.rpm - slow.rpm)
 }
 
@@ -110,128 +107,9 @@ pub fn FuelTable.read(self, rpm: F64, torque: F64) -> Reading? {
   Reading { rpm, torque, grams_per_second: rate }
 }
 
-// Like `read`, but adds the torque that the accessories take at this speed.
-pub fn FuelTable.read_with(self, rpm: F64, torque: F64, accessory_kw: Kilowatts) -> Reading? {
-  claim if result is some(reading) {
-    identical(reading.rpm, rpm)
-      and reading.torque == torque + physics.torque_of(accessory_kw, rpm)
-      and @backs(reading)
-  }
-
-  claim (result is not none) == @covers_both(rpm, torque, accessory_kw)
-
-  @read(rpm, torque + accessory_torque(accessory_kw, rpm))
-}
-
-// Like `read_with`, but raises the speed as far as it takes to make both torques.
-pub fn FuelTable.read_revving_up(self, rpm: Rpm, torque: F64, accessory_kw: Kilowatts) -> Reading? {
-  claim if result is some(reading) {
-    @revs_up_to(rpm, torque, accessory_kw, reading.rpm)
-      and reading.torque == torque + physics.torque_of(accessory_kw, reading.rpm)
-      and @backs(reading)
-  }
-
-  claim if torque >= 0.0 {
-    (result is not none)
-      == (@covers_both(rpm, torque, accessory_kw) or @reaches_above(rpm, torque, accessory_kw))
-  }
-
-  if @read_with(rpm, torque, accessory_kw) is some(reading) { return reading }
-  enough = try @find_enough_rpm(rpm, torque, accessory_kw)
-  raised = linear.find_edge(enough, rpm, faster => @has_both(faster, torque, accessory_kw))
-  proof stops_at_the_edge(self, rpm, torque, accessory_kw, enough, raised)
-  @read_with(raised, torque, accessory_kw)
-}
-
-// Whether `read_with` has an answer.
-pub fn FuelTable.has_both(self, rpm: F64, torque: F64, accessory_kw: Kilowatts) -> Bool {
-  claim result == @covers_both(rpm, torque, accessory_kw)
-
-  range = @torque_range(rpm) else return false
-  range.least <= torque + accessory_torque(accessory_kw, rpm) <= range.most
-}
-
-// Whether `read_revving_up` has one.
-pub fn FuelTable.can_rev_up(self, rpm: Rpm, torque: F64, accessory_kw: Kilowatts) -> Bool {
-  @has_both(rpm, torque, accessory_kw) or @find_enough_rpm(rpm, torque, accessory_kw) is not none
-}
-
-// A speed above `rpm` that makes both torques, in the first band between two sweeps that has one.
-fn FuelTable.find_enough_rpm(self, rpm: Rpm, torque: F64, accessory_kw: Kilowatts) -> Rpm? {
-  claim if result is some(enough) {
-    enough > rpm and if torque >= 0.0 { @covers_both(enough, torque, accessory_kw) }
-  }
-
-  claim (result is not none) == @reaches_above(rpm, torque, accessory_kw)
-
-  for band in 0..@sweeps.size - 1 {
-    invariant every done in 0..band { not @reaches_in(done, rpm, torque, accessory_kw) }
-
-    fast = @sweeps[band + 1]
-    if fast.rpm <= rpm { continue }
-    both = torque + accessory_torque(accessory_kw, fast.rpm)
-    if fast.most_torque() >= both {
-      prove @reaches_in(band, rpm, torque, accessory_kw)
-      proof if torque >= 0.0 { covers_sweep(self, fast, both) }
-      return fast.rpm
-    }
-
-    peak = peak_between(@sweeps[band], fast, accessory_kw) else continue
-    if peak > rpm and @has_both(peak, torque, accessory_kw) {
-      prove @reaches_in(band, rpm, torque, accessory_kw)
-      return peak
-    }
-  }
-
-  none
-}
-
-// The accessories' torque falls as the revs rise. Where full load falls too, the most is to spare
-// at the speed where they fall as fast as each other. It's none if that isn't between these sweeps.
-fn peak_between(slow: Sweep, fast: Sweep, accessory_kw: Kilowatts) -> Rpm? {
-  claim if result is some(peak) { slow.rpm < peak < fast.rpm }
-
-  if accessory_kw == 0.0 or fast.most_torque() >= slow.most_torque() { return none }
-  peak = (accessory_torque(accessory_kw, rpm: 1.0) / -full_load_slope(slow, fast)).sqrt()
-  if slow.rpm < peak < fast.rpm { peak } else { none }
-}
-
-pub fn accessory_torque(accessory_kw: Kilowatts, rpm: F64) -> F64 {
-  accessory_kw * 30_000.0 / pi / rpm
-}
-
 // The engine can run at this speed and torque.
 pub spec fn FuelTable.covers(self, rpm: F64, torque: F64) -> Bool {
   @torque_range(rpm) is some(range) and range.least <= torque <= range.most
-}
-
-// It can make this torque at this speed, and run the accessories too.
-pub spec fn FuelTable.covers_both(self, rpm: F64, torque: F64, kw: Kilowatts) -> Bool {
-  @covers(rpm, torque + physics.torque_of(kw, rpm))
-}
-
-// The engine stays at `rpm` if it can make both torques there, and otherwise only just reaches
-// them.
-pub spec fn FuelTable.revs_up_to(self, rpm: F64, torque: F64, kw: Kilowatts, raised: F64) -> Bool {
-  if @covers_both(rpm, torque, kw) { return raised == rpm }
-  any slower: linear.Value {
-    rpm <= slower <= raised and raised - slower <= 0.001 and not @covers_both(slower, torque, kw)
-  }
-}
-
-// A faster sweep makes both torques, or else a peak between two sweeps does.
-pub spec fn FuelTable.reaches_above(self, rpm: F64, torque: F64, kw: Kilowatts) -> Bool {
-  opaque
-  any band in 0..@sweeps.size - 1 { @reaches_in(band, rpm, torque, kw) }
-}
-
-spec fn FuelTable.reaches_in(self, band: Int, rpm: F64, torque: F64, kw: Kilowatts) -> Bool {
-  slow = @sweeps.get(band) else return false
-  fast = @sweeps.get(band + 1) else return false
-  (fast.rpm > rpm and fast.top().torque_nm >= torque + physics.torque_of(kw, fast.rpm))
-    or (peak_between(slow, fast, kw) is some(peak)
-      and peak > rpm
-      and @covers_both(peak, torque, kw))
 }
 
 // The limits run straight from one sweep to the next. They're none at a speed that isn't between.
@@ -269,7 +147,7 @@ spec fn lies_between(slow: Sweep, fast: Sweep, reading: Reading) -> Bool {
 }
 
 // The sweep's point at full load.
-spec fn Sweep.top(self) -> Point { @points[@points.size - 1] }
+pub spec fn Sweep.top(self) -> Point { @points[@points.size - 1] }
 
 // The fuel on the line from this point to the next, or none if the load isn't between the two.
 spec fn Sweep.rate_above(self, at: Int, load: linear.Fraction) -> Rate? {
@@ -316,7 +194,7 @@ fn range_between(slow: Sweep, fast: Sweep, rpm: Rpm) -> TorqueRange {
 }
 
 fn Sweep.least_torque(self) -> Torque { @points[0].torque_nm }
-fn Sweep.most_torque(self) -> Torque { @points[@points.size - 1].torque_nm }
+pub fn Sweep.most_torque(self) -> Torque { @points[@points.size - 1].torque_nm }
 
 // `load` runs from 0 at the sweep's least torque to 1 at its most.
 fn Sweep.rate_at(self, load: linear.Fraction) -> Rate {

@@ -1,10 +1,7 @@
-import math { tau }
-import random
-
-const header = "rpm,torque_nm,fuel_g_per_s\n"
+pub const header = "rpm,torque_nm,fuel_g_per_s\n"
 
 // The fuel here is a plane, (rpm + 10 * torque) / 1000, which interpolation has to reproduce.
-const plane = header
+pub const plane = header
   + "1000,0,1\n1000,100,2\n"
   + "2000,-40,1.6\n2000,50,2.5\n2000,200,4\n"
   + "4000,-60,3.4\n4000,120,5.2\n"
@@ -58,21 +55,6 @@ test "a plane is reproduced everywhere inside the table" (
     and found.is_near((rpm + 10.0 * torque) / 1000.0, 1e-9)
 }
 
-test "the engine revs up only as far as the torque needs" {
-  table = parse(plane)
-  expect table.read_revving_up(1200.0, 80.0, 0.0)?.rpm == 1200.0
-  expect table.read_revving_up(1000.0, 150.0, 0.0) is some(found) and 1500.0 <= found.rpm < 1500.001
-  expect table.read_revving_up(1000.0, 201.0, 0.0) is none
-  expect table.read_revving_up(3000.0, 190.0, 0.0) is none
-}
-
-// 30 kW is 286.5 Nm at 1000 rpm, and 57.3 at 5000. Between them, at 2393.7, it leaves 110.63.
-test "the engine can rev up to a speed between two sweeps that are both too weak" {
-  table = parse(header + "1000,0,1\n1000,300,2\n5000,0,3\n5000,100,4\n")
-  expect table.read_revving_up(1000.0, 110.6, 30.0) is some(found) and 2350.0 < found.rpm < 2393.7
-  expect table.read_revving_up(1000.0, 110.7, 30.0) is none
-}
-
 test "a faulty table is refused, with the reason" {
   out_of_order = "rows must be in order of rpm and then of torque, with no repeats, on line 3"
   (text, message) = each(
@@ -95,10 +77,10 @@ type Stride = Int where 1 <= it <= 200
 
 // A row of a generated table: how much more torque it has than the row before, and its fuel.
 data Rise { torque: Stride, rate: Figure }
-data Curve { more_rpm: Stride, drag: Figure, drag_rate: Figure, first: Rise, rest: List<Rise> }
+pub data Curve { more_rpm: Stride, drag: Figure, drag_rate: Figure, first: Rise, rest: List<Rise> }
 
 // Neither the torques nor the fuel have to be smooth, or even to rise with the load.
-fn points_of(curves: [Curve]) -> List<Point> {
+pub fn points_of(curves: [Curve]) -> List<Point> {
   var points = List<Point>(), rpm = 500.0
   for curve in curves.first_items(8) {
     rpm += F64(10 * curve.more_rpm)
@@ -114,13 +96,17 @@ fn points_of(curves: [Curve]) -> List<Point> {
   points
 }
 
+pub fn table_of(points: [Point]) -> FuelTable {
+  parse(header + points.map(p => "{p.rpm},{p.torque_nm},{p.fuel_g_per_s}\n").join(""))
+}
+
 test "any table gives back each of its rows, and nothing beyond its outer ones" (
   slowest: Curve,
   next: Curve,
   rest: List<Curve>,
 ) {
   points = points_of([slowest, next] + rest)
-  table = parse(header + points.map(p => "{p.rpm},{p.torque_nm},{p.fuel_g_per_s}\n").join(""))
+  table = table_of(points)
   for point in points {
     expect rate(table, point.rpm, point.torque_nm) is some(found)
       and found.is_near(point.fuel_g_per_s, 1e-9)
@@ -133,30 +119,4 @@ test "any table gives back each of its rows, and nothing beyond its outer ones" 
 
   expect table.torque_range(points[0].rpm - 1e-6) is none
   expect table.torque_range(points[points.size - 1].rpm + 1e-6) is none
-}
-
-// The torque is about the most that some speed has to spare, so that only a few speeds will do.
-test "any engine revs up to the lowest speed that covers the torque and the accessories" (
-  slowest: Curve,
-  next: Curve,
-  rest: List<Curve>,
-  seed: u64,
-) {
-  var rng = random.new(seed)
-  points = points_of([slowest, next] + rest)
-  table = parse(header + points.map(p => "{p.rpm},{p.torque_nm},{p.fuel_g_per_s}\n").join(""))
-  for _ in 0..10 {
-    kw = 100.0 * rng.float().powi(2)
-    start = blend(table.lowest_rpm(), table.highest_rpm(), rng.float().powi(3))
-    speeds = List.filled_by(201, part => blend(start, table.highest_rpm(), F64(part) / 200.0))
-    spares = speeds.map(rpm => {
-      (table.torque_range(rpm)?.most else panic("it's in the table")) - kw * 60_000.0 / tau / rpm
-    })
-
-    torque = max(spares[rng.below(spares.size)] - 1e-6, 0.0)
-    found = table.read_revving_up(start, torque, kw)
-    for at, rpm in speeds {
-      if spares[at] >= torque + 1e-9 { expect found is some(reading) and reading.rpm <= rpm + 1e-3 }
-    }
-  }
 }

@@ -1,10 +1,13 @@
-// The model that the claims hold a car to. It's never built, and it shares no formula or constant
-// with the code that it checks, so keep the two apart.
+// The model that the claims hold a car to. It's never built, and it has its own copy of each
+// formula and constant, so keep it apart from the code that it checks. All that it takes from that
+// code is a fuel table's edges and readings, which have their own claims in fuel_table.stet.
 part proofs/physics
 
 import math { pi, tau }
-import ./car { Car, Forces, Kilowatts, Motion, Payload, Specs }
-import ./fuel_table { Reading }
+import ./accessories { Kilowatts }
+import ./car { Car, Forces, Motion, Payload, Specs }
+import ./fuel_table { FuelTable, Reading, Sweep }
+import ./linear
 
 pub spec fn mean_speed(motion: Motion) -> F64 { (motion.from + motion.to) / 2.0 }
 
@@ -50,6 +53,46 @@ pub spec fn torque_of(accessory_kw: Kilowatts, rpm: F64) -> F64 {
   accessory_kw * 30_000.0 / pi / rpm
 }
 
+// At this speed, the engine can make this torque for the wheels, and run the accessories too.
+pub spec fn suffices(table: FuelTable, rpm: F64, torque: F64, kw: Kilowatts) -> Bool {
+  table.covers(rpm, torque + torque_of(kw, rpm))
+}
+
+// The engine stays at `rpm` if that suffices, and otherwise goes only just fast enough.
+pub spec fn revs_up_to(
+  table: FuelTable,
+  rpm: F64,
+  torque: F64,
+  kw: Kilowatts,
+  raised: F64,
+) -> Bool {
+  if suffices(table, rpm, torque, kw) { return raised == rpm }
+  any slower: linear.Value {
+    rpm <= slower <= raised and raised - slower <= 0.001 and not suffices(table, slower, torque, kw)
+  }
+}
+
+// A faster sweep suffices, or else a peak between two sweeps does.
+pub spec fn suffices_above(table: FuelTable, rpm: F64, torque: F64, kw: Kilowatts) -> Bool {
+  opaque
+  any band in 0..table.sweeps.size - 1 { suffices_in(table, band, rpm, torque, kw) }
+}
+
+pub spec fn suffices_in(table: FuelTable, band: Int, rpm: F64, torque: F64, kw: Kilowatts) -> Bool {
+  slow = table.sweeps.get(band) else return false
+  fast = table.sweeps.get(band + 1) else return false
+  (fast.rpm > rpm and fast.top().torque_nm >= torque + torque_of(kw, fast.rpm))
+    or (peak_of(slow, fast, kw) is some(peak) and peak > rpm and suffices(table, peak, torque, kw))
+}
+
+// The speed between two sweeps at which full load and the accessories' torque fall equally fast.
+pub spec fn peak_of(slow: Sweep, fast: Sweep, kw: Kilowatts) -> F64? {
+  if kw == 0.0 or fast.top().torque_nm >= slow.top().torque_nm { return none }
+  slope = (fast.top().torque_nm - slow.top().torque_nm) / (fast.rpm - slow.rpm)
+  rpm = (kw * 30_000.0 / pi / -slope).sqrt()
+  if slow.rpm < rpm < fast.rpm { rpm } else { none }
+}
+
 // This reading is from the car's table, and it's what the engine does in this gear and motion.
 pub spec fn drives(
   vehicle: Car,
@@ -79,7 +122,7 @@ pub spec fn drives(
   if engine.torque != torque + torque_of(accessory_kw, engine.rpm) { return false }
   if overrevs(vehicle, gear, motion) { return false }
   if gear > 0 and not (rpm < specs.idle_rpm) { return engine.rpm == rpm }
-  vehicle.table.revs_up_to(max(rpm, specs.idle_rpm), torque, accessory_kw, engine.rpm)
+  revs_up_to(vehicle.table, max(rpm, specs.idle_rpm), torque, accessory_kw, engine.rpm)
 }
 
 // The engine can make this motion in this gear, and run the accessories too.
@@ -106,12 +149,12 @@ pub spec fn is_within_reach(
   if overrevs(vehicle, gear, motion) { return false }
   torque = force * lever(specs, gear) / specs.drivetrain_efficiency
   if gear > 0 and not (rpm < specs.idle_rpm) {
-    return vehicle.table.covers_both(rpm, torque, accessory_kw)
+    return suffices(vehicle.table, rpm, torque, accessory_kw)
   }
 
   slipping = max(rpm, specs.idle_rpm)
-  vehicle.table.covers_both(slipping, torque, accessory_kw)
-    or vehicle.table.reaches_above(slipping, torque, accessory_kw)
+  suffices(vehicle.table, slipping, torque, accessory_kw)
+    or suffices_above(vehicle.table, slipping, torque, accessory_kw)
 }
 
 // The accessories get their whole load. It's what the engine makes beyond the wheels' share, and
@@ -187,7 +230,7 @@ pub proof fn engine_pays_for_motion(
   prove 1.0 <= engine.rpm <= 1e5
   prove engine.rpm >= rpm_at(specs, gear, mean_speed(motion))
   extra = torque_of(accessory_kw, engine.rpm)
-  extra_is_in_range(accessory_kw, engine.rpm)
+  accessory_torque_is_in_range(accessory_kw, engine.rpm)
   adding_never_lowers(force * lever(specs, gear) / specs.drivetrain_efficiency, extra)
   prove engine.torque >= force * lever(specs, gear) / specs.drivetrain_efficiency
   prove engine.torque <= 1e6

@@ -2,7 +2,8 @@
 // files that it names.
 import json { Json }
 import unicode
-import ./car { Car, Kilowatts, Name, Payload }
+import ./accessories { Kilowatts }
+import ./car { Car, Name, Payload }
 import ./fuel_table
 import ./recording { Cleaned }
 import ./rows { BadInput }

@@ -86,7 +86,7 @@ proof fn idling_makes_the_load(kw: Kilowatts, rpm: F64, torque: F64, help_watts:
   claim leaves(kw, torque, rpm, 0.0) and leaves(kw, torque, rpm, help_watts)
 }
 
-pub proof fn extra_is_in_range(accessory_kw: Kilowatts, rpm: F64) {
+pub proof fn accessory_torque_is_in_range(accessory_kw: Kilowatts, rpm: F64) {
   require 1.0 <= rpm <= 1e14
 
   claim 0.0 <= torque_of(accessory_kw, rpm) <= 1e6
