@@ -49,6 +49,9 @@ pub type Car { pub readonly specs: Specs, pub readonly table: FuelTable, idle: R
   claim @table.backs(@idle) and @idle.rpm == @specs.idle_rpm and @idle.torque == 0.0
   claim @table.lowest_rpm() <= @idle.rpm <= @table.highest_rpm()
 
+// What a route has a car do, besides follow its trace.
+pub data Duty { payload_kg: Payload, accessory_kw: Kilowatts = 0.0 }
+
 // One second of driving, from one speed to another.
 pub data Motion { from: Speed, to: Speed, grade: Grade }
 
@@ -111,15 +114,10 @@ pub fn Car.measured_speeds(self, gear: Size, from: Speed) -> List<F64> {
 
 // Accessories can leave a gear able to reach a speed, but neither a slower one nor the measured
 // speeds around it. Each stretch of such speeds, up to the motion's own, has one of these in it.
-pub fn Car.easiest_speeds(
-  self,
-  payload_kg: Payload,
-  accessory_kw: Kilowatts,
-  gear: Size,
-  motion: Motion,
-) -> List<F64> {
+pub fn Car.easiest_speeds(self, duty: Duty, gear: Size, motion: Motion) -> List<F64> {
   speed_per_rpm = @meters_per_radian(gear) * tau / 60.0
-  inertia_per_rpm = 2.0 * (@specs.mass_kg + payload_kg) * speed_per_rpm * @meters_per_radian(gear)
+  inertia_per_rpm =
+    2.0 * (@specs.mass_kg + duty.payload_kg) * speed_per_rpm * @meters_per_radian(gear)
 
   // The accessories' torque falls as the revs rise, and the wheels' grows. So the most is to spare
   // where the two balance the slope of full load. The air changes too little to matter.
@@ -127,44 +125,37 @@ pub fn Car.easiest_speeds(
   for losses in [@specs.drivetrain_efficiency, 1.0 / @specs.drivetrain_efficiency] {
     for slope in @table.full_load_slopes() {
       rise = inertia_per_rpm * losses - slope
-      if rise > 0.0 { rpms.push(accessories.balancing_rpm(accessory_kw, rise)) }
+      if rise > 0.0 {
+        rpms.push(accessories.balancing_rpm(duty.accessory_kw, rise))
+      }
     }
   }
 
   // Besides closing at idle, the clutch opens past the redline, and may slip once the car pulls.
   past_redline = @table.highest_rpm() * speed_per_rpm * (1.0 + 1e-12)
-  pulling = linear.find_edge(motion.to, 0.0, to => @pulls(payload_kg, Motion { ..motion, to }))
+  pulling = linear.find_edge(motion.to, 0.0, to => @pulls(duty.payload_kg, Motion { ..motion, to }))
   rpms.map(rpm => 2.0 * rpm * speed_per_rpm - motion.from) + [past_redline, pulling]
 }
 
 // What the engine does to make this motion in this gear and run the accessories, or none if it
 // can't do both.
-pub fn Car.engine_for(
-  self,
-  payload_kg: Payload,
-  accessory_kw: Kilowatts,
-  gear: Size,
-  motion: Motion,
-) -> Reading? {
+pub fn Car.engine_for(self, duty: Duty, gear: Size, motion: Motion) -> Reading? {
   require gear < @gear_count()
 
   claim never panics
   claim terminates
-  claim if result is some(reading) {
-    physics.drives(self, payload_kg, accessory_kw, gear, motion, reading)
-  }
+  claim if result is some(reading) { physics.drives(self, duty, gear, motion, reading) }
 
-  claim (result is not none)
-    == physics.is_within_reach(self, payload_kg, accessory_kw, gear, motion)
+  claim (result is not none) == physics.is_within_reach(self, duty, gear, motion)
 
   // Without accessories, any car can stand, coast or brake.
-  claim if accessory_kw == 0.0 and not physics.pulls(@specs, payload_kg, motion) {
+  claim if duty.accessory_kw == 0.0 and not physics.pulls(@specs, duty.payload_kg, motion) {
     result is not none
   }
 
-  if motion.mean_speed() == 0.0 { return @idling(accessory_kw) }
+  if motion.mean_speed() == 0.0 { return @idling(duty.accessory_kw) }
 
-  force = @forces(payload_kg, motion).total()
+  force = @forces(duty.payload_kg, motion).total()
   lossless_torque = force * @meters_per_radian(gear)
   rpm = @geared_rpm(gear, motion.mean_speed())
   is_too_slow = rpm < @idle.rpm
@@ -173,7 +164,7 @@ pub fn Car.engine_for(
   is_too_fast = @overrevs(gear, max(motion.from, motion.to)) or rpm > @table.highest_rpm()
 
   // These tie the figures to the model's, which makes the proof much quicker.
-  prove identical(force, physics.pull(@specs, payload_kg, motion))
+  prove identical(force, physics.pull(@specs, duty.payload_kg, motion))
   prove identical(@meters_per_radian(gear), physics.lever(@specs, gear))
   prove identical(rpm, physics.rpm_at(@specs, gear, physics.mean_speed(motion)))
   prove is_too_fast == physics.overrevs(self, gear, motion)
@@ -184,16 +175,16 @@ pub fn Car.engine_for(
   prove if force <= 0.0 { lossless_torque * @specs.drivetrain_efficiency <= 0.0 }
 
   if force <= 0.0 {
-    if is_too_slow or is_too_fast { return @idling(accessory_kw) }  // The clutch is open.
+    if is_too_slow or is_too_fast { return @idling(duty.accessory_kw) }  // The clutch is open.
 
     // The engine drags as hard as its table goes, and the brakes do the rest.
     range = @table.torque_range(rpm) else panic("the speed is between idle and the table's top")
-    extra = accessories.torque_at(accessory_kw, rpm)
-    proof physics.accessory_torque_is_in_range(accessory_kw, rpm)
+    extra = accessories.torque_at(duty.accessory_kw, rpm)
+    proof physics.accessory_torque_is_in_range(duty.accessory_kw, rpm)
     torque = lossless_torque * @specs.drivetrain_efficiency + extra
-    prove identical(extra, physics.torque_of(accessory_kw, rpm))
-    prove if accessory_kw == 0.0 { extra == 0.0 }
-    prove if accessory_kw == 0.0 { torque <= 0.0 }
+    prove identical(extra, physics.torque_of(duty.accessory_kw, rpm))
+    prove if duty.accessory_kw == 0.0 { extra == 0.0 }
+    prove if duty.accessory_kw == 0.0 { torque <= 0.0 }
     return @table.read(rpm, max(torque, range.least))
   }
 
@@ -202,48 +193,45 @@ pub fn Car.engine_for(
   prove torque >= 0.0
   may_slip_clutch = gear == 0 or is_too_slow
   if may_slip_clutch {
-    return Demand { wheel_torque: torque, accessory_kw }.read_revving_up(
+    return Demand { wheel_torque: torque, accessory_kw: duty.accessory_kw }.read_revving_up(
       @table,
       max(rpm, @idle.rpm),
     )
   }
 
-  Demand { wheel_torque: torque, accessory_kw }.read_at(@table, rpm)
+  Demand { wheel_torque: torque, accessory_kw: duty.accessory_kw }.read_at(@table, rpm)
 }
 
 // Whether `engine_for` has an answer. This is far quicker for a pull, since it works out neither
 // the fuel nor how high a slipping engine revs.
-pub fn Car.can_make(
-  self,
-  payload_kg: Payload,
-  accessory_kw: Kilowatts,
-  gear: Size,
-  motion: Motion,
-) -> Bool {
+pub fn Car.can_make(self, duty: Duty, gear: Size, motion: Motion) -> Bool {
   require gear < @gear_count()
 
   claim never panics
   claim terminates
-  claim result == physics.is_within_reach(self, payload_kg, accessory_kw, gear, motion)
+  claim result == physics.is_within_reach(self, duty, gear, motion)
 
-  force = @forces(payload_kg, motion).total()
+  force = @forces(duty.payload_kg, motion).total()
   if motion.mean_speed() == 0.0 or force <= 0.0 {
-    return @engine_for(payload_kg, accessory_kw, gear, motion) is not none
+    return @engine_for(duty, gear, motion) is not none
   }
 
   rpm = @geared_rpm(gear, motion.mean_speed())
   torque = force * @meters_per_radian(gear) / @specs.drivetrain_efficiency
-  prove identical(force, physics.pull(@specs, payload_kg, motion))
+  prove identical(force, physics.pull(@specs, duty.payload_kg, motion))
   prove identical(@meters_per_radian(gear), physics.lever(@specs, gear))
   prove identical(rpm, physics.rpm_at(@specs, gear, physics.mean_speed(motion)))
   prove 0.0 < @meters_per_radian(gear) <= 1e6 and force.abs() <= 1e10
   prove torque >= 0.0
   if @overrevs(gear, max(motion.from, motion.to)) or rpm > @table.highest_rpm() { return false }
   if gear > 0 and not (rpm < @idle.rpm) {
-    return Demand { wheel_torque: torque, accessory_kw }.is_met_at(@table, rpm)
+    return Demand { wheel_torque: torque, accessory_kw: duty.accessory_kw }.is_met_at(@table, rpm)
   }
 
-  Demand { wheel_torque: torque, accessory_kw }.is_met_revving_up(@table, max(rpm, @idle.rpm))
+  Demand { wheel_torque: torque, accessory_kw: duty.accessory_kw }.is_met_revving_up(
+    @table,
+    max(rpm, @idle.rpm),
+  )
 }
 
 // It's none if the accessories take more than the engine has at idle.

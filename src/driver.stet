@@ -1,6 +1,5 @@
 // What a driver does in one second: which gear they'd like, and how fast they get in it.
-import ./accessories { Kilowatts }
-import ./car { Car, Motion, Payload }
+import ./car { Car, Duty, Motion }
 import ./fuel_table { Reading }
 import ./linear
 import ./physics
@@ -13,7 +12,7 @@ const lugging_load = 0.5
 // The driver leaves a gear that suits only for one that burns less than this share of its fuel.
 const shift_threshold = 0.97
 
-pub data Driver { car: read Car, payload_kg: Payload, accessory_kw: Kilowatts = 0.0 }
+pub data Driver { car: read Car, duty: Duty }
 
 // One second as it was driven. `speed` is the one at its end. Gears are counted from 0.
 pub data Step { gear: Size, speed: Speed, engine: Reading }
@@ -21,24 +20,22 @@ pub data Step { gear: Size, speed: Speed, engine: Reading }
 // The engine can take the car from one speed to the other in a second.
 pub spec fn Driver.can_reach(self, gear: Size, from: Speed, to: Speed, grade: Grade) -> Bool {
   opaque
-  physics.is_within_reach(@car, @payload_kg, @accessory_kw, gear, Motion { from, to, grade })
+  physics.is_within_reach(@car, @duty, gear, Motion { from, to, grade })
 }
 
 // The step's gear and reading are what take the car from `speed` to the step's own.
 pub spec fn Driver.makes(self, step: Step, speed: Speed, grade: Grade) -> Bool {
   opaque
   motion = Motion { from: speed, to: step.speed, grade }
-  physics.drives(@car, @payload_kg, @accessory_kw, step.gear, motion, step.engine)
+  physics.drives(@car, @duty, step.gear, motion, step.engine)
 }
 
 // The step's reading has the power for the accessories, as well as for its motion. While the car
 // pulls, it has no more than that.
 pub spec fn Driver.supplies(self, step: Step, speed: Speed, grade: Grade) -> Bool {
   motion = Motion { from: speed, to: step.speed, grade }
-  physics.supplies(@car.specs, @payload_kg, @accessory_kw, step.gear, motion, step.engine)
-    and physics.takes_just_the_load(
-      @car.specs, @payload_kg, @accessory_kw, step.gear, motion, step.engine,
-    )
+  physics.supplies(@car.specs, @duty, step.gear, motion, step.engine)
+    and physics.takes_just_the_load(@car.specs, @duty, step.gear, motion, step.engine)
 }
 
 // The step meets the trace if its gear can. If not, it's slower, and a hair faster is out of reach.
@@ -102,9 +99,9 @@ fn Driver.past_flat_spots(self, gear: Size, speed: Speed, second: Second) -> Spe
     or (result < second.speed and @can_reach(gear, speed, result, second.grade))
 
   var ends = @car.measured_speeds(gear, speed)
-  if @accessory_kw > 0.0 {
+  if @duty.accessory_kw > 0.0 {
     motion = Motion { from: speed, to: second.speed, grade: second.grade }
-    ends.append(@car.easiest_speeds(@payload_kg, @accessory_kw, gear, motion))
+    ends.append(@car.easiest_speeds(@duty, gear, motion))
     ends.sort_by(end => end)
   }
 
@@ -123,7 +120,7 @@ fn Driver.reaches(self, gear: Size, from: Speed, to: Speed, grade: Grade) -> Boo
   claim terminates
   claim result == @can_reach(gear, from, to, grade)
 
-  @car.can_make(@payload_kg, @accessory_kw, gear, Motion { from, to, grade })
+  @car.can_make(@duty, gear, Motion { from, to, grade })
 }
 
 fn Driver.step_to(self, gear: Size, speed: Speed, second: Second) -> Step? {
@@ -140,7 +137,7 @@ fn Driver.step_to(self, gear: Size, speed: Speed, second: Second) -> Step? {
   }
 
   motion = Motion { from: speed, to: second.speed, grade: second.grade }
-  engine = try @car.engine_for(@payload_kg, @accessory_kw, gear, motion)
+  engine = try @car.engine_for(@duty, gear, motion)
   Step { gear, speed: second.speed, engine }
 }
 
@@ -214,7 +211,7 @@ fn Driver.fuel_if_suited(self, gear: Size, start_speed: Speed, seconds: [Second]
 fn Driver.lugs(self, gear: Size, motion: Motion, engine: Reading) -> Bool {
   rpm = @car.geared_rpm(gear, motion.mean_speed())
   if gear == 0 or rpm >= lugging_factor * @car.specs.idle_rpm { return false }
-  if not @car.pulls(@payload_kg, motion) { return false }
+  if not @car.pulls(@duty.payload_kg, motion) { return false }
   if rpm < @car.specs.idle_rpm { return true }
 
   limits = @car.table.torque_range(rpm) else panic("the engine runs at this speed")

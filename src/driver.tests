@@ -1,18 +1,18 @@
 import random
 import ./fuel_table
-import ./samples { sample_car }
+import ./samples { driver_of, sample_car }
 
 fn level(speeds: [F64]) -> List<Second> { speeds.map(speed => Second { speed, grade: 0.0 }) }
 
-fn choice(current: Size?, speed: F64, ahead: [Second], accessory_kw: Kilowatts = 0.0) -> Size {
+fn choice(current: Size?, speed: F64, ahead: [Second], accessory_kw: F64 = 0.0) -> Size {
   vehicle = sample_car()
-  empty = Driver { car: vehicle, payload_kg: 0.0, accessory_kw }
+  empty = driver_of(vehicle, payload_kg: 0.0, accessory_kw)
   empty.choose_gear([0, 1, 2, 3, 4], current, speed, ahead)
 }
 
-fn speed_reached(gear: Size, speed: F64, second: Second, accessory_kw: Kilowatts = 0.0) -> F64? {
+fn speed_reached(gear: Size, speed: F64, second: Second, accessory_kw: F64 = 0.0) -> F64? {
   vehicle = sample_car()
-  Driver { car: vehicle, payload_kg: 0.0, accessory_kw }.follow(gear, speed, second)?.speed
+  driver_of(vehicle, payload_kg: 0.0, accessory_kw).follow(gear, speed, second)?.speed
 }
 
 test "the driver follows the trace exactly if the engine can" {
@@ -36,7 +36,7 @@ test "the driver cruises in the highest gear that doesn't lug" {
   expect choice(each(none, 0, 2, 4), speed, level([speed; 3])) == gear
 }
 
-fn steady_choice(speed: F64, grade: F64, accessory_kw: Kilowatts = 0.0) -> Size {
+fn steady_choice(speed: F64, grade: F64, accessory_kw: F64 = 0.0) -> Size {
   choice(none, speed, [Second { speed, grade }; 3], accessory_kw)
 }
 
@@ -61,7 +61,7 @@ test "a gear near idle lugs just above half of full load, accessories included" 
 test "the driver shifts to save more than 3%, and not for less" {
   (top_ratio, least_saving, gear) = each((0.963, 0.025, 0), (0.956, 0.03, 1))
   vehicle = samples.car_with(car.Specs { ..samples.specs, gear_ratios: [1.0, top_ratio] })
-  empty = Driver { car: vehicle, payload_kg: 0.0 }
+  empty = driver_of(vehicle, payload_kg: 0.0)
   cruise = level([20.0; 3])
   [some(held), some(shifted)] = empty.car.gears()
       .map(each_gear => empty.fuel_if_suited(each_gear, 20.0, cruise))
@@ -124,7 +124,7 @@ test "flat out is the fastest that the gear can go, even past a flat spot" {
   wanted = Second { speed: each(11.5, 12.0, 14.0, 17.0), grade: 0.0 }
 
   // 300 Nm gives 7200 N in second. The tires take 98.1 N, and the air 17.1 N at 7.54 m/s.
-  expect Driver { car: vehicle, payload_kg: 0.0 }.follow(1, 4.0, wanted) is some(step)
+  expect driver_of(vehicle, payload_kg: 0.0).follow(1, 4.0, wanted) is some(step)
     and 11.084 < step.speed < 11.085
 }
 
@@ -165,14 +165,14 @@ fn ragged_engine(edit rng: random.Rng) -> fuel_table.FuelTable {
 test "no speed that the gear can reach is nearer to the trace, with any engine" (seed: u64) {
   var rng = random.new(seed)
   vehicle = car.Car(samples.specs, ragged_engine(edit rng))
-  expect_flat_out(Driver { car: vehicle, payload_kg: F64(rng.below(1000)) }, edit rng)
+  expect_flat_out(driver_of(vehicle, F64(rng.below(1000))), edit rng)
 }
 
 test "no speed that the gear can reach is nearer to the trace, with any accessories" (seed: u64) {
   var rng = random.new(seed)
   vehicle = car.Car(samples.specs, ragged_engine(edit rng))
   accessory_kw = 100.0 * rng.float().powi(2)
-  expect_flat_out(Driver { car: vehicle, payload_kg: F64(rng.below(1000)), accessory_kw }, edit rng)
+  expect_flat_out(driver_of(vehicle, F64(rng.below(1000)), accessory_kw), edit rng)
 }
 
 fn expect_flat_out(loaded: Driver, edit rng: random.Rng) {
@@ -206,7 +206,7 @@ test "a steady speed never burns over 3% more than it would in a gear that pulls
   var rng = random.new(seed)
   vehicle = design.car()
   for _ in 0..40 {
-    loaded = Driver { car: vehicle, payload_kg: 0.0, accessory_kw: F64(rng.below(4)) }
+    loaded = driver_of(vehicle, payload_kg: 0.0, accessory_kw: F64(rng.below(4)))
     cruise = Second { speed: 1.0 + 20.0 * rng.float(), grade: 0.04 * rng.float() }
     least = easy_rates(loaded, cruise).min() else continue
     current = rng.below(vehicle.gear_count())

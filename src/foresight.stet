@@ -79,10 +79,8 @@ pub fn Foresight.new(driver: Driver, route: Trace) -> Foresight {
       }
 
       prove follows(driver, route, gear, at)
-        == physics.is_within_reach(driver.car, driver.payload_kg, driver.accessory_kw, gear, motion)
-      if driver.car.engine_for(driver.payload_kg, driver.accessory_kw, gear, motion) is none {
-        next_failures[gear] = at
-      }
+        == physics.is_within_reach(driver.car, driver.duty, gear, motion)
+      if driver.car.engine_for(driver.duty, gear, motion) is none { next_failures[gear] = at }
 
       reach = Reach {
         if_held: sight.reach_holding(gear, until: at + 1, failure: next_failures[gear]),

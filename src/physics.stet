@@ -5,7 +5,7 @@ part proofs/physics
 
 import math { pi, tau }
 import ./accessories { Kilowatts }
-import ./car { Car, Forces, Motion, Payload, Specs }
+import ./car { Car, Duty, Forces, Motion, Payload, Specs }
 import ./fuel_table { FuelTable, Reading, Sweep }
 import ./linear
 
@@ -94,67 +94,55 @@ pub spec fn peak_of(slow: Sweep, fast: Sweep, kw: Kilowatts) -> F64? {
 }
 
 // This reading is from the car's table, and it's what the engine does in this gear and motion.
-pub spec fn drives(
-  vehicle: Car,
-  payload_kg: Payload,
-  accessory_kw: Kilowatts,
-  gear: Size,
-  motion: Motion,
-  engine: Reading,
-) -> Bool {
+pub spec fn drives(vehicle: Car, duty: Duty, gear: Size, motion: Motion, engine: Reading) -> Bool {
   specs = vehicle.specs
   if not vehicle.table.backs(engine) { return false }
 
-  idles = engine.rpm == specs.idle_rpm and engine.torque == torque_of(accessory_kw, specs.idle_rpm)
+  idles =
+    engine.rpm == specs.idle_rpm and engine.torque == torque_of(duty.accessory_kw, specs.idle_rpm)
   if mean_speed(motion) == 0.0 { return idles }
 
-  force = pull(specs, payload_kg, motion)
+  force = pull(specs, duty.payload_kg, motion)
   rpm = rpm_at(specs, gear, mean_speed(motion))
   if force <= 0.0 {
     if rpm < specs.idle_rpm or overrevs(vehicle, gear, motion) { return idles }
     limits = vehicle.table.torque_range(rpm) else return false
     drag = force * lever(specs, gear) * specs.drivetrain_efficiency
-    extra = torque_of(accessory_kw, rpm)
+    extra = torque_of(duty.accessory_kw, rpm)
     return engine.rpm == rpm and engine.torque == max(drag + extra, limits.least)
   }
 
   torque = force * lever(specs, gear) / specs.drivetrain_efficiency
-  if engine.torque != torque + torque_of(accessory_kw, engine.rpm) { return false }
+  if engine.torque != torque + torque_of(duty.accessory_kw, engine.rpm) { return false }
   if overrevs(vehicle, gear, motion) { return false }
   if gear > 0 and not (rpm < specs.idle_rpm) { return engine.rpm == rpm }
-  revs_up_to(vehicle.table, max(rpm, specs.idle_rpm), torque, accessory_kw, engine.rpm)
+  revs_up_to(vehicle.table, max(rpm, specs.idle_rpm), torque, duty.accessory_kw, engine.rpm)
 }
 
 // The engine can make this motion in this gear, and run the accessories too.
-pub spec fn is_within_reach(
-  vehicle: Car,
-  payload_kg: Payload,
-  accessory_kw: Kilowatts,
-  gear: Size,
-  motion: Motion,
-) -> Bool {
+pub spec fn is_within_reach(vehicle: Car, duty: Duty, gear: Size, motion: Motion) -> Bool {
   specs = vehicle.specs
-  can_idle = vehicle.table.covers(specs.idle_rpm, torque_of(accessory_kw, specs.idle_rpm))
+  can_idle = vehicle.table.covers(specs.idle_rpm, torque_of(duty.accessory_kw, specs.idle_rpm))
   if mean_speed(motion) == 0.0 { return can_idle }
 
-  force = pull(specs, payload_kg, motion)
+  force = pull(specs, duty.payload_kg, motion)
   rpm = rpm_at(specs, gear, mean_speed(motion))
   if force <= 0.0 {
     if rpm < specs.idle_rpm or overrevs(vehicle, gear, motion) { return can_idle }
     limits = vehicle.table.torque_range(rpm) else return false
-    extra = torque_of(accessory_kw, rpm)
+    extra = torque_of(duty.accessory_kw, rpm)
     return force * lever(specs, gear) * specs.drivetrain_efficiency + extra <= limits.most
   }
 
   if overrevs(vehicle, gear, motion) { return false }
   torque = force * lever(specs, gear) / specs.drivetrain_efficiency
   if gear > 0 and not (rpm < specs.idle_rpm) {
-    return suffices(vehicle.table, rpm, torque, accessory_kw)
+    return suffices(vehicle.table, rpm, torque, duty.accessory_kw)
   }
 
   slipping = max(rpm, specs.idle_rpm)
-  suffices(vehicle.table, slipping, torque, accessory_kw)
-    or suffices_above(vehicle.table, slipping, torque, accessory_kw)
+  suffices(vehicle.table, slipping, torque, duty.accessory_kw)
+    or suffices_above(vehicle.table, slipping, torque, duty.accessory_kw)
 }
 
 // The accessories get their whole load. It's what the engine makes beyond the wheels' share, and
@@ -162,15 +150,14 @@ pub spec fn is_within_reach(
 // rounding.
 pub spec fn supplies(
   specs: Specs,
-  payload_kg: Payload,
-  accessory_kw: Kilowatts,
+  duty: Duty,
   gear: Size,
   motion: Motion,
   engine: Reading,
 ) -> Bool {
   opaque
-  wheel_watts = pull(specs, payload_kg, motion) * mean_speed(motion)
-  share = if pulls(specs, payload_kg, motion) {
+  wheel_watts = pull(specs, duty.payload_kg, motion) * mean_speed(motion)
+  share = if pulls(specs, duty.payload_kg, motion) {
     wheel_watts / specs.drivetrain_efficiency
   } else if engine.rpm == rpm_at(specs, gear, mean_speed(motion)) {
     wheel_watts * specs.drivetrain_efficiency
@@ -178,23 +165,23 @@ pub spec fn supplies(
     0.0
   }
 
-  leaves(accessory_kw, engine.torque, engine.rpm, share)
+  leaves(duty.accessory_kw, engine.torque, engine.rpm, share)
 }
 
 // While the car pulls, what the engine makes beyond the wheels' torque is the load and no more, at
 // the speed that it really turns. The milliwatt is for rounding.
 pub spec fn takes_just_the_load(
   specs: Specs,
-  payload_kg: Payload,
-  accessory_kw: Kilowatts,
+  duty: Duty,
   gear: Size,
   motion: Motion,
   engine: Reading,
 ) -> Bool {
   opaque
-  for_wheels = pull(specs, payload_kg, motion) * lever(specs, gear) / specs.drivetrain_efficiency
-  if pulls(specs, payload_kg, motion) {
-    is_power(accessory_kw, engine.torque - for_wheels, engine.rpm)
+  for_wheels =
+    pull(specs, duty.payload_kg, motion) * lever(specs, gear) / specs.drivetrain_efficiency
+  if pulls(specs, duty.payload_kg, motion) {
+    is_power(duty.accessory_kw, engine.torque - for_wheels, engine.rpm)
   }
 }
 
@@ -210,27 +197,26 @@ spec fn leaves(kw: F64, torque: F64, rpm: F64, share_watts: F64) -> Bool {
 // power that its motion takes. The milliwatt and the billionth are for rounding.
 pub proof fn engine_pays_for_motion(
   vehicle: Car,
-  payload_kg: Payload,
-  accessory_kw: Kilowatts,
+  duty: Duty,
   gear: Size,
   motion: Motion,
   engine: Reading,
 ) {
   require gear < vehicle.specs.gear_ratios.size
-  require drives(vehicle, payload_kg, accessory_kw, gear, motion, engine)
-  require pull(vehicle.specs, payload_kg, motion) > 0.0, mean_speed(motion) > 0.0
+  require drives(vehicle, duty, gear, motion, engine)
+  require pull(vehicle.specs, duty.payload_kg, motion) > 0.0, mean_speed(motion) > 0.0
 
   claim engine.torque * engine.rpm * tau / 60.0 * vehicle.specs.drivetrain_efficiency
-    >= pull(vehicle.specs, payload_kg, motion) * mean_speed(motion) * (1.0 - 1e-9) - 1e-3
+    >= pull(vehicle.specs, duty.payload_kg, motion) * mean_speed(motion) * (1.0 - 1e-9) - 1e-3
 
   specs = vehicle.specs
-  force = pull(specs, payload_kg, motion)
+  force = pull(specs, duty.payload_kg, motion)
   prove force <= 1e10
   prove 1e-9 <= lever(specs, gear) <= 1e6
   prove 1.0 <= engine.rpm <= 1e5
   prove engine.rpm >= rpm_at(specs, gear, mean_speed(motion))
-  extra = torque_of(accessory_kw, engine.rpm)
-  accessory_torque_is_in_range(accessory_kw, engine.rpm)
+  extra = torque_of(duty.accessory_kw, engine.rpm)
+  accessory_torque_is_in_range(duty.accessory_kw, engine.rpm)
   adding_never_lowers(force * lever(specs, gear) / specs.drivetrain_efficiency, extra)
   prove engine.torque >= force * lever(specs, gear) / specs.drivetrain_efficiency
   prove engine.torque <= 1e6

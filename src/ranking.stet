@@ -116,7 +116,7 @@ spec fn goes_before(a: Ranked, b: Ranked) -> Bool {
 
 // The candidate's own car, with the route's payload and accessories.
 spec fn loaded(candidate: Candidate, route: Route) -> Driver {
-  Driver { car: candidate.car, payload_kg: route.payload_kg, accessory_kw: route.accessory_kw }
+  Driver { car: candidate.car, duty: route.duty }
 }
 
 spec fn liters_of(candidate: Candidate, steps: [Step]) -> F64 {
@@ -215,7 +215,7 @@ pub fn drive(candidate: Candidate, route: Route, tolerance_kmh: F64) -> Trip {
 }
 
 fn driver_for(candidate: Candidate, route: Route) -> Driver {
-  Driver { car: candidate.car, payload_kg: route.payload_kg, accessory_kw: route.accessory_kw }
+  Driver { car: candidate.car, duty: route.duty }
 }
 
 fn price(index: Size, candidate: Candidate, route: Route, driven: Trip) -> Ranked {

@@ -1,4 +1,4 @@
-import ./car { Specs }
+import ./car { Duty, Specs }
 import ./samples { car_with, route_of }
 import ./study { Fuel }
 
@@ -15,8 +15,7 @@ fn steady(kmh: Int, grade: Int, trips_per_year: Int = 1000) -> Route {
     name: "Steady",
     trace: seconds,
     cleaned: none,
-    payload_kg: 500.0,
-    accessory_kw: 0.0,
+    duty: Duty { payload_kg: 500.0 },
     trips_per_year,
   }
 }

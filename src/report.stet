@@ -34,14 +34,14 @@ fn heading(route: Route) -> Text {
   km = fixed(route.trace.meters() / 1000.0, 1)
   duration = minutes(route.trace.seconds.size)
   trips = route.trips_per_year.with_noun("trip", "trips")
-  accessories = if route.accessory_kw > 0.0 {
-    ", {route.accessory_kw} kW of accessories"
+  accessories = if route.duty.accessory_kw > 0.0 {
+    ", {route.duty.accessory_kw} kW of accessories"
   } else {
     ""
   }
 
   var text = "== {replace_control_chars(route.name)} ==\n"
-    + "{km} km in {duration} min, carrying {route.payload_kg} kg{accessories}, {trips} a year\n"
+    + "{km} km in {duration} min, carrying {route.duty.payload_kg} kg{accessories}, {trips} a year\n"
   if route.cleaned is some(cleaned) {
     parked = "{cleaned.parked_stops}, for {minutes(cleaned.parked_seconds)} min"
     text.add("Cleaned from a recording. Parked stops: {parked}\n")

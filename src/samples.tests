@@ -1,5 +1,6 @@
 // Cars and routes that several modules' tests share.
-import ./car { Car, Specs }
+import ./car { Car, Duty, Specs }
+import ./driver { Driver }
 import ./fuel_table
 import ./trace { Trace }
 
@@ -42,6 +43,10 @@ pub fn car_with(changed: Specs) -> Car {
 }
 
 pub fn sample_car() -> Car { car_with(specs) }
+
+pub fn driver_of(vehicle: Car, payload_kg: F64, accessory_kw: F64 = 0.0) -> Driver {
+  Driver { car: vehicle, duty: Duty { payload_kg, accessory_kw } }
+}
 
 type Kilograms = Int where 500 <= it <= 6000
 type Tenths = Int where 1 <= it <= 9

@@ -112,7 +112,7 @@ fn Search.go_on(self, from: Progress, until: Size, breadth: Breadth) -> Progress
 
   // A car that can't idle with its accessories gets through a crawl only while it pulls, which a
   // slower attempt has more room to do.
-  keeps_slowest = @driver.car.idling(@driver.accessory_kw) is none
+  keeps_slowest = @driver.car.idling(@driver.duty.accessory_kw) is none
   end = min(until, @route.seconds.size)
   var attempts = from.attempts
   for at in from.at..end {

@@ -3,7 +3,7 @@
 import json { Json }
 import unicode
 import ./accessories { Kilowatts }
-import ./car { Car, Name, Payload }
+import ./car { Car, Duty, Name, Payload }
 import ./fuel_table
 import ./recording { Cleaned }
 import ./rows { BadInput }
@@ -46,8 +46,7 @@ pub data Route {
   name: Name,
   trace: Trace,
   cleaned: Cleaned?,  // what the trace was made from, if the route has a recording
-  payload_kg: Payload,
-  accessory_kw: Kilowatts,
+  duty: Duty,
   trips_per_year: Trips,
 }
 
@@ -74,6 +73,7 @@ pub fn load(read_file: fn(Str) -> Text fails BadInput) -> Study fails BadInput {
 fn load_route(entry: RouteEntry, read_file: fn(Str) -> Text fails BadInput) -> Route
     fails BadInput {
   RouteEntry { name, payload_kg, accessory_kw, trips_per_year, longest_gap_seconds, .. } = entry
+  duty = Duty { payload_kg, accessory_kw }
   match (entry.trace, entry.recording) {
     (some(file), none) => {
       if entry.parked_after_seconds is not none {
@@ -83,7 +83,7 @@ fn load_route(entry: RouteEntry, read_file: fn(Str) -> Text fails BadInput) -> R
       }
 
       found = parse_file(file, read_file, text => trace.parse(text, longest_gap_seconds))
-      Route { name, trace: found, cleaned: none, payload_kg, accessory_kw, trips_per_year }
+      Route { name, trace: found, cleaned: none, duty, trips_per_year }
     }
     (none, some(file)) => {
       parked_after = entry.parked_after_seconds else usual_parked_after_seconds
@@ -93,7 +93,7 @@ fn load_route(entry: RouteEntry, read_file: fn(Str) -> Text fails BadInput) -> R
         text => recording.parse(text, longest_gap_seconds, parked_after),
       )
       driven = trace.close_up(cleaned.samples)
-      Route { name, trace: driven, cleaned, payload_kg, accessory_kw, trips_per_year }
+      Route { name, trace: driven, cleaned, duty, trips_per_year }
     }
     else => fail BadInput {
       message: "{index_file}: {name} needs a trace or a recording, but not both",

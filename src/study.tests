@@ -16,7 +16,7 @@ test "a study's files are brought together" {
   expect found.candidates[1].car.specs == car.Specs { ..samples.specs, name: "Light" }
   expect found.candidates[1].fuel == Fuel { price_per_liter: 2.0, kg_per_liter: 0.75 }
   expect found.routes.map(route => route.trace.seconds.size) == [100, 130]
-  expect found.routes[1].payload_kg == 500.0 and found.routes[1].trips_per_year == 200
+  expect found.routes[1].duty.payload_kg == 500.0 and found.routes[1].trips_per_year == 200
   expect found.tolerance_kmh == 3.0
 }
 
@@ -33,7 +33,7 @@ test "each car gets the fuel and the table that it names, and each route its own
   expect found.candidates[1].fuel == Fuel { price_per_liter: 2.0, kg_per_liter: 0.75 }
   expect found.candidates[0].car.table == fuel_table.parse(samples.diesel_engine)
   expect found.candidates[1].car.table == fuel_table.parse(samples.engine)
-  expect found.routes.map(route => (route.payload_kg, route.trips_per_year))
+  expect found.routes.map(route => (route.duty.payload_kg, route.trips_per_year))
     == [(500.0, 1000), (70.0, 200)]
 }
 
@@ -94,7 +94,7 @@ fn level_with_accessories(kw: Str) -> Text {
 
 test "a route's accessory load is its own, and 0 by default" {
   (written, kw) = each(("0", 0.0), ("1.5", 1.5), ("100", 100.0))
-  expect load_from(level_with_accessories(written)).routes.map(route => route.accessory_kw)
+  expect load_from(level_with_accessories(written)).routes.map(route => route.duty.accessory_kw)
     == [kw, 0.0]
 }
 

@@ -41,7 +41,7 @@ spec fn motion_at(steps: [Step], route: Trace, at: Int) -> Motion {
 spec fn energy_of(steps: [Step], driver: Driver, route: Trace, count: Int) -> Energy {
   if count <= 0 { return Energy {} }
   motion = motion_at(steps, route, count - 1)
-  forces = physics.forces(driver.car.specs, driver.payload_kg, motion)
+  forces = physics.forces(driver.car.specs, driver.duty.payload_kg, motion)
   with_second(energy_of(steps, driver, route, count - 1), forces, physics.mean_speed(motion))
 }
 
@@ -118,7 +118,7 @@ pub fn add_up(driver: Driver, route: Trace, steps: [Step]) -> Totals {
     motion = Motion { from: speed, to: step.speed, grade: route.seconds[at].grade }
     meters = motion.mean_speed()
     totals.meters += meters
-    totals.energy.add(driver.car.forces(driver.payload_kg, motion), meters)
+    totals.energy.add(driver.car.forces(driver.duty.payload_kg, motion), meters)
     totals.fuel_grams += step.engine.grams_per_second
     if meters == 0.0 { totals.idle_grams += step.engine.grams_per_second }
     if at > 0 and step.gear != steps[at - 1].gear { totals.shifts += 1 }

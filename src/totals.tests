@@ -1,6 +1,6 @@
 import math { tau }
 import ./car { Car }
-import ./samples { Design, Leg, StartKmh, route_of, route_through, sample_car }
+import ./samples { Design, Leg, StartKmh, driver_of, route_of, route_through, sample_car }
 
 type HeavyPayloadKg = Int where 0 <= it <= 3000
 
@@ -9,7 +9,7 @@ const usual_payload_kg = 500.0
 
 fn driven(route: Trace) -> (Totals, List<Step>) {
   vehicle = sample_car()
-  loaded = Driver { car: vehicle, payload_kg: usual_payload_kg }
+  loaded = driver_of(vehicle, usual_payload_kg)
   steps = trip.drive(loaded, route, 1000.0).steps
   (add_up(loaded, route, steps), steps)
 }
@@ -64,7 +64,7 @@ test "the energy adds up on any route" (start_kmh: StartKmh, legs: List<Leg>) {
 }
 
 fn expect_energy_adds_up(vehicle: Car, payload_kg: F64, route: Trace) {
-  loaded = Driver { car: vehicle, payload_kg }
+  loaded = driver_of(vehicle, payload_kg)
   steps = trip.drive(loaded, route, 1000.0).steps
   energy = add_up(loaded, route, steps).energy
   expect is_close(energy.spent(), energy.engine + energy.descents + energy.momentum)

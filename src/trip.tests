@@ -1,6 +1,8 @@
 import math { tau }
 import random
-import ./samples { Design, Leg, Pause, StartKmh, car_with, route_of, route_through, sample_car }
+import ./samples {
+  Design, Leg, Pause, StartKmh, car_with, driver_of, route_of, route_through, sample_car,
+}
 import ./trace { Second }
 
 type SampleGearCount = Int where 1 <= it <= 5
@@ -13,7 +15,7 @@ data Whim { gear: Gear, push: Push, grade_percent: Slope }
 
 fn sample_trip(payload_kg: F64, route: Trace, tolerance_kmh: F64 = 3.0) -> Trip {
   vehicle = sample_car()
-  drive(Driver { car: vehicle, payload_kg }, route, tolerance_kmh)
+  drive(driver_of(vehicle, payload_kg), route, tolerance_kmh)
 }
 
 test "a trip goes up through the gears, and is back in first at the stop" {
@@ -74,7 +76,7 @@ test "any car keeps the shift rules on any route" (
   ratios = copy samples.specs.gear_ratios[..gears]
   vehicle = car_with(Specs { ..samples.specs, gear_ratios: ratios, min_shift_seconds: pause })
   route = route_through(0, legs)
-  steps = drive(Driver { car: vehicle, payload_kg: 300.0 }, route, 1000.0).steps
+  steps = drive(driver_of(vehicle, payload_kg: 300.0), route, 1000.0).steps
 
   var last_shift = -100
   for at, step in steps {
@@ -102,7 +104,7 @@ test "a car with power to spare is never flagged" (legs: List<Leg>) {
 // The trace is recorded from the car itself, often flat out, so some legal shifts must follow it.
 fn follows_own_trace(whims: [Whim], pause: Pause) -> Bool {
   vehicle = car_with(Specs { ..samples.specs, min_shift_seconds: pause })
-  empty = Driver { car: vehicle, payload_kg: 0.0 }
+  empty = driver_of(vehicle, payload_kg: 0.0)
 
   var seconds = List<Second>(), speed = 10.0, gear: Size = 1, last_shift = -100
   for at, whim in whims {
@@ -221,7 +223,7 @@ test "a car that crawls up a ramp gets as far as the best legal shifts" (seed: u
   var rng = random.new(seed)
   vehicle = car_with(Specs { ..samples.specs, min_shift_seconds: rng.below(5) })
   for _ in 0..10 {
-    loaded = Driver { car: vehicle, payload_kg: F64(100 * rng.below(30)) }
+    loaded = driver_of(vehicle, F64(100 * rng.below(30)))
     route = route_of(List.filled_by(7, time => (time, 2 * rng.below(4), 5 * rng.below(8))))
     tolerance_kmh = F64(rng.below(9))
     expect drive(loaded, route, tolerance_kmh).progress() == furthest(loaded, route, tolerance_kmh)
@@ -231,7 +233,7 @@ test "a car that crawls up a ramp gets as far as the best legal shifts" (seed: u
 fn expect_best_of_all_shifts(edit rng: random.Rng, accessory_kw: F64) {
   vehicle = car_with(Specs { ..samples.specs, min_shift_seconds: rng.below(5) })
   for _ in 0..10 {
-    loaded = Driver { car: vehicle, payload_kg: F64(100 * rng.below(6)), accessory_kw }
+    loaded = driver_of(vehicle, F64(100 * rng.below(6)), accessory_kw)
     route = burst(edit rng)
     tolerance_kmh = F64(rng.below(9))
     expect drive(loaded, route, tolerance_kmh).progress() == furthest(loaded, route, tolerance_kmh)
@@ -244,7 +246,7 @@ test "a car keeps up with any long trace that some driver stayed close to" (seed
   var rng = random.new(seed)
   pause = rng.below(9)
   vehicle = car_with(Specs { ..samples.specs, min_shift_seconds: pause })
-  loaded = Driver { car: vehicle, payload_kg: F64(100 * rng.below(20)) }
+  loaded = driver_of(vehicle, F64(100 * rng.below(20)))
 
   var seconds = List<Second>(), steps = List<Step>(), gear: Size = 1, last_shift = -100
   for at in 0..200 {
@@ -266,7 +268,7 @@ test "a car keeps up with any long trace that some driver stayed close to" (seed
 
 fn expect_flag_of_whole_search(pause: Pause, payload_kg: F64, route: Trace, tolerance_kmh: F64) {
   vehicle = car_with(Specs { ..samples.specs, min_shift_seconds: pause })
-  loaded = Driver { car: vehicle, payload_kg }
+  loaded = driver_of(vehicle, payload_kg)
   sight = Foresight(loaded, route)
   plan = search.best_gears(loaded, route, sight, tolerance_kmh)
   shortfall = drive(loaded, route, tolerance_kmh).shortfall
@@ -298,7 +300,7 @@ test "a flag is the whole search's, even if the shift that matters comes over a 
 test "the search keeps a slower attempt that can still pull in first" {
   vehicle = car_with(Specs { ..samples.specs, min_shift_seconds: 1 })
   route = route_of([(0, 59, 0), (1, 59, 19), (2, 59, 19), (3, 55, 19), (5, 55, 19)])
-  loaded = Driver { car: vehicle, payload_kg: 2700.0 }
+  loaded = driver_of(vehicle, payload_kg: 2700.0)
   expect drive(loaded, route, 3.0).progress() == furthest(loaded, route, 3.0)
 }
 
@@ -317,7 +319,7 @@ test "a car that needed the search is driven as usual, away from the trouble" {
 
 test "a car that can't idle with its accessories keeps up until it has to" {
   vehicle = sample_car()
-  chilled = Driver { car: vehicle, payload_kg: 0.0, accessory_kw: 9.0 }
+  chilled = driver_of(vehicle, payload_kg: 0.0, accessory_kw: 9.0)
   expect drive(chilled, route_of([(0, 72, 0), (60, 72, 0)]), 3.0).shortfall is none
 
   // In the last second before the stop, even first gear is below idle.
@@ -327,7 +329,7 @@ test "a car that can't idle with its accessories keeps up until it has to" {
 
 test "the search keeps the slowest attempt of a car that can't idle" {
   vehicle = car_with(Specs { ..samples.specs, min_shift_seconds: 1 })
-  chilled = Driver { car: vehicle, payload_kg: 900.0, accessory_kw: 14.0 }
+  chilled = driver_of(vehicle, payload_kg: 900.0, accessory_kw: 14.0)
   route = level_route([0, 5, 8, 5, 7, 13, 14])
   expect drive(chilled, route, 7.0).progress() == 6 and furthest(chilled, route, 7.0) == 6
 }
@@ -344,7 +346,7 @@ test "what the engine makes beyond the wheels' share is the accessories' load, i
   vehicle = design.car()
   specs = vehicle.specs
   route = route_through(start_kmh, legs)
-  loaded = Driver { car: vehicle, payload_kg: 300.0, accessory_kw: F64(tenths) / 10.0 }
+  loaded = driver_of(vehicle, payload_kg: 300.0, accessory_kw: F64(tenths) / 10.0)
   load_watts = F64(tenths) * 100.0
 
   var speed = route.start_speed
@@ -381,6 +383,6 @@ test "a load that's next to nothing changes no gear" {
     (95, 30, 0),
     (99, 0, 0),
   ])
-  faint = drive(Driver { car: vehicle, payload_kg: 0.0, accessory_kw: 1e-6 }, town, 3.0)
+  faint = drive(driver_of(vehicle, payload_kg: 0.0, accessory_kw: 1e-6), town, 3.0)
   expect faint.steps.map(step => step.gear) == sample_trip(0.0, town).steps.map(step => step.gear)
 }

@@ -3,20 +3,19 @@ part of physics
 
 pub proof fn accessories_are_supplied(
   vehicle: Car,
-  payload_kg: Payload,
-  accessory_kw: Kilowatts,
+  duty: Duty,
   gear: Size,
   motion: Motion,
   engine: Reading,
 ) {
   require gear < vehicle.specs.gear_ratios.size
-  require drives(vehicle, payload_kg, accessory_kw, gear, motion, engine)
+  require drives(vehicle, duty, gear, motion, engine)
 
-  claim supplies(vehicle.specs, payload_kg, accessory_kw, gear, motion, engine)
-  claim takes_just_the_load(vehicle.specs, payload_kg, accessory_kw, gear, motion, engine)
+  claim supplies(vehicle.specs, duty, gear, motion, engine)
+  claim takes_just_the_load(vehicle.specs, duty, gear, motion, engine)
 
   specs = vehicle.specs
-  force = pull(specs, payload_kg, motion)
+  force = pull(specs, duty.payload_kg, motion)
   speed = mean_speed(motion)
   arm = lever(specs, gear)
   efficiency = specs.drivetrain_efficiency
@@ -24,15 +23,19 @@ pub proof fn accessories_are_supplied(
   prove force.abs() <= 1e10 and 0.0 <= speed <= 300.0
   prove 1e-9 <= arm <= 1e6
   prove 1.0 <= engine.rpm <= 1e5 and engine.torque.abs() <= 1e6
-  if pulls(specs, payload_kg, motion) {
+  if pulls(specs, duty.payload_kg, motion) {
     prove engine.rpm >= rpm
-    adding_gives_the_power(accessory_kw, force * arm / efficiency, engine.rpm, engine.torque)
-    pulling_leaves_the_load(accessory_kw, force, speed, arm, efficiency, engine.rpm, engine.torque)
+    adding_gives_the_power(duty.accessory_kw, force * arm / efficiency, engine.rpm, engine.torque)
+    pulling_leaves_the_load(
+      duty.accessory_kw, force, speed, arm, efficiency, engine.rpm, engine.torque,
+    )
   } else if speed == 0.0 or rpm < specs.idle_rpm or overrevs(vehicle, gear, motion) {
     prove force * speed * efficiency <= 0.0
-    idling_makes_the_load(accessory_kw, engine.rpm, engine.torque, force * speed * efficiency)
+    idling_makes_the_load(duty.accessory_kw, engine.rpm, engine.torque, force * speed * efficiency)
   } else {
-    slowing_leaves_the_load(accessory_kw, force, speed, arm, efficiency, engine.rpm, engine.torque)
+    slowing_leaves_the_load(
+      duty.accessory_kw, force, speed, arm, efficiency, engine.rpm, engine.torque,
+    )
   }
 }
 

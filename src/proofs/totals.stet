@@ -10,7 +10,7 @@ proof fn energy_adds_up(steps: [Step], driver: Driver, route: Trace, count: Size
   if count > 0 {
     energy_adds_up(steps, driver, route, count - 1)
     motion = motion_at(steps, route, count - 1)
-    forces = physics.forces(driver.car.specs, driver.payload_kg, motion)
+    forces = physics.forces(driver.car.specs, driver.duty.payload_kg, motion)
     meters = physics.mean_speed(motion)
     prove is_in_range(forces, meters)
     stays_on_course(energy_of(steps, driver, route, count - 1), forces, meters, count - 1)

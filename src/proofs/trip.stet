@@ -99,8 +99,7 @@ pub proof fn every_second_is_supplied(steps: [Step], driver: Driver, route: Trac
   } by {
     physics.accessories_are_supplied(
       driver.car,
-      driver.payload_kg,
-      driver.accessory_kw,
+      driver.duty,
       steps[at].gear,
       Motion {
         from: speed_before(steps, route, at),
