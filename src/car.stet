@@ -3,7 +3,7 @@ import json { Json }
 import math { tau }
 import ./accessories { Kilowatts }
 import ./demand { Demand }
-import ./fuel_table { FuelTable, Reading }
+import ./fuel_table { FuelTable, Reading, Rpm }
 import ./linear
 import ./physics
 import ./rows { BadInput }
@@ -40,7 +40,7 @@ pub data Specs is Json {
   final_drive: Ratio,
   drivetrain_efficiency: Efficiency,
   min_shift_seconds: ShiftSeconds,
-  idle_rpm: fuel_table.Rpm,
+  idle_rpm: Rpm,
   fuel: Text,
   fuel_table: Text,
 }
@@ -57,6 +57,14 @@ pub data Motion { from: Speed, to: Speed, grade: Grade }
 
 // What holds the car back, in newtons. `slope` is negative downhill, and `inertia` while slowing.
 pub data Forces { air: F64, tires: F64, slope: F64, inertia: F64 }
+
+// What a motion asks of the engine in some gear, whether or not the engine can do it.
+type Effort =
+  | idling                                    // The car stands, or slows with its clutch open.
+  | slowing(rpm: F64, demand: Demand)         // The wheels turn the engine.
+  | pulling(rpm: F64, demand: Demand)         // The engine turns the wheels.
+  | slipping(least_rpm: Rpm, demand: Demand)  // It does so through a slipping clutch.
+  | overrevving                               // It would have to pull beyond the redline.
 
 // Over one second, this is also the distance in meters.
 pub fn Motion.mean_speed(self) -> F64 { (@from + @to) / 2.0 }
@@ -153,7 +161,36 @@ pub fn Car.engine_for(self, duty: Duty, gear: Size, motion: Motion) -> Reading? 
     result is not none
   }
 
-  if motion.mean_speed() == 0.0 { return @idling(duty.accessory_kw) }
+  match @effort_for(duty, gear, motion) {
+    :idling => @idling(duty.accessory_kw)
+    :slowing(rpm, demand) => demand.read_slowing(@table, rpm)
+    :pulling(rpm, demand) => demand.read_at(@table, rpm)
+    :slipping(least_rpm, demand) => demand.read_revving_up(@table, least_rpm)
+    :overrevving => none
+  }
+}
+
+// Whether `engine_for` has an answer. This is far quicker for a pull, since it works out neither
+// the fuel nor how high a slipping engine revs.
+pub fn Car.can_make(self, duty: Duty, gear: Size, motion: Motion) -> Bool {
+  require gear < @gear_count()
+
+  claim never panics
+  claim terminates
+  claim result == physics.is_within_reach(self, duty, gear, motion)
+
+  match @effort_for(duty, gear, motion) {
+    :pulling(rpm, demand) => demand.is_met_at(@table, rpm)
+    :slipping(least_rpm, demand) => demand.is_met_revving_up(@table, least_rpm)
+    :overrevving => false
+    :idling | :slowing(_, _) => @engine_for(duty, gear, motion) is not none
+  }
+}
+
+inline fn Car.effort_for(self, duty: Duty, gear: Size, motion: Motion) -> Effort {
+  require gear < @gear_count()
+
+  if motion.mean_speed() == 0.0 { return :idling }
 
   force = @forces(duty.payload_kg, motion).total()
   lossless_torque = force * @meters_per_radian(gear)
@@ -175,63 +212,19 @@ pub fn Car.engine_for(self, duty: Duty, gear: Size, motion: Motion) -> Reading? 
   prove if force <= 0.0 { lossless_torque * @specs.drivetrain_efficiency <= 0.0 }
 
   if force <= 0.0 {
-    if is_too_slow or is_too_fast { return @idling(duty.accessory_kw) }  // The clutch is open.
-
-    // The engine drags as hard as its table goes, and the brakes do the rest.
-    range = @table.torque_range(rpm) else panic("the speed is between idle and the table's top")
-    extra = accessories.torque_at(duty.accessory_kw, rpm)
-    proof physics.accessory_torque_is_in_range(duty.accessory_kw, rpm)
-    torque = lossless_torque * @specs.drivetrain_efficiency + extra
-    prove identical(extra, physics.torque_of(duty.accessory_kw, rpm))
-    prove if duty.accessory_kw == 0.0 { extra == 0.0 }
-    prove if duty.accessory_kw == 0.0 { torque <= 0.0 }
-    return @table.read(rpm, max(torque, range.least))
+    if is_too_slow or is_too_fast { return :idling }
+    wheel_torque = lossless_torque * @specs.drivetrain_efficiency
+    return :slowing(rpm, Demand { wheel_torque, accessory_kw: duty.accessory_kw })
   }
 
-  if is_too_fast { return none }
-  torque = lossless_torque / @specs.drivetrain_efficiency
-  prove torque >= 0.0
-  may_slip_clutch = gear == 0 or is_too_slow
-  if may_slip_clutch {
-    return Demand { wheel_torque: torque, accessory_kw: duty.accessory_kw }.read_revving_up(
-      @table,
-      max(rpm, @idle.rpm),
-    )
+  if is_too_fast { return :overrevving }
+  wheel_torque = lossless_torque / @specs.drivetrain_efficiency
+  demand = Demand { wheel_torque, accessory_kw: duty.accessory_kw }
+  if gear == 0 or is_too_slow {
+    :slipping(max(rpm, @idle.rpm), demand)
+  } else {
+    :pulling(rpm, demand)
   }
-
-  Demand { wheel_torque: torque, accessory_kw: duty.accessory_kw }.read_at(@table, rpm)
-}
-
-// Whether `engine_for` has an answer. This is far quicker for a pull, since it works out neither
-// the fuel nor how high a slipping engine revs.
-pub fn Car.can_make(self, duty: Duty, gear: Size, motion: Motion) -> Bool {
-  require gear < @gear_count()
-
-  claim never panics
-  claim terminates
-  claim result == physics.is_within_reach(self, duty, gear, motion)
-
-  force = @forces(duty.payload_kg, motion).total()
-  if motion.mean_speed() == 0.0 or force <= 0.0 {
-    return @engine_for(duty, gear, motion) is not none
-  }
-
-  rpm = @geared_rpm(gear, motion.mean_speed())
-  torque = force * @meters_per_radian(gear) / @specs.drivetrain_efficiency
-  prove identical(force, physics.pull(@specs, duty.payload_kg, motion))
-  prove identical(@meters_per_radian(gear), physics.lever(@specs, gear))
-  prove identical(rpm, physics.rpm_at(@specs, gear, physics.mean_speed(motion)))
-  prove 0.0 < @meters_per_radian(gear) <= 1e6 and force.abs() <= 1e10
-  prove torque >= 0.0
-  if @overrevs(gear, max(motion.from, motion.to)) or rpm > @table.highest_rpm() { return false }
-  if gear > 0 and not (rpm < @idle.rpm) {
-    return Demand { wheel_torque: torque, accessory_kw: duty.accessory_kw }.is_met_at(@table, rpm)
-  }
-
-  Demand { wheel_torque: torque, accessory_kw: duty.accessory_kw }.is_met_revving_up(
-    @table,
-    max(rpm, @idle.rpm),
-  )
 }
 
 // It's none if the accessories take more than the engine has at idle.

@@ -27,6 +27,28 @@ pub fn Demand.read_at(self, table: FuelTable, rpm: F64) -> Reading? {
   table.read(rpm, @torque_at(rpm))
 }
 
+// Like `read_at`, for wheels that turn the engine. It drags no harder than its table goes, and the
+// brakes do the rest.
+pub fn Demand.read_slowing(self, table: FuelTable, rpm: F64) -> Reading? {
+  proved require table.lowest_rpm() <= rpm <= table.highest_rpm()
+
+  claim never panics
+  claim if result is some(reading) {
+    identical(reading.rpm, rpm)
+      and table.torque_range(rpm) is some(limits)
+      and reading.torque == max(@wheel_torque + physics.torque_of(@accessory_kw, rpm), limits.least)
+      and table.backs(reading)
+  }
+
+  claim if -1e19 <= @wheel_torque <= 0.0 and @accessory_kw == 0.0 { result is not none }
+
+  proof physics.accessory_torque_is_in_range(@accessory_kw, rpm)
+  range = table.torque_range(rpm) else panic("the speed is in the table")
+  torque = @torque_at(rpm)
+  prove if -1e19 <= @wheel_torque <= 0.0 and @accessory_kw == 0.0 { torque <= 0.0 }
+  table.read(rpm, max(torque, range.least))
+}
+
 // Like `read_at`, but raises the speed as far as it takes to meet the demand.
 pub fn Demand.read_revving_up(self, table: FuelTable, rpm: Rpm) -> Reading? {
   claim if result is some(reading) {
