@@ -4,7 +4,6 @@ import math { tau }
 import ./accessories { Kilowatts }
 import ./demand { Demand }
 import ./fuel_table { FuelTable, Reading, Rpm }
-import ./linear
 import ./physics
 import ./rows { BadInput }
 import ./trace { Grade, Speed }
@@ -103,6 +102,14 @@ pub fn Car.pulls(self, payload_kg: Payload, motion: Motion) -> Bool {
   motion.mean_speed() > 0.0 and @forces(payload_kg, motion).total() > 0.0
 }
 
+// How far the car moves for each radian that the engine turns.
+pub fn Car.meters_per_radian(self, gear: Size) -> F64 {
+  @specs.wheel_radius_m / (@specs.gear_ratios[gear] * @specs.final_drive)
+}
+
+// How fast the car goes for each rpm, with the clutch closed.
+pub fn Car.speed_per_rpm(self, gear: Size) -> F64 { @meters_per_radian(gear) * tau / 60.0 }
+
 // The engine's speed with the clutch closed. Gears are counted from 0.
 pub fn Car.geared_rpm(self, gear: Size, speed: F64) -> F64 {
   speed / @meters_per_radian(gear) * 60.0 / tau
@@ -110,39 +117,6 @@ pub fn Car.geared_rpm(self, gear: Size, speed: F64) -> F64 {
 
 pub fn Car.overrevs(self, gear: Size, speed: F64) -> Bool {
   @geared_rpm(gear, speed) > @table.highest_rpm()
-}
-
-// The speeds at which a second that starts at `from` would end, if the engine turned at each of the
-// table's own speeds. They rise, and stop a hair short of the redline, to allow for rounding.
-pub fn Car.measured_speeds(self, gear: Size, from: Speed) -> List<F64> {
-  speed_per_rpm = @meters_per_radian(gear) * tau / 60.0
-  redline = @table.highest_rpm() * speed_per_rpm * (1.0 - 1e-12)
-  @table.measured_rpms().map(rpm => min(2.0 * rpm * speed_per_rpm - from, redline))
-}
-
-// Accessories can leave a gear able to reach a speed, but neither a slower one nor the measured
-// speeds around it. Each stretch of such speeds, up to the motion's own, has one of these in it.
-pub fn Car.easiest_speeds(self, duty: Duty, gear: Size, motion: Motion) -> List<F64> {
-  speed_per_rpm = @meters_per_radian(gear) * tau / 60.0
-  inertia_per_rpm =
-    2.0 * (@specs.mass_kg + duty.payload_kg) * speed_per_rpm * @meters_per_radian(gear)
-
-  // The accessories' torque falls as the revs rise, and the wheels' grows. So the most is to spare
-  // where the two balance the slope of full load. The air changes too little to matter.
-  var rpms: List<F64> = [@idle.rpm * (1.0 + 1e-12)]
-  for losses in [@specs.drivetrain_efficiency, 1.0 / @specs.drivetrain_efficiency] {
-    for slope in @table.full_load_slopes() {
-      rise = inertia_per_rpm * losses - slope
-      if rise > 0.0 {
-        rpms.push(accessories.balancing_rpm(duty.accessory_kw, rise))
-      }
-    }
-  }
-
-  // Besides closing at idle, the clutch opens past the redline, and may slip once the car pulls.
-  past_redline = @table.highest_rpm() * speed_per_rpm * (1.0 + 1e-12)
-  pulling = linear.find_edge(motion.to, 0.0, to => @pulls(duty.payload_kg, Motion { ..motion, to }))
-  rpms.map(rpm => 2.0 * rpm * speed_per_rpm - motion.from) + [past_redline, pulling]
 }
 
 // What the engine does to make this motion in this gear and run the accessories, or none if it
@@ -237,9 +211,4 @@ pub fn Car.idling(self, accessory_kw: Kilowatts) -> Reading? {
 
   if accessory_kw == 0.0 { return @idle }
   @table.read(@idle.rpm, accessories.torque_at(accessory_kw, @idle.rpm))
-}
-
-// How far the car moves for each radian that the engine turns.
-fn Car.meters_per_radian(self, gear: Size) -> F64 {
-  @specs.wheel_radius_m / (@specs.gear_ratios[gear] * @specs.final_drive)
 }

@@ -1,5 +1,6 @@
 // What a driver does in one second: which gear they'd like, and how fast they get in it.
 import ./car { Car, Duty, Motion }
+import ./flat_spots
 import ./fuel_table { Reading }
 import ./linear
 import ./physics
@@ -89,23 +90,16 @@ pub fn Driver.follow(self, gear: Size, speed: Speed, second: Second) -> Step? {
   @step_to(gear, speed, Second { ..second, speed: reachable })
 }
 
-// Where torque rises steeply, a gear can reach speeds above some that it can't. The table is
-// straight between its measured speeds, so the last edge is above the fastest of those that's in
-// reach. Accessories make flat spots of their own, which add more speeds to try.
+// A speed that the gear can make, with no flat spot between it and flat out. It's 0 if none is
+// found.
 fn Driver.past_flat_spots(self, gear: Size, speed: Speed, second: Second) -> Speed {
   require gear < @car.gear_count()
 
   claim identical(result, 0.0)
     or (result < second.speed and @can_reach(gear, speed, result, second.grade))
 
-  var ends = @car.measured_speeds(gear, speed)
-  if @duty.accessory_kw > 0.0 {
-    motion = Motion { from: speed, to: second.speed, grade: second.grade }
-    ends.append(@car.easiest_speeds(@duty, gear, motion))
-    ends.sort_by(end => end)
-  }
-
-  for end in reverse ends {
+  motion = Motion { from: speed, to: second.speed, grade: second.grade }
+  for end in reverse flat_spots.speeds_to_try(@car, @duty, gear, motion) {
     if not (0.0 < end < second.speed) { continue }
     if @reaches(gear, speed, end, second.grade) { return end }
   }
