@@ -128,7 +128,7 @@ pub fn Car.engine_for(self, duty: Duty, gear: Size, motion: Motion) -> Reading? 
   claim terminates
   claim if result is some(reading) { physics.drives(self, duty, gear, motion, reading) }
 
-  claim (result is not none) == physics.is_within_reach(self, duty, gear, motion)
+  claim (result is not none) == physics.can_make(self, duty, gear, motion)
 
   // Without accessories, any car can stand, coast or brake.
   claim if duty.accessory_kw == 0.0 and not physics.pulls(@specs, duty.payload_kg, motion) {
@@ -151,7 +151,7 @@ pub fn Car.can_make(self, duty: Duty, gear: Size, motion: Motion) -> Bool {
 
   claim never panics
   claim terminates
-  claim result == physics.is_within_reach(self, duty, gear, motion)
+  claim result == physics.can_make(self, duty, gear, motion)
 
   match @effort_for(duty, gear, motion) {
     :pulling(rpm, demand) => demand.is_met_at(@table, rpm)

@@ -1,4 +1,6 @@
 // What a driver does in one second: which gear they'd like, and how fast they get in it.
+part proofs/driver
+
 import ./car { Car, Duty, Motion }
 import ./flat_spots
 import ./fuel_table { Reading }
@@ -19,9 +21,9 @@ pub data Driver { car: read Car, duty: Duty }
 pub data Step { gear: Size, speed: Speed, engine: Reading }
 
 // The engine can take the car from one speed to the other in a second.
-pub spec fn Driver.can_reach(self, gear: Size, from: Speed, to: Speed, grade: Grade) -> Bool {
+pub spec fn Driver.can_make(self, gear: Size, from: Speed, to: Speed, grade: Grade) -> Bool {
   opaque
-  physics.is_within_reach(@car, @duty, gear, Motion { from, to, grade })
+  physics.can_make(@car, @duty, gear, Motion { from, to, grade })
 }
 
 // The step's gear and reading are what take the car from `speed` to the step's own.
@@ -39,24 +41,24 @@ pub spec fn Driver.supplies(self, step: Step, speed: Speed, grade: Grade) -> Boo
     and physics.takes_just_the_load(@car.specs, @duty, step.gear, motion, step.engine)
 }
 
-// The step meets the trace if its gear can. If not, it's slower, and a hair faster is out of reach.
+// The step meets the trace if its gear can. If not, it's slower, and it can't go a hair faster.
 pub spec fn Driver.tries_hardest(self, step: Step, speed: Speed, second: Second) -> Bool {
   opaque
-  if @can_reach(step.gear, speed, second.speed, second.grade) {
+  if @can_make(step.gear, speed, second.speed, second.grade) {
     return identical(step.speed, second.speed)
   }
 
   any faster: Speed {
     step.speed <= faster <= second.speed
       and faster - step.speed <= 1e-6
-      and not @can_reach(step.gear, speed, faster, second.grade)
+      and not @can_make(step.gear, speed, faster, second.grade)
   }
 }
 
 // The car can neither follow this second nor get through it by slowing to a stop.
 pub spec fn Driver.stalls(self, gear: Size, speed: Speed, second: Second) -> Bool {
-  not @can_reach(gear, speed, second.speed, second.grade)
-    and not @can_reach(gear, speed, 0.0, second.grade)
+  not @can_make(gear, speed, second.speed, second.grade)
+    and not @can_make(gear, speed, 0.0, second.grade)
 }
 
 // Follows the trace for a second, or comes as near as the engine allows. Returns none for a stall:
@@ -74,20 +76,12 @@ pub fn Driver.follow(self, gear: Size, speed: Speed, second: Second) -> Step? {
 
   if @step_to(gear, speed, second) is some(step) { return step }
   start = @past_flat_spots(gear, speed, second)
-  reachable =
-    linear.find_edge(start, second.speed, slower => @reaches(gear, speed, slower, second.grade))
+  wanted = Motion { from: speed, to: second.speed, grade: second.grade }
+  flat_out =
+    linear.find_edge(start, second.speed, to => @car.can_make(@duty, gear, Motion { ..wanted, to }))
 
-  prove every faster: Speed {
-    @reaches(gear, speed, faster, second.grade) == @can_reach(gear, speed, faster, second.grade)
-  }
-
-  prove every faster: linear.Value {
-    if linear.is_just_beyond(faster, reachable, start, second.speed) {
-      reachable <= faster <= second.speed and faster - reachable <= 1e-6
-    }
-  }
-
-  @step_to(gear, speed, Second { ..second, speed: reachable })
+  proof stops_at_flat_out(self, gear, speed, second, start, flat_out)
+  @step_to(gear, speed, Second { ..second, speed: flat_out })
 }
 
 // A speed that the gear can make, with no flat spot between it and flat out. It's 0 if none is
@@ -96,25 +90,15 @@ fn Driver.past_flat_spots(self, gear: Size, speed: Speed, second: Second) -> Spe
   require gear < @car.gear_count()
 
   claim identical(result, 0.0)
-    or (result < second.speed and @can_reach(gear, speed, result, second.grade))
+    or (result < second.speed and @can_make(gear, speed, result, second.grade))
 
   motion = Motion { from: speed, to: second.speed, grade: second.grade }
   for end in reverse flat_spots.speeds_to_try(@car, @duty, gear, motion) {
     if not (0.0 < end < second.speed) { continue }
-    if @reaches(gear, speed, end, second.grade) { return end }
+    if @car.can_make(@duty, gear, Motion { ..motion, to: end }) { return end }
   }
 
   0.0
-}
-
-fn Driver.reaches(self, gear: Size, from: Speed, to: Speed, grade: Grade) -> Bool {
-  require gear < @car.gear_count()
-
-  claim never panics
-  claim terminates
-  claim result == @can_reach(gear, from, to, grade)
-
-  @car.can_make(@duty, gear, Motion { from, to, grade })
 }
 
 fn Driver.step_to(self, gear: Size, speed: Speed, second: Second) -> Step? {
@@ -122,7 +106,7 @@ fn Driver.step_to(self, gear: Size, speed: Speed, second: Second) -> Step? {
 
   claim never panics
   claim terminates
-  claim (result is not none) == @can_reach(gear, speed, second.speed, second.grade)
+  claim (result is not none) == @can_make(gear, speed, second.speed, second.grade)
   claim if result is some(step) {
     step.gear == gear
       and identical(step.speed, second.speed)

@@ -7,14 +7,14 @@ import ./driver { Driver }
 import ./physics
 import ./trace { Speed, Trace }
 
-// The index of the first second that can't be followed exactly, after the best of later shifts.
-// It's kept small, since there's one for each gear in each second.
-data Reach { if_held: u32, if_shifted_into: u32 }
+// A gear's horizon is the index of the first second that can't be followed exactly, after the best
+// of later shifts. It's kept small, since there's one for each gear in each second.
+data Horizon { if_held: u32, if_shifted_into: u32 }
 
 pub type Foresight {
   pub readonly gear_count: Size,
-  reaches: List<Reach>,    // A row of gears for each second.
-  best_shifts: List<u32>,  // The furthest `if_shifted_into` of each row.
+  horizons: List<Horizon>,  // A row of gears for each second.
+  best_shifts: List<u32>,   // The furthest `if_shifted_into` of each row.
 }
 
 // In this gear, the car can follow this second of the trace exactly.
@@ -22,7 +22,7 @@ pub spec fn follows(driver: Driver, route: Trace, gear: Size, at: Int) -> Bool {
   opaque
   second = route.seconds.get(at) else return false
   from = route.seconds.get(at - 1)?.speed else route.start_speed
-  driver.can_reach(gear, from, second.speed, second.grade)
+  driver.can_make(gear, from, second.speed, second.grade)
 }
 
 pub spec fn follows_all(driver: Driver, route: Trace, gear: Size, from: Int, until: Int) -> Bool {
@@ -46,13 +46,13 @@ pub spec fn finishes_in(driver: Driver, route: Trace, gear: Size, from: Int, unt
   follows_all(driver, route, gear, from, until) and can_finish(driver, route, gear, until)
 }
 
-// In every second, a gear's reach is the trace's end just when that gear can finish.
+// In every second, a gear's horizon is the trace's end just when that gear can finish.
 pub spec fn Foresight.knows(self, driver: Driver, route: Trace) -> Bool {
   @has_shape(driver, route)
     and every at in 0..route.seconds.size { @knows_second(driver, route, at) }
 }
 
-// Works back from the end of the trace, since each second's reach depends on later ones.
+// Works back from the end of the trace, since each second's horizon depends on later ones.
 pub fn Foresight.new(driver: Driver, route: Trace) -> Foresight {
   claim result.gear_count == driver.car.gear_count()
   claim result.knows(driver, route)
@@ -62,7 +62,7 @@ pub fn Foresight.new(driver: Driver, route: Trace) -> Foresight {
   lock_seconds = max(driver.car.specs.min_shift_seconds, 1)
   var sight = Foresight {
     gear_count,
-    reaches: List.filled(end * gear_count, Reach { if_held: 0, if_shifted_into: 0 }),
+    horizons: List.filled(end * gear_count, Horizon { if_held: 0, if_shifted_into: 0 }),
     best_shifts: List.filled(end, u32(0)),
   }
 
@@ -79,34 +79,34 @@ pub fn Foresight.new(driver: Driver, route: Trace) -> Foresight {
       }
 
       prove follows(driver, route, gear, at)
-        == physics.is_within_reach(driver.car, driver.duty, gear, motion)
+        == physics.can_make(driver.car, driver.duty, gear, motion)
       if driver.car.engine_for(driver.duty, gear, motion) is none { next_failures[gear] = at }
 
-      reach = Reach {
-        if_held: sight.reach_holding(gear, until: at + 1, failure: next_failures[gear]),
-        if_shifted_into: sight.reach_holding(gear, at + lock_seconds, next_failures[gear]),
+      horizon = Horizon {
+        if_held: sight.horizon_holding(gear, until: at + 1, failure: next_failures[gear]),
+        if_shifted_into: sight.horizon_holding(gear, at + lock_seconds, next_failures[gear]),
       }
 
-      // One lemma covers both reaches, which differ only in how long the gear is held.
-      proof reach_is_right(sight, driver, route, gear, at, at + 1, next_failures[gear])
-      proof reach_is_right(sight, driver, route, gear, at, at + lock_seconds, next_failures[gear])
+      // One lemma covers both horizons, which differ only in how long the gear is held.
+      proof horizon_is_right(sight, driver, route, gear, at, at + 1, next_failures[gear])
+      proof horizon_is_right(sight, driver, route, gear, at, at + lock_seconds, next_failures[gear])
       spec before = sight
-      sight.reaches[at * gear_count + gear] = reach
-      sight.best_shifts[at] = max(sight.best_shifts[at], reach.if_shifted_into)
-      proof filling_in(before, sight, driver, route, at, gear, reach)
+      sight.horizons[at * gear_count + gear] = horizon
+      sight.best_shifts[at] = max(sight.best_shifts[at], horizon.if_shifted_into)
+      proof filling_in(before, sight, driver, route, at, gear, horizon)
     }
   }
 
   sight
 }
 
-// The reach of a gear that has to be held up to `until`, and that next fails at `failure`.
-fn Foresight.reach_holding(self, gear: Size, until: Size, failure: Size) -> u32 {
+// The horizon of a gear that has to be held up to `until`, and that next fails at `failure`.
+fn Foresight.horizon_holding(self, gear: Size, until: Size, failure: Size) -> u32 {
   if failure < until or until == @best_shifts.size { return u32(failure) }
-  max(@reaches[until * @gear_count + gear].if_held, @best_shifts[until])
+  max(@horizons[until * @gear_count + gear].if_held, @best_shifts[until])
 }
 
-pub spec fn Foresight.reach_of(self, at: Int, current: Size?, gear: Int) -> Int {
+pub spec fn Foresight.horizon_of(self, at: Int, current: Size?, gear: Int) -> Int {
   both = @cell(at, gear)
   if current is none or current == gear { both.if_held } else { both.if_shifted_into }
 }
@@ -118,21 +118,21 @@ pub fn Foresight.safe_gears(self, at: Size, current: Size?) -> List<Size> {
   claim every gear in result { gear < @gear_count }
   claim every gear in result {
     every other in 0..@gear_count {
-      @reach_of(at, current, gear) >= @reach_of(at, current, other)
+      @horizon_of(at, current, gear) >= @horizon_of(at, current, other)
     }
   }
 
   var gears = List<Size>(), furthest: u32 = 0
-  for gear, both in @reaches[at * @gear_count..(at + 1) * @gear_count] {
-    invariant every kept in gears { kept < gear and @reach_of(at, current, kept) == furthest }
+  for gear, both in @horizons[at * @gear_count..(at + 1) * @gear_count] {
+    invariant every kept in gears { kept < gear and @horizon_of(at, current, kept) == furthest }
 
-    reach = if current is none or current == gear { both.if_held } else { both.if_shifted_into }
-    if reach > furthest {
+    horizon = if current is none or current == gear { both.if_held } else { both.if_shifted_into }
+    if horizon > furthest {
       gears.clear()
-      furthest = reach
+      furthest = horizon
     }
 
-    if reach == furthest { gears.push(gear) }
+    if horizon == furthest { gears.push(gear) }
   }
 
   gears
@@ -140,7 +140,7 @@ pub fn Foresight.safe_gears(self, at: Size, current: Size?) -> List<Size> {
 
 // A car that's on the trace at this second, and is free to shift, can stay on it at least until
 // then.
-pub fn Foresight.reach_from(self, at: Size) -> Size { @best_shifts[at] }
+pub fn Foresight.horizon_from(self, at: Size) -> Size { @best_shifts[at] }
 
 // The gear that a driver who's free to shift takes for this second.
 pub fn Foresight.choose_gear(

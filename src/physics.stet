@@ -120,7 +120,7 @@ pub spec fn drives(vehicle: Car, duty: Duty, gear: Size, motion: Motion, engine:
 }
 
 // The engine can make this motion in this gear, and run the accessories too.
-pub spec fn is_within_reach(vehicle: Car, duty: Duty, gear: Size, motion: Motion) -> Bool {
+pub spec fn can_make(vehicle: Car, duty: Duty, gear: Size, motion: Motion) -> Bool {
   specs = vehicle.specs
   can_idle = vehicle.table.covers(specs.idle_rpm, torque_of(duty.accessory_kw, specs.idle_rpm))
   if mean_speed(motion) == 0.0 { return can_idle }

@@ -160,7 +160,7 @@ fn Search.advance(self, attempts: [Attempt], at: Size, breadth: Breadth) -> List
 fn Search.is_calm(self, attempt: Attempt, at: Size) -> Bool {
   attempt.wait == 0
     and attempt.speed == @route.speed_before(at)
-    and @sight.reach_from(at) > at + @notice_seconds()
+    and @sight.horizon_from(at) > at + @notice_seconds()
 }
 
 fn Search.notice_seconds(self) -> Size { 20 + 4 * @driver.car.specs.min_shift_seconds }

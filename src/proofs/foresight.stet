@@ -1,26 +1,26 @@
-// Why the table of reaches says which gears can finish the trace.
+// Why the table of horizons says which gears can finish the trace.
 part of foresight
 
-spec fn Foresight.cell(self, at: Int, gear: Int) -> Reach {
-  @reaches.get(at * @gear_count + gear) else Reach { if_held: 0, if_shifted_into: 0 }
+spec fn Foresight.cell(self, at: Int, gear: Int) -> Horizon {
+  @horizons.get(at * @gear_count + gear) else Horizon { if_held: 0, if_shifted_into: 0 }
 }
 
 spec fn Foresight.has_shape(self, driver: Driver, route: Trace) -> Bool {
   @gear_count == driver.car.gear_count()
     and @best_shifts.size == route.seconds.size
-    and @reaches.size == route.seconds.size * @gear_count
+    and @horizons.size == route.seconds.size * @gear_count
 }
 
 spec fn is_right(
-  reach: Int,
+  horizon: Int,
   driver: Driver,
   route: Trace,
   gear: Size,
   at: Int,
   until: Int,
 ) -> Bool {
-  reach <= route.seconds.size
-    and (reach == route.seconds.size) == finishes_in(driver, route, gear, at, until)
+  horizon <= route.seconds.size
+    and (horizon == route.seconds.size) == finishes_in(driver, route, gear, at, until)
 }
 
 // This second's row is filled in for the first `count` gears.
@@ -47,7 +47,7 @@ spec fn fails_next(driver: Driver, route: Trace, gear: Size, at: Int, failure: I
     and (failure == route.seconds.size or not follows(driver, route, gear, failure))
 }
 
-proof fn reach_is_right(
+proof fn horizon_is_right(
   sight: Foresight,
   driver: Driver,
   route: Trace,
@@ -60,7 +60,7 @@ proof fn reach_is_right(
   require fails_next(driver, route, gear, at, failure)
   require until >= route.seconds.size or sight.knows_second(driver, route, until)
 
-  claim is_right(sight.reach_holding(gear, until, failure), driver, route, gear, at, until)
+  claim is_right(sight.horizon_holding(gear, until, failure), driver, route, gear, at, until)
 }
 
 proof fn filling_in(
@@ -70,20 +70,20 @@ proof fn filling_in(
   route: Trace,
   at: Size,
   gear: Size,
-  reach: Reach,
+  horizon: Horizon,
 ) {
   require before.has_shape(driver, route), after.has_shape(driver, route)
   require at < route.seconds.size,
     gear < before.gear_count,
-    at * before.gear_count + gear < before.reaches.size
-  require after.reaches == before.reaches.with_item_at(at * before.gear_count + gear, reach)
+    at * before.gear_count + gear < before.horizons.size
+  require after.horizons == before.horizons.with_item_at(at * before.gear_count + gear, horizon)
   require after.best_shifts
-    == before.best_shifts.with_item_at(at, max(before.best_shifts[at], reach.if_shifted_into))
+    == before.best_shifts.with_item_at(at, max(before.best_shifts[at], horizon.if_shifted_into))
   require every later in at + 1..route.seconds.size { before.knows_second(driver, route, later) }
   require before.knows_gears(driver, route, at, gear)
-  require is_right(reach.if_held, driver, route, gear, at, at + 1)
+  require is_right(horizon.if_held, driver, route, gear, at, at + 1)
   require is_right(
-    reach.if_shifted_into,
+    horizon.if_shifted_into,
     driver,
     route,
     gear,
@@ -105,7 +105,7 @@ proof fn holding_finishes(driver: Driver, route: Trace, gear: Size, at: Size, un
   if at < until and at < route.seconds.size { holding_finishes(driver, route, gear, at + 1, until) }
 }
 
-// If the car can finish from here, it still can in any gear that has the furthest reach.
+// If the car can finish from here, it still can in any gear that has the furthest horizon.
 pub proof fn furthest_finishes(
   sight: Foresight,
   driver: Driver,
@@ -116,7 +116,7 @@ pub proof fn furthest_finishes(
 ) {
   require sight.knows(driver, route), at < route.seconds.size, gear < sight.gear_count
   require every other in 0..sight.gear_count {
-    sight.reach_of(at, current, gear) >= sight.reach_of(at, current, other)
+    sight.horizon_of(at, current, gear) >= sight.horizon_of(at, current, other)
   }
 
   require match current {
@@ -141,6 +141,6 @@ pub proof fn furthest_finishes(
   }
 
   prove any other in 0..sight.gear_count {
-    sight.reach_of(at, current, other) == route.seconds.size
+    sight.horizon_of(at, current, other) == route.seconds.size
   }
 }
