@@ -1,5 +1,8 @@
-// Looks for shifts that keep a car up with a trace where its driver's own don't. It only proposes
-// gears: `trip.drive` drives them, and keeps the shift rules whatever they are.
+// Two searches for shifts that do better than the driver's own. They only propose gears:
+// `trip.drive` drives them, and keeps the shift rules whatever they are.
+// - `best_gears` goes through the whole trace, and tries every gear wherever the car is in trouble.
+// - `gears_to_dead_end` only looks for a second that no shifts get through. It follows the driver,
+//   and tries other gears just around the seconds where the driver's own fail.
 import ./driver { Driver }
 import ./foresight { Foresight }
 import ./trace { Speed, Trace }
@@ -7,6 +10,10 @@ import ./trace { Speed, Trace }
 // Of the attempts that have the same gear and the same wait for a shift, this many go on. The
 // fastest isn't always enough, since a car that's just past a gear's redline can't pull in it.
 const speeds_kept = 2
+
+// Each retry starts this many times further back than the last, and drives all of that way again.
+// Growing this fast, the tries before the last add only about a third to its time.
+const backoff_factor = 4
 
 // A gear, and the second in which it was taken. Attempts share the history that they have in
 // common.
@@ -21,9 +28,12 @@ data Attempt {
   latest: Frozen<Shift>? = none,
 }
 
-// The attempts that have driven the first `at` seconds. If they've failed, they either fell behind
-// in the last of those, or stall in the next.
-data Progress { at: Size, attempts: List<Attempt>, has_failed: Bool = false }
+// The attempts that have kept up for the first `at` seconds.
+data Progress { at: Size, attempts: List<Attempt> }
+
+// No attempt gets through `seconds[at]`. `best` is the leader before it if every gear stalls, and
+// otherwise the one that ends it least behind.
+data DeadEnd { at: Size, is_stall: Bool, best: Attempt }
 
 data Search { driver: read Driver, route: read Trace, sight: read Foresight, tolerance_kmh: F64 }
 
@@ -39,10 +49,11 @@ pub fn best_gears(
   tolerance_kmh: F64,
 ) -> List<Size> {
   search = Search { driver, route, sight, tolerance_kmh }
-  best = search.go_on(search.start(), route.seconds.size, :all_shifts)
-  if best.has_failed { return best.leading_gears() }
+  finished = search.go_on(search.start(), route.seconds.size, :all_shifts) catch dead_end {
+    return dead_end.gears()
+  }
 
-  longest = best.attempts.min_by(attempt => (-attempt.meters, attempt.overruled))
+  longest = finished.attempts.min_by(attempt => (-attempt.meters, attempt.overruled))
     else panic("there's an attempt")
   longest.gears(route.seconds.size)
 }
@@ -57,39 +68,57 @@ pub fn gears_to_dead_end(
   tolerance_kmh: F64,
 ) -> List<Size>? {
   search = Search { driver, route, sight, tolerance_kmh }
-  notice = search.notice_seconds()
 
-  // The driver scouts ahead of the latest mark, so that a search from there has time to prepare.
+  // The places that a search can start from, in order.
   var marks: List<Progress> = [search.start()]
-  var scout = search.go_on(marks[0], until: notice, breadth: :own_shifts)
-  while marks[marks.size - 1].at < route.seconds.size {
-    until = marks[marks.size - 1].at + 2 * notice
-    further = search.go_on(scout, until, :own_shifts)
-    if not further.has_failed {
-      marks.push(replace(edit scout, further))
-      continue
-    }
-
-    retried = search.retry(marks, until)
-    if retried.has_failed { return retried.leading_gears() }
-    scout = search.go_on(retried, until + notice, :own_shifts)
-    marks.push(retried)
+  loop {
+    search.scout(edit marks)
+    if marks[marks.size - 1].at == route.seconds.size { return none }
+    past_trouble = search.retry(marks) catch dead_end { return dead_end.gears() }
+    marks.push(past_trouble)
   }
-
-  none
 }
 
-// Searches from the latest mark. A failure only stands if a head start would end the same way.
-// Otherwise earlier shifts might help, so it goes further back.
-fn Search.retry(self, marks: [Progress], until: Size) -> Progress {
-  var back = 1
-  loop {
-    mark = marks[max(marks.size - back, 0)]
-    found = @go_on(mark, until, :all_shifts)
-    if not found.has_failed or mark.at == 0 { return found }
-    if found.ends_like(@go_on(@head_start(mark.at), until, :all_shifts)) { return found }
-    back *= 4
+// Follows the driver's own shifts from the latest mark, a stretch of `notice_seconds` at a time,
+// until they fail or the trace ends. A stretch's end only becomes a mark once the next stretch has
+// been driven too, so that a search from that mark has time to prepare for the trouble.
+fn Search.scout(self, edit marks: List<Progress>) {
+  var pending = @drive_stretch(marks[marks.size - 1]) else return
+  while marks[marks.size - 1].at < @route.seconds.size {
+    next = @drive_stretch(pending) else return
+    marks.push(replace(edit pending, next))
   }
+}
+
+// Returns none if the driver's own shifts fail in it.
+fn Search.drive_stretch(self, from: Progress) -> Progress? {
+  @go_on(from, from.at + @notice_seconds(), :own_shifts) catch _ { none }
+}
+
+// Tries all shifts, to get past the trouble that stopped the scout. A dead end only stands if a
+// head start would meet it too. Otherwise earlier shifts might help, so it starts from an earlier
+// mark.
+fn Search.retry(self, marks: [Progress]) -> Progress fails DeadEnd {
+  // The trouble is in one of the two stretches that follow the latest mark.
+  until = marks[marks.size - 1].at + 2 * @notice_seconds()
+  var marks_back = 1
+  loop {
+    mark = marks[max(marks.size - marks_back, 0)]
+    return @go_on(mark, until, :all_shifts) catch dead_end {
+      if mark.at == 0 or @head_start_meets(dead_end, mark.at, until) { fail dead_end }
+      marks_back *= backoff_factor
+      continue
+    }
+  }
+}
+
+fn Search.head_start_meets(self, dead_end: DeadEnd, at: Size, until: Size) -> Bool {
+  _ = @go_on(@head_start(at), until, :all_shifts) catch other {
+    return (other.at, other.is_stall, other.best.speed)
+      == (dead_end.at, dead_end.is_stall, dead_end.best.speed)
+  }
+
+  false
 }
 
 fn Search.start(self) -> Progress {
@@ -106,10 +135,8 @@ fn Search.head_start(self, at: Size) -> Progress {
   Progress { at, attempts }
 }
 
-// Drives on until this second, unless the trace ends or every attempt fails.
-fn Search.go_on(self, from: Progress, until: Size, breadth: Breadth) -> Progress {
-  if from.has_failed { return from }
-
+// Drives on until this second, or the trace's end.
+fn Search.go_on(self, from: Progress, until: Size, breadth: Breadth) -> Progress fails DeadEnd {
   // A car that can't idle with its accessories gets through a crawl only while it pulls, which a
   // slower attempt has more room to do.
   keeps_slowest = @driver.car.idling(@driver.duty.accessory_kw) is none
@@ -118,9 +145,10 @@ fn Search.go_on(self, from: Progress, until: Size, breadth: Breadth) -> Progress
   for at in from.at..end {
     second = @route.seconds[at]
     var next = @advance(attempts, at, breadth)
-    if next.is_empty() { return Progress { at, attempts, has_failed: true } }  // Every gear stalls.
-    if not second.is_met_by(leader(next).speed, @tolerance_kmh) {
-      return Progress { at: at + 1, attempts: next, has_failed: true }
+    if next.is_empty() { fail DeadEnd { at, is_stall: true, best: leader(attempts) } }
+    best = leader(next)
+    if not second.is_met_by(best.speed, @tolerance_kmh) {
+      fail DeadEnd { at, is_stall: false, best }
     }
 
     next.retain(attempt => second.is_met_by(attempt.speed, @tolerance_kmh))
@@ -130,22 +158,33 @@ fn Search.go_on(self, from: Progress, until: Size, breadth: Breadth) -> Progress
   Progress { at: end, attempts }
 }
 
-fn Progress.ends_like(self, other: Progress) -> Bool {
-  (@at, @has_failed, leader(@attempts).speed)
-    == (other.at, other.has_failed, leader(other.attempts).speed)
+// After a stall, there's no gear to propose for the second itself.
+fn DeadEnd.gears(self) -> List<Size> {
+  @best.gears(if @is_stall { @at } else { @at + 1 })
 }
-
-fn Progress.leading_gears(self) -> List<Size> { leader(@attempts).gears(@at) }
 
 // The ways to drive one more second.
 fn Search.advance(self, attempts: [Attempt], at: Size, breadth: Breadth) -> List<Attempt> {
   best = leader(attempts)
-  is_alone = breadth == :own_shifts or @is_calm(best, at)
+  match breadth {
+    :own_shifts => @leave_to_driver(best, at)
+    :all_shifts if @is_calm(best, at) => @leave_to_driver(best, at)
+    :all_shifts => @try_every_gear(attempts, at)
+  }
+}
+
+// It's empty if the driver's own gear stalls.
+fn Search.leave_to_driver(self, attempt: Attempt, at: Size) -> List<Attempt> {
+  longer = @extend(attempt, at, @own_gear(attempt, at)) else return []
+  [longer]
+}
+
+fn Search.try_every_gear(self, attempts: [Attempt], at: Size) -> List<Attempt> {
   var next = List<Attempt>()
-  for attempt in if is_alone { [best] } else { attempts } {
+  for attempt in attempts {
     own = @own_gear(attempt, at)
     for gear in 0..@driver.car.gear_count() {
-      if gear != own and (is_alone or attempt.wait > 0) { continue }
+      if gear != own and attempt.wait > 0 { continue }
       var longer = @extend(attempt, at, gear) else continue
       if gear != own { longer.overruled += 1 }
       next.push(longer)
@@ -163,7 +202,13 @@ fn Search.is_calm(self, attempt: Attempt, at: Size) -> Bool {
     and @sight.horizon_from(at) > at + @notice_seconds()
 }
 
-fn Search.notice_seconds(self) -> Size { 20 + 4 * @driver.car.specs.min_shift_seconds }
+// How long before trouble the search starts to try other gears. It's a rule of thumb, with time to
+// wait out a few shifts, and to gain or lose speed. More is slower, and less can miss a way
+// through, so a change here can change a car's cost or its flag.
+fn Search.notice_seconds(self) -> Size {
+  (shifts, seconds_to_change_speed) = (4, 20)
+  shifts * @driver.car.specs.min_shift_seconds + seconds_to_change_speed
+}
 
 fn Search.own_gear(self, attempt: Attempt, at: Size) -> Size {
   if attempt.wait > 0 and attempt.gear() is some(held) { return held }

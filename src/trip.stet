@@ -174,6 +174,10 @@ pub fn drive(driver: Driver, route: Trace, tolerance_kmh: F64) -> Trip {
   if usual.shortfall is none { return usual }
 
   usual.steps = []  // On a long trace, they take up much of the memory.
+
+  // A car with a dead end is flagged there whatever it does elsewhere, and finding one is far
+  // quicker than the whole search. Any other car needs that search, since its cost or its distance
+  // depends on every second.
   plan = search.gears_to_dead_end(driver, route, sight, tolerance_kmh)
     else search.best_gears(driver, route, sight, tolerance_kmh)
   drive_with(plan, driver, route, sight, tolerance_kmh)
