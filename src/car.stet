@@ -2,10 +2,10 @@
 import json { Json }
 import math { tau }
 import ./accessories { Kilowatts }
+import ./bad_input { BadInput }
 import ./demand { Demand }
 import ./fuel_table { FuelTable, Reading, Rpm }
 import ./physics
-import ./rows { BadInput }
 import ./trace { Grade, Speed }
 
 const gravity = 9.81     // m/s²

@@ -3,8 +3,9 @@
 part proofs/fuel_table
 
 import csv
+import ./bad_input { BadInput }
 import ./linear { blend, fraction_of }
-import ./rows { BadInput }
+import ./rows
 
 pub type Rpm = F64 where 1.0 <= it <= 100_000.0, "must be 1 to 100000"
 type Torque = F64 where -100_000.0 <= it <= 100_000.0, "must be -100000 to 100000"

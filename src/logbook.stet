@@ -1,10 +1,10 @@
 // One trip or one cleaned recording as CSV, a row for each second, to show what's behind a figure
 // or a flag in the report.
 import unicode
+import ./bad_input { BadInput }
 import ./ranking
 import ./recording { Cleaned }
 import ./report { fixed }
-import ./rows { BadInput }
 import ./study { Route, Study }
 import ./trace { Trace, kmh_per_m_per_s }
 import ./trip { Trip }

@@ -5,9 +5,9 @@
 import cli
 import io
 import system
+import ./bad_input { BadInput }
 import ./logbook
 import ./report
-import ./rows { BadInput }
 import ./study
 
 // Drives candidate cars along your routes, and ranks them by yearly fuel cost.

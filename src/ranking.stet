@@ -1,8 +1,8 @@
 // Drives every candidate along a route, and ranks those that keep up by their yearly fuel cost.
 part proofs/ranking
 
+import ./bad_input { BadInput }
 import ./driver { Driver, Step }
-import ./rows { BadInput }
 import ./study { Candidate, Route }
 import ./totals { Totals }
 import ./trip { Shortfall, Trip }

@@ -1,9 +1,9 @@
 // Cleans a GPS logger's file of speeds and heights into a trace.
 import csv
+import ./bad_input { BadInput }
 import ./linear { Fraction, blend }
 import ./parking
 import ./road { Road }
-import ./rows { BadInput }
 import ./smoothing
 import ./trace { Kmh, Sample, Time }
 

@@ -1,14 +1,10 @@
 // Reads the CSV files of a study.
 import csv
-
-// What's wrong with an input file, in words for the person who has to mend it.
-pub data BadInput { message: Text }
+import ./bad_input { BadInput }
 
 // Passes each row to `handle`, which fails with BadInput to refuse it. The line is added here.
 pub fn each_row<T: csv.Csv + Owned>(text: Str, handle: fn(T) fails BadInput) fails BadInput {
-  var header = csv.reader(text, ',')
-  _ = next_row(edit header)
-
+  check_header(text)
   var reader = csv.named_reader(text, ',') catch e { fail BadInput { message: "{e}" } }
   while next_row(edit reader) {
     row = reader.decode<T>(csv.RecordOptions { trim_cells: true }) catch e {
@@ -19,6 +15,13 @@ pub fn each_row<T: csv.Csv + Owned>(text: Str, handle: fn(T) fails BadInput) fai
       fail BadInput { message: "{e.message}, on line {reader.line}" }
     }
   }
+}
+
+// `csv.named_reader` reads the header as it's made, and if that fails it leaves no cells to look
+// at. So the header is first read as a plain row, to refuse a line break in it as in any other.
+fn check_header(text: Str) {
+  var reader = csv.reader(text, ',')
+  _ = next_row(edit reader)
 }
 
 // Returns false at the end of the file.

@@ -3,10 +3,10 @@
 import json { Json }
 import unicode
 import ./accessories { Kilowatts }
+import ./bad_input { BadInput }
 import ./car { Car, Duty, Name, Payload }
 import ./fuel_table
 import ./recording { Cleaned }
-import ./rows { BadInput }
 import ./trace { Trace }
 
 const index_file = "study.json"
@@ -32,6 +32,10 @@ data RouteEntry {
 }
 
 RouteEntry is Json { null_is_none = false }
+
+// A route's file, and how to read it.
+data Source { file: Text, kind: FileKind, longest_gap_seconds: Seconds }
+type FileKind = trace | recording(parked_after_seconds: Seconds)
 
 data Index is Json {
   fuels: Map<Text, Fuel>,
@@ -72,31 +76,40 @@ pub fn load(read_file: fn(Str) -> Text fails BadInput) -> Study fails BadInput {
 
 fn load_route(entry: RouteEntry, read_file: fn(Str) -> Text fails BadInput) -> Route
     fails BadInput {
-  RouteEntry { name, payload_kg, accessory_kw, trips_per_year, longest_gap_seconds, .. } = entry
-  duty = Duty { payload_kg, accessory_kw }
-  match (entry.trace, entry.recording) {
-    (some(file), none) => {
-      if entry.parked_after_seconds is not none {
-        fail BadInput {
-          message: "{index_file}: {name} has a trace, but parked_after_seconds is for a recording",
-        }
-      }
+  source = entry.source()
+  (driven, cleaned) = parse_file(source.file, read_file, text => source.parse(text))
+  Route {
+    name: entry.name,
+    trace: driven,
+    cleaned,
+    duty: Duty { payload_kg: entry.payload_kg, accessory_kw: entry.accessory_kw },
+    trips_per_year: entry.trips_per_year,
+  }
+}
 
-      found = parse_file(file, read_file, text => trace.parse(text, longest_gap_seconds))
-      Route { name, trace: found, cleaned: none, duty, trips_per_year }
-    }
-    (none, some(file)) => {
-      parked_after = entry.parked_after_seconds else usual_parked_after_seconds
-      cleaned = parse_file(
-        file,
-        read_file,
-        text => recording.parse(text, longest_gap_seconds, parked_after),
-      )
-      driven = trace.close_up(cleaned.samples)
-      Route { name, trace: driven, cleaned, duty, trips_per_year }
+// Fails unless the route's fields give one kind of file.
+fn RouteEntry.source(self) -> Source {
+  (file, kind) = match (@trace, @recording, @parked_after_seconds) {
+    (some(file), none, none) => (file, FileKind.trace)
+    (none, some(file), limit) => (file, FileKind.recording(limit else usual_parked_after_seconds))
+    (some(_), none, some(_)) => fail BadInput {
+      message: "{index_file}: {@name} has a trace, but parked_after_seconds is for a recording",
     }
     else => fail BadInput {
-      message: "{index_file}: {name} needs a trace or a recording, but not both",
+      message: "{index_file}: {@name} needs a trace or a recording, but not both",
+    }
+  }
+
+  Source { file, kind, longest_gap_seconds: @longest_gap_seconds }
+}
+
+// Returns the trace to drive and, for a recording, what that was made from.
+fn Source.parse(self, text: Str) -> (Trace, Cleaned?) {
+  match @kind {
+    :trace => (trace.parse(text, @longest_gap_seconds), none)
+    :recording(parked_after_seconds) => {
+      cleaned = recording.parse(text, @longest_gap_seconds, parked_after_seconds)
+      (trace.close_up(cleaned.samples), cleaned)
     }
   }
 }

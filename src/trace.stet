@@ -1,7 +1,8 @@
 // A route's speed and slope, second by second.
 import csv
+import ./bad_input { BadInput }
 import ./linear { blend }
-import ./rows { BadInput }
+import ./rows
 
 pub const kmh_per_m_per_s = 3.6
 
@@ -37,7 +38,7 @@ pub data Trace { times: Times, start_speed: Speed, seconds: List<Second> }
 
 // Rows that are more than a second apart are joined by straight lines.
 pub fn parse(text: Str, longest_gap_seconds: Int) -> Trace {
-  samples = read_rows<Sample>(text, longest_gap_seconds, sample => sample.time_s, (_, _) => false)
+  samples = read_rows<Sample>(text, longest_gap_seconds, sample => sample.time_s, excuses_no_gap)
 
   var seconds = List<Second>()
   for at in 1..samples.size {
@@ -52,6 +53,9 @@ pub fn parse(text: Str, longest_gap_seconds: Int) -> Trace {
     seconds,
   }
 }
+
+// Unlike a recording, a trace is never parked, so all of a gap would be driven.
+fn excuses_no_gap(_before: Sample, _after: Sample) -> Bool { false }
 
 // Each row is driven one second after the row before it, whatever time it was recorded at.
 pub fn close_up(samples: [Sample]) -> Trace {
