@@ -4,21 +4,7 @@
 set -eu
 hours=$((${DAYS:-7} * 24))
 
-cp -R "$(dirname "$0")/../example/engines" .
-write_study() {
-  cat > study.json <<END
-{
-  "fuels": {"petrol": {"price_per_liter": 1, "kg_per_liter": 1}},
-  "cars": [{
-    "name": "Car", "mass_kg": 1650, "drag_coefficient": 0.35, "frontal_area_m2": 2.65,
-    "rolling_resistance": 0.011, "wheel_radius_m": 0.35, "gear_ratios": [3.7, 1.95, 1.3, 1, 0.8],
-    "final_drive": 4.4, "drivetrain_efficiency": 0.92, "min_shift_seconds": 4, "idle_rpm": 750,
-    "fuel": "petrol", "fuel_table": "engines/petrol-2.0.csv"
-  }],
-  "routes": [{"name": "Long", "$1": "$1.csv", "payload_kg": 200, "trips_per_year": 1000}]
-}
-END
-}
+. "$(dirname "$0")/study.sh"
 
 awk -v seconds=$((hours * 3600)) 'BEGIN {
   print "time_s,speed_kmh,height_m"
@@ -29,7 +15,7 @@ awk -v seconds=$((hours * 3600)) 'BEGIN {
   }
 }' > recording.csv
 
-write_study recording
+write_study '"recording": "recording.csv", "trips_per_year": 1000'
 "$PROGRAM" . > recorded
 "$PROGRAM" . --cleaned Long > trace.csv
 grep -q "^Cleaned from a recording. Parked stops: $hours, for $((hours * 5)).0 min\$" recorded
@@ -43,6 +29,6 @@ awk -F, -v hours="$hours" '
   { due += due % 3600 == 0 ? 301 : 1 }
   END { if (!faults && NR != hours * 3300 + 2) fault("the trace is incomplete") }' trace.csv
 
-write_study trace
+write_study '"trace": "trace.csv", "trips_per_year": 1000'
 "$PROGRAM" . > saved
 grep -v '^Cleaned from ' recorded | diff - saved

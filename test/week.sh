@@ -4,19 +4,9 @@
 set -eu
 seconds=$((${DAYS:-7} * 86400))
 
-cp -R "$(dirname "$0")/../example/engines" .
-cat > study.json <<'END'
-{
-  "fuels": {"petrol": {"price_per_liter": 1, "kg_per_liter": 1}},
-  "cars": [{
-    "name": "Car", "mass_kg": 1650, "drag_coefficient": 0.35, "frontal_area_m2": 2.65,
-    "rolling_resistance": 0.011, "wheel_radius_m": 0.35, "gear_ratios": [3.7, 1.95, 1.3, 1, 0.8],
-    "final_drive": 4.4, "drivetrain_efficiency": 0.92, "min_shift_seconds": 4, "idle_rpm": 750,
-    "fuel": "petrol", "fuel_table": "engines/petrol-2.0.csv"
-  }],
-  "routes": [{"name": "Long", "trace": "long.csv", "payload_kg": 200, "trips_per_year": 1}]
-}
-END
+. "$(dirname "$0")/study.sh"
+route='"trace": "long.csv", "trips_per_year": 1'
+
 awk -v seconds="$seconds" 'BEGIN {
   print "time_s,speed_kmh,grade_percent"
   for (t = 0; t <= seconds; t++) {
@@ -25,13 +15,14 @@ awk -v seconds="$seconds" 'BEGIN {
   }
 }' > long.csv
 
-# $1 is the route's accessory load.
+# $1 is the route's accessory load, and $2 is how many km/h the car may lag by.
 check_log() {
   liters=$("$PROGRAM" . | awk '$1 == 1 && $2 == "Car" { gsub(",", ""); print $3 }')
-  "$PROGRAM" . --log Car --on Long | awk -F, -v seconds="$seconds" -v liters="$liters" -v kw="$1" '
+  "$PROGRAM" . --log Car --on Long |
+    awk -F, -v seconds="$seconds" -v liters="$liters" -v kw="$1" -v lag="$2" '
     function fault(what) { print what ": " $0; faults++; exit 1 }
     NR == 1 { last_shift = -4; next }
-    $2 != $3 { fault("behind the trace") }
+    $3 > $2 || $2 - $3 > lag { fault("off the trace") }
     $5 < 1 || $5 > 5 { fault("no such gear") }
     $6 < 750 || $6 > 6200 || $7 > 200 { fault("outside the table") }
     NR > 2 && $3 == 0 && kmh == 0 && $7 != sprintf("%.1f", kw * 30000 / 3.14159265 / 750) {
@@ -49,13 +40,24 @@ check_log() {
     }'
 }
 
-check_log 0
-cp study.json plain.json
-sed 's/"payload_kg"/"accessory_kw": 3, &/' plain.json > study.json
-check_log 3
-mv plain.json study.json
+write_study "$route"
+check_log 0 0
+write_study "$route, \"accessory_kw\": 3"
+check_log 3 0
 
-# No car can do this last second, so the search for better shifts goes through the whole trace.
-sed "\$s/.*/$seconds,300,0/" long.csv > spiked.csv
-mv spiked.csv long.csv
+# No car can do this last second. The search for a dead end finds it, and stays near it.
+mv long.csv plain.csv
+sed "\$s/.*/$seconds,300,0/" plain.csv > long.csv
+write_study "$route"
 "$PROGRAM" . | grep -q "^  Car: at $seconds s it does "
+
+# This trace ends in a burst that needs other shifts than the driver's own. It has no dead end, so
+# the search for the best shifts goes through the whole trace.
+head -n $((seconds - 120)) plain.csv > long.csv
+printf '%d,%d,0\n' $((seconds - 80)) 33 $((seconds - 20)) 33 $((seconds - 19)) 49 \
+  $((seconds - 18)) 55 "$seconds" 55 >> long.csv
+check_log 0 3
+
+# A wide tolerance leaves the driver alone, which shows that it was the search that saved the car.
+write_study "$route" '"speed_tolerance_kmh": 100'
+"$PROGRAM" . --log Car --on Long | awk -F, 'NR > 1 && $2 - $3 > 3 { lags = 1 } END { exit !lags }'
