@@ -32,7 +32,6 @@ These are the ones that neither SPEC.md nor README.md gives.
 - A route's optional fields can be left out, but can't be `null`.
 - A car whose `idle_rpm` is outside its fuel table is refused, since idling would have no figure.
 - A line break in a CSV cell is an LF or a CR, and the header's cells count too.
-- A trace lasts at most a year. So does a recording, with its parked time.
 - A recording's speeds and grades are rounded with ties away from zero. The limit of 100% is on the
   grade before it's rounded, and the refusal gives the recording's time at the first such row.
 

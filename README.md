@@ -1,13 +1,21 @@
 # Fleet Fuel by Route
 
-Drives candidate cars along your own speed and hill traces, choosing a gear each second. For each
-route, it ranks the cars by yearly fuel cost and shows where their energy goes.
+This program tells a fleet manager which car would cost least in fuel on the routes that the company
+really drives. You describe each car, and give each route's speeds and hills. The program drives every
+car along every route, choosing a gear each second. It then ranks the cars by yearly fuel cost, shows
+where their energy goes, and flags any car that can't keep up.
 
-    stet build                                          # builds tmp/main
-    tmp/main example                                    # the report
-    tmp/main example --log "SUV 2.0" --on "Hill round"  # one trip as CSV, second by second
+Use it to compare cars, and not to set a budget. Read [its limits](#limits) before you trust a narrow
+lead.
 
-The example's cars and routes are made up. Here's one of its three routes:
+## Compare cars
+The cars and routes that you compare are called a study. From the top of this project, these commands
+build the program, and print the report for the study in example/:
+
+    stet build
+    tmp/main example
+
+The example's cars and routes are made up. Here's the report for one of its three routes:
 
 ```
 == Hill round ==
@@ -26,13 +34,6 @@ Can't keep up, so not ranked:
 ```
 
 - **Extra** is the cost above the cheapest car's, and **At stops** is the share of fuel burned idling.
-- Any difference in cost ranks two cars, but the choice of gears can account for about 2% on open
-  roads. The driver pulls in a gear below 1.5 times idle only if it turns the engine at idle or
-  faster, and needs at most half of the full-load torque there, accessories included.
-- So a steady slow route's cost jumps at the speed where a gear falls below idle. The Estate's second
-  gear does so just under 13.1 km/h, and on a level road it costs 85% more at 13.0. Its higher gears
-  give jumps of 14 to 39%, up to 44 km/h. On a hill, there's a jump of about 10% where a gear passes
-  half load. On such a round, check the gears with `--log` before you trust a lead.
 - The energy is measured at the wheels. It's spent on air, tires, climbing and brakes, which include
   engine braking. It comes from the engine, from descents, and from momentum if the trip ends slower
   than it began.
@@ -42,53 +43,47 @@ Can't keep up, so not ranked:
 - A ranked car that covers less than the trace, however little less, is costed for the whole
   distance. Its yearly liters are multiplied by the trace's distance over its own, and then priced.
   L/100 km, At stops, Shifts, the energy and the log are those of the trip as it was driven.
+- Ranked cars that are a meter or more short are listed after the energy, in the ranking's order,
+  under "Lags a little, so costed for the whole distance".
 
-Ranked cars that are a meter or more short are listed after the energy, in the ranking's order:
+To see what's behind a figure or a flag, print one trip as CSV. This log has a row for each second, with
+the speed, the gear, the engine's speed and torque, and the fuel:
 
-```
-Lags a little, so costed for the whole distance:
-  City 0.34: it covers 26110.2 m, and the trace covers 26341.7
-```
+    tmp/main example --log "SUV 2.0" --on "Hill round"
 
-Such a car pays for the distance that it skips, but not for the speed. It meets less air, so one that
-its redline holds back can still come out 1 or 2% cheaper than it would at the trace's speed.
+The program exits with 0 even if cars are flagged, with 2 for faulty input, and with 3 if output was
+lost.
 
-It exits with 0 even if cars are flagged, with 2 for faulty input, and with 3 if output was lost.
-
-## A study
+## Write a study
 A study is a folder with `study.json` and the CSV files that it names. The program reads nothing
-outside that folder. To start one, copy [example/](example/study.json).
-
-A CSV file can have spare columns and quoted cells, but each row must be on one line. A cell with a
-line break in it refuses the study, and the message gives the line where it begins. So write a word
-out again, in place of a ditto mark (").
+outside that folder. To start one, copy [example/](example/study.json), put in your own cars and
+routes, and give the program your folder in place of `example`.
 
 | In `study.json` | Fields |
 |-|-|
 | `fuels`, by name | `price_per_liter`, in any currency, and `kg_per_liter` |
 | `cars` | `name`, `mass_kg` with the driver, `drag_coefficient`, `frontal_area_m2`, `rolling_resistance`, `wheel_radius_m`, `gear_ratios` from first gear up, `final_drive`, `drivetrain_efficiency`, `min_shift_seconds` (a whole number, up to 60), `idle_rpm`, `fuel` and `fuel_table` |
 | `routes` | `name`, either `trace` or `recording`, `payload_kg`, `trips_per_year` and, optionally, `accessory_kw`, `longest_gap_seconds` and, for a recording, `parked_after_seconds`. To compare payloads, list a trace twice |
-| `speed_tolerance_kmh` | Optional, in place of the 3 km/h |
+| `speed_tolerance_kmh` | How far a car may fall below a trace, which is 3 km/h if you leave it out |
 
 **A trace** has the columns `time_s`, `speed_kmh` and `grade_percent`. Times are whole seconds. If two
 neighboring rows are more than 600 seconds apart, the study is refused, also under `--log`. A route
 can set its own limit in `longest_gap_seconds`, a whole number, 1 or more. Raise it for a hand-written
 trace, and lower it for a logger's.
 
-A gap within the limit is joined by a straight line, with no warning. It counts as idling if both rows
-are at 0 km/h, and otherwise as driving. So cut out any time that the car spent parked or the logger
-was off. Give a GPS log as [a recording](#a-recording), since in a trace a false spike can flag every
-car.
+A gap within the limit is joined by a straight line. It counts as idling if both rows are at 0 km/h,
+and otherwise as driving. Give a GPS log as [a recording](#use-a-gps-recording), and not as a trace.
 
 **A fuel table** has the columns `rpm`, `torque_nm` and `fuel_g_per_s`, in order of rpm and then of
 torque. It needs two or more speeds, the lowest at idle or below. At each, the torques run from 0 or
 less up to full load. The table's edges are the engine's limits. To give an engine a fuel cut-off
 when it coasts, start each speed with its drag, as a negative torque that burns 0.
 
-The model leaves out wind, altitude, cold starts, stop-start systems, the inertia of turning parts,
-tire grip, clutch heat and the time that a shift takes. Use it to compare cars, not to set a budget.
+A CSV file can have spare columns and quoted cells, but each row must be on one line. A cell with a
+line break in it refuses the study, and the message gives the line where it begins. So write a word
+out again, in place of a ditto mark (").
 
-## A fridge or air conditioning
+## Add a fridge or air conditioning
 A route, with a trace or a recording, can set `accessory_kw`: the power that accessories take from the
 engine, from 0 to 100, and 0 by default. The load is constant, and the same for every car. Each engine
 supplies it all through the trip, moving or stopped, but not while it's parked. The heading gives any
@@ -109,11 +104,9 @@ drivetrain's losses don't apply to it.
 The log's torque and fuel include the load, and so do the costs, the liters, At stops and the choice
 of gear. The energy is measured at the wheels, so it leaves the load out.
 
-The accessories are never cut back, so a load can make a car lag or be flagged. If it's more than an
-engine has at `idle_rpm`, that car stalls where it has to stop or open the clutch. The example's
-smallest engine has 5 kW there.
+The accessories are never cut back, so a load can make a car lag or be flagged.
 
-## A recording
+## Use a GPS recording
 To take a route straight from a GPS logger, give its file as `recording`, in place of `trace`:
 
     {"name": "Van 7", "recording": "van.csv", "payload_kg": 350, "trips_per_year": 440}
@@ -143,30 +136,79 @@ Cleaned from a recording. Parked stops: 2, for 845.3 min
 ```
 
 A flag's time and the log's `time_s` are the recording's own, and name the row that ends the second.
-Parked time doesn't count toward the time between shifts. To see the trace, in place of the report:
+Parked time doesn't count toward the time between shifts.
 
-    tmp/main FOLDER --cleaned "Van 7" > cleaned.csv
+To print that trace in place of the report, add `--cleaned "Van 7"` after your study's folder. Its
+columns are `time_s`, which counts from 0, `speed_kmh`, `grade_percent` and `recorded_s`, the row's time
+in the recording. Used as a `trace`, it gives the same costs, energy and flagged cars. `--cleaned` can't
+go with `--log`.
 
-Its columns are `time_s`, which counts from 0, `speed_kmh`, `grade_percent` and `recorded_s`, the
-row's time in the recording. Used as a `trace`, it gives the same costs, energy and flagged cars.
-`--cleaned` can't go with `--log`.
+## Limits
 
-The cleaning has its limits:
+**The model**
+- It leaves out wind, altitude, cold starts, stop-start systems, the inertia of turning parts, tire
+  grip, clutch heat and the time that a shift takes. Nothing has been compared with a real vehicle.
+- A car that lags pays for the distance that it skips, but not for the speed. It meets less air, so one
+  that its redline holds back can still come out 1 or 2% cheaper than it would at the trace's speed.
+- If the accessories take more than an engine has at `idle_rpm`, that car stalls where it has to stop
+  or open the clutch, and its flag doesn't name them. The example's smallest engine has 5 kW there.
+
+**The choice of gears**
+- Any difference in cost ranks two cars, but the choice of gears can account for about 2% on open
+  roads. The gears can be far from the thriftiest, so a cost may be higher than a car needs.
+- The driver pulls in a gear below 1.5 times idle only if it turns the engine at idle or faster, and
+  needs at most half of the full-load torque there, accessories included. So a steady slow route's cost
+  jumps at the speed where a gear falls below idle. The Estate's second gear does so just under
+  13.1 km/h, and on a level road it costs 85% more at 13.0. Its higher gears give jumps of 14 to 39%, up
+  to 44 km/h. On a hill, there's a jump of about 10% where a gear passes half load. On such a round,
+  check the gears with `--log` before you trust a lead.
+- The search doesn't try every series of shifts, so others might have saved a flagged car. It missed a
+  way through on about 1 in 70,000 traces that were aimed at a redline, and NOTES.md has such a case.
+  It also missed one of 12,000 crawls and bursts with accessories, many of them more than the car could
+  idle with.
+- The search can also miss shifts that would cover 99% of the distance. In the one known case, a
+  heavily loaded car is flagged for a meter or so in 6 km.
+
+**Traces and fuel tables**
+- A gap that's within the route's limit is driven or idled with no warning. So cut out of a trace any
+  time that the car spent parked or the logger was off.
+- A trace isn't cleaned, so one false spike in it can flag every car.
+- A fuel table that's cut short can be accepted, if the rows that are left still make a table. The
+  costs are then wrong, with no warning, so check that the file ends at the engine's last measurement.
+
+**Recordings**
 - A long traffic jam counts as parked, if it stays under 3 km/h for longer than
   `parked_after_seconds`. Its fuel is left out.
 - A short call counts as idling, even if the engine was off.
+- Noise of 3 km/h or more, for two seconds now and then, turns parking into idling. That can multiply a
+  cost, so check the parked stops in the route's heading.
+- A logger that wakes up on the move adds driving, since the gap before its first row is joined by a
+  straight line. A gap of 590 seconds from 0 to 40 km/h adds over 3 km. To refuse such a gap, lower
+  `longest_gap_seconds`.
 - Short hills and sharp bursts are softened, so they cost less, and a car may keep up that couldn't
   on the road.
 - Only a spike of one second is removed. If the rows are further apart than that, one false row is
   joined to its neighbors first, and much of it stays.
+- Two seconds of false height make a hill that isn't there, which can flag a car. The grades that
+  `--cleaned` prints will show it.
+
+**Time and memory**
+- A trace lasts at most a year. So does a recording, with its parked time.
+- A week of driving, at a row a second, takes about a second for each car. A year takes a minute and
+  3.4 GB, and a 12-gear truck's year takes two minutes and 5 GB. Cleaning a year's recording adds about
+  10 seconds and up to 1 GB.
+- A car that needs the search takes two or three times as long. If it's flagged at some second, that
+  holds even if it lags at every start, since the search stays near the seconds where the driver's own
+  shifts fail. If those come every few seconds, it can be 20 times, or more with many gears or a long
+  time between shifts.
+- A car that the search saves, or that covers too little distance, is searched wherever it lags. For a
+  loaded 12-gear truck in stop-and-go driving, that takes about 40 times as long.
 
 ## What's proved
-These hold for every car, fuel table, payload, accessory load and trace. They're about the figures
-behind the report and the log, and those on power, distance and energy allow for rounding. Reading the
-files and printing are only tested. "The model" is the formulas in [src/physics.stet](src/physics.stet).
-
-It isn't proved that the gears are well chosen. So a cost may be higher than a car needs, and other
-shifts might have saved a flagged car.
+`stet prove` proves that these hold for every car, fuel table, payload, accessory load and trace. They're
+about the figures behind the report and the log, and those on power, distance and energy allow for
+rounding. Reading the files, printing and how well the gears are chosen are only tested. "The model" is
+the formulas in [src/physics.stet](src/physics.stet).
 
 **Gears**
 - Each second of a trip is driven in a gear that the car has.
@@ -220,40 +262,26 @@ shifts might have saved a flagged car.
 The proofs are about runs that finish. They don't rule out a crash or running out of memory.
 
 ## What's only tested
-- That the model is sound physics. The forces, torques, fuel and costs are checked against hand
+`stet test --scripts` checks these on chosen and generated cases, but they aren't proved.
+- The model is meant to be sound physics. The forces, torques, fuel and costs are checked against hand
   calculations, and the energy against other formulas, on generated cars, payloads and routes.
-  Nothing has been compared with a real vehicle.
-- That a car which is flat out, or stalls, couldn't reach some other, higher speed, past a flat spot
-  in its torque or one that the accessories make.
-- That an engine whose clutch slips revs up to the lowest speed that will do, and that none is missed
-  between two of the table's speeds. It's proved that a hair slower wouldn't do.
-- That a route with no accessory load, or a load of 0, gives the answers that it gave before there
-  was such a field.
-- The choice of gear. At a steady speed, generated cars burn within 3% of what they would in any gear
-  that's at idle or faster, and at half load or less. Otherwise it can be far from the thriftiest.
-- That no other shifts would have saved a flagged car. The search for them is compared with every
-  legal series of shifts on short traces. It doesn't try them all itself, and missed a way through
-  on about 1 in 70,000 traces that were aimed at a redline. NOTES.md has such a case. It also missed
-  one of 12,000 crawls and bursts with accessories, many of them more than the car could idle with. On
-  longer traces, a flag is compared with that of a search through the whole trace.
-- That every line of a CSV file, unless it's blank, is read as a row or else refuses the study.
-- Reading the files, filling the gaps in a trace, and giving each car the fuel and the table that it
-  names, and each route its payload and accessory load. Each number's range, the length of each gap,
-  and the order of the rows and the gears, are checked on every run.
-- Joining, smoothing, grading and rounding a recording, and counting its parked stops. On generated
-  recordings, these are compared with a slow model.
-- That the cleaned CSV gives the same figures as its recording. Their reports and logs are compared on
+- A car that's flat out, or stalls, couldn't reach some other, higher speed, past a flat spot in its
+  torque or one that the accessories make.
+- An engine whose clutch slips revs up to the lowest speed that will do, and none is missed between two
+  of the table's speeds. It's proved that a hair slower wouldn't do.
+- A route with an accessory load of 0 gives the same report as one with no load.
+- At a steady speed, generated cars burn within 3% of what they would in any gear that's at idle or
+  faster, and at half load or less.
+- The search for shifts is compared with every legal series of shifts on short traces. On longer ones,
+  a flag is compared with that of a search through the whole trace.
+- Every line of a CSV file, unless it's blank, is read as a row or else refuses the study.
+- The files are read rightly, and the gaps in a trace are filled. Each car gets the fuel and the table
+  that it names, and each route its payload and accessory load. Each number's range, the length of each
+  gap, and the order of the rows and the gears, are checked on every run.
+- A recording's joining, smoothing, grading and rounding, and the count of its parked stops, are
+  compared with a slow model on generated recordings.
+- The cleaned CSV gives the same figures as its recording. Their reports and logs are compared on
   generated fleets and recordings, and their reports on a week of driving.
-- Printing the report and the log, with the places, the shares, the list of cars that lag and the
-  other figures that are worked out there. On generated fleets, each car's cost, liters, shifts, lag
-  and momentum are compared with its log.
-
-A week of driving, at a row a second, takes about a second for each car. The longest trace, a year,
-takes a minute and 3.4 GB. A 12-gear truck's year takes two minutes and 5 GB. Cleaning a year's
-recording adds about 10 seconds and up to 1 GB.
-
-A car that needs the search takes two or three times as long. If it's flagged at some second, that
-holds even if it lags at every start, since the search stays near the seconds where the driver's own
-shifts fail. If those come every few seconds, it can be 20 times, or more with many gears or a long
-time between shifts. A car that the search saves, or that covers too little distance, is searched
-wherever it lags. For a loaded 12-gear truck in stop-and-go driving, that takes about 40 times as long.
+- The report and the log are printed rightly, with the places, the shares, the list of cars that lag
+  and the other figures that are worked out there. On generated fleets, each car's cost, liters, shifts,
+  lag and momentum are compared with its log.
