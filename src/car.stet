@@ -161,6 +161,7 @@ pub fn Car.can_make(self, duty: Duty, gear: Size, motion: Motion) -> Bool {
   }
 }
 
+// This is inline so that its callers' proofs can use its steps.
 inline fn Car.effort_for(self, duty: Duty, gear: Size, motion: Motion) -> Effort {
   require gear < @gear_count()
 
