@@ -87,8 +87,10 @@ pub fn Foresight.new(driver: Driver, route: Trace) -> Foresight {
         if_shifted_into: sight.horizon_holding(gear, at + lock_seconds, next_failures[gear]),
       }
 
-      // One lemma covers both horizons, which differ only in how long the gear is held.
+      // A gear that the car is already in can be left after a second.
       proof horizon_is_right(sight, driver, route, gear, at, at + 1, next_failures[gear])
+
+      // One that it shifts into has to be held for the minimum time.
       proof horizon_is_right(sight, driver, route, gear, at, at + lock_seconds, next_failures[gear])
       spec before = sight
       sight.horizons[at * gear_count + gear] = horizon
